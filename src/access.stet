@@ -1,0 +1,26 @@
+// Says who is calling.
+import keys { Keys }
+import settings
+import server/auth
+import server/http
+
+pub const owner_role = 1
+
+pub type Owner = http.Staff<Text>
+
+pub fn load_owner_key() -> keys.Key {
+  key = Keys.get("OWNER_TOKEN") else fail settings.invalid("OWNER_TOKEN", "is required")
+  if not keys.has_min_size(key, 16) {
+    fail settings.invalid("OWNER_TOKEN", "must have at least 16 bytes")
+  }
+
+  key
+}
+
+pub fn sign_in(owner_key: keys.Key, request: http.SignInRequest) -> auth.SignIn<Text> {
+  owner = auth.verify_key("OWNER_TOKEN", request.bearer(), owner_key) catch e {
+    return auth.key_unavailable(e)
+  }
+
+  auth.by_proof(owner, owner_role)
+}

@@ -1,0 +1,47 @@
+// A file store that gives each machine a legal, stable set of local names. NOTES.md lists what must
+// always hold, and README.md says what checks each of those rules.
+
+import cores
+import settings
+import system
+import server/attachments
+import server/config
+import server/http
+import server/saved_state
+import ./access
+import ./originals
+import ./state { database }
+
+// The owner and each machine have a quota of their own, which counts the files that they uploaded.
+const store_options: saved_state.Options = saved_state.Options {
+  files: attachments.Options { max_bytes_per_owner: 256 << 30 },
+}
+
+fn add_routes(edit router: http.Router<Text>) {
+  originals.add_routes(edit router)
+  router.health("/healthz", () => true)
+}
+
+fn main() {
+  system.private_file_modes()  // so that this machine's other users can't read what it saves
+  host = settings.host("HOST") else "127.0.0.1"
+  port = settings.port("PORT") else 8080
+  owner_key = access.load_owner_key()
+  http_config = http.Config { staff_role: access.owner_role }
+
+  // Check the settings first, since opening the data may upgrade it, and that can't be undone.
+  http_config.validate(host)
+  with saved_state.Store = database.open(store_options) {
+    cores.each(config.core_count(port), _ => {
+      http.serve(
+        host,
+        port,
+        http_config,
+        request => access.sign_in(owner_key, request),
+        http.coded_errors,
+        add_routes,
+        store: database.upkeep(),
+      )
+    })
+  }
+}

@@ -1,0 +1,42 @@
+// The owner's routes for files, which go by their original paths.
+import json { Json }
+import server/attachments
+import server/http { Request }
+import server/rules
+import server/verbs { Verbs }
+import ./access { Owner }
+import ./paths { Original }
+import ./state { database }
+import ./tree
+
+pub fn add_routes(edit router: http.Router<Text>) {
+  router.with(http.Options { max_body: tree.max_file_bytes, stream_body: true }, group => {
+    group.write_stream("PUT /file", upload)
+  })
+}
+
+data FileView is Json { path: Text, size: Int, sha256: Text }
+
+fn view(path: Str, file: attachments.File) -> FileView {
+  FileView { path, size: file.blob.size, sha256: file.sha256 }
+}
+
+// A path travels in the query, since a URL's own path can't carry every name, such as "..;".
+data AtPath is http.Query { path: Original }
+
+fn upload(owner: Owner, edit out: http.Stream, request: Request, at: AtPath) {
+  attachments.receive(
+    request,
+    rules.staff(owner),
+    database.upload_folder(),
+    tree.max_file_bytes,
+    edit out,
+    database,
+    (_, tx) => tx.user_id,
+    (state, _, file) => {
+      is_new = not state.tree.has(at.path)
+      tree.put(edit state, at.path, file)
+      http.json_of(if is_new { 201 } else { 200 }, view(at.path, file))
+    },
+  )
+}

@@ -1,0 +1,28 @@
+// Paths are names joined by "/", with no slash at either end. The top of a tree is "".
+
+pub const max_bytes = 1024
+
+// A path in the original tree. Two are the same only if their bytes are.
+pub type Original = Text
+  where it.size <= max_bytes and is_path(it), "must be a relative path of up to 1024 bytes"
+
+pub fn is_name(name: Str) -> Bool {
+  not (name is "" | "." | ".." or name.has('/') or name.has(0))
+}
+
+pub fn is_path(path: Str) -> Bool { path.split('/').all(name => is_name(name)) }
+
+pub fn parent(path: Str) -> Str {
+  if path.cut_last('/') is (folder, some(_)) { folder } else { "" }
+}
+
+// Returns the folders that contain `path`, from the innermost out, and without the top.
+pub fn ancestors(path: Str) -> List<Str> {
+  var found = List<Str>(), folder = parent(path)
+  while folder != "" {
+    found.push(folder)
+    folder = parent(folder)
+  }
+
+  found
+}

@@ -1,0 +1,30 @@
+// Edits to the original tree.
+import error
+import server/attachments { File }
+import ./paths { Original }
+import ./state { State }
+
+pub const max_file_bytes = 4 << 30
+
+// Files and folders together. This is what keeps a manifest to a size that can be sent whole.
+const max_nodes = 100_000
+
+// Adds or replaces a file, and makes the folders above it.
+pub fn put(edit state: State, path: Original, file: File, quota: Int = max_nodes) {
+  if state.tree.get(path) is some(:folder) {
+    fail error.conflict("A folder has that path.", code: "is_a_folder")
+  }
+
+  for folder in paths.ancestors(path) {
+    match state.tree.get(folder) {
+      none => state.tree.insert(folder, :folder)
+      some(:folder) => break
+      some(:file(_)) => fail error.conflict("A file is in the way.", code: "not_a_folder")
+    }
+  }
+
+  state.tree.put(path, :file(file))
+  if state.tree.size() > quota {
+    fail error.new(403, "The store has too many files and folders.", code: "over_quota")
+  }
+}

@@ -1,0 +1,20 @@
+test "a path is a file or a folder, and never both" {
+  var state = State {}
+  put(edit state, "a/b/c", attachments.fake_file())
+  expect state.tree.all().keys() == ["a", "a/b", "a/b/c"]
+  expect put(
+    edit state,
+    each("a", "a/b", "a/b/c/d", "a/b/c/d/e"),
+    attachments.fake_file(),
+  ) fails error.Error { status: 409, .. }
+}
+
+test "folders count toward the quota, and a full tree still takes a replacement" {
+  var state = State {}
+  put(edit state, "a/b/c", attachments.fake_file("one"), quota: 3)
+  put(edit state, "a/b/c", attachments.fake_file("two"), quota: 3)
+  expect put(edit state, "d", attachments.fake_file(), quota: 3) fails error.Error {
+    status: 403,
+    ..,
+  }
+}
