@@ -19,6 +19,8 @@ fn store(path: Str, contents: Str) -> Reply {
   owner().put("/file?path={path.percent_encode()}", contents, :text)
 }
 
+fn fetch(path: Str) -> Reply { owner().get("/file?path={path.percent_encode()}") }
+
 // ## The owner's files
 
 test "only the owner can store a file" {
@@ -52,6 +54,7 @@ test "an original keeps its exact name" {
       reply = store(path, "x")
 
       expect reply.status() == 201 and reply.text_at("path") == path
+      expect fetch(path).body == "x"
     }
   })
 }
@@ -63,5 +66,21 @@ test "a path that's malformed or too long is refused" {
     }
 
     expect store("é".repeat(512), "x").status() == 201
+  })
+}
+
+test "the owner reads, lists and removes files" {
+  with_server(() => {
+    for path in ["d/a", "d/b"] { expect store(path, "in {path}").status() == 201 }
+    expect fetch("d/a").body == "in d/a"
+    expect fetch("d").status() == 404
+
+    first = owner().get("/files?limit=1")
+    second = owner().get("/files?from={first.text_at("next").percent_encode()}")
+    expect first.text_at("files.0.path") == "d/a" and first.int_at("files.0.size") == 6
+    expect second.text_at("files.0.path") == "d/b" and second.json_at("next") == "null"
+
+    expect owner().delete("/file?path=d/a").status() == 204
+    expect fetch("d/a").status() == 404 and fetch("d/b").body == "in d/b"
   })
 }

@@ -1,4 +1,5 @@
 // The owner's routes for files, which go by their original paths.
+import error
 import json { Json }
 import server/attachments
 import server/http { Request }
@@ -10,6 +11,9 @@ import ./state { database }
 import ./tree
 
 pub fn add_routes(edit router: http.Router<Text>) {
+  router.read("GET /files", list)
+  router.stream("GET /file", download)
+  router.write("DELETE /file", remove)
   router.with(http.Options { max_body: tree.max_file_bytes, stream_body: true }, group => {
     group.write_stream("PUT /file", upload)
   })
@@ -39,4 +43,40 @@ fn upload(owner: Owner, edit out: http.Stream, request: Request, at: AtPath) {
       http.json_of(if is_new { 201 } else { 200 }, view(at.path, file))
     },
   )
+}
+
+fn download(_: Owner, edit out: http.Stream, request: Request, at: AtPath) {
+  file = error.found(database.read(request, state => tree.file_at(state, at.path)))
+  name = paths.last_name(at.path)
+  attachments.send(
+    request,
+    database.upload_folder(),
+    file,
+    "application/octet-stream",
+    name,
+    edit out,
+  )
+}
+
+fn remove(owner: Owner, request: Request, at: AtPath) -> http.Response {
+  database.write(request, owner, (state, _) => {
+    tree.remove(edit state, at.path)
+    http.empty(204)
+  })
+}
+
+type PageSize = Int where 1 <= it <= 1000
+data Wanted is http.Query { from: Text = "", limit: PageSize = 1000 }
+
+data Listing { files: List<FileView>, next: Text? }
+Listing is Json { writes_null = true }
+
+fn list(_: Owner, request: Request, wanted: Wanted) -> Listing {
+  database.read(request, state => {
+    page = state.tree.all().page(wanted.from, wanted.limit, (path, node) => {
+      if node is :file(file) { some(view(path, file)) } else { none }
+    })
+
+    Listing { files: page.items, next: page.next }
+  })
 }

@@ -16,6 +16,8 @@ pub fn parent(path: Str) -> Str {
   if path.cut_last('/') is (folder, some(_)) { folder } else { "" }
 }
 
+pub fn last_name(path: Str) -> Str { path.cut_last('/').1 else path }
+
 // Returns the folders that contain `path`, from the innermost out, and without the top.
 pub fn ancestors(path: Str) -> List<Str> {
   var found = List<Str>(), folder = parent(path)

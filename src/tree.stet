@@ -28,3 +28,17 @@ pub fn put(edit state: State, path: Original, file: File, quota: Int = max_nodes
     fail error.new(403, "The store has too many files and folders.", code: "over_quota")
   }
 }
+
+pub fn file_at(state: State, path: Str) -> File? {
+  if state.tree.get(path) is some(:file(file)) { file } else { none }
+}
+
+// Removes a file, and the folders that this leaves empty.
+pub fn remove(edit state: State, path: Str) {
+  if file_at(state, path) is none { fail error.not_found() }
+  state.tree.remove(path)
+  for folder in paths.ancestors(path) {
+    if state.tree.count_prefix("{folder}/") > 0 { break }
+    state.tree.remove(folder)
+  }
+}

@@ -18,3 +18,13 @@ test "folders count toward the quota, and a full tree still takes a replacement"
     ..,
   }
 }
+
+test "a folder goes with its last file" {
+  var state = State {}
+  for path in ["a/b/c", "a/bb"] { put(edit state, path, attachments.fake_file()) }
+  expect remove(edit state, "a/b") fails error.Error { status: 404, .. }
+  remove(edit state, "a/b/c")
+  expect state.tree.all().keys() == ["a", "a/bb"]
+  remove(edit state, "a/bb")
+  expect state.tree.size() == 0
+}
