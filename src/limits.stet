@@ -1,0 +1,87 @@
+// A machine's naming limits: which names it allows, and which it treats as equal.
+import json { Json }
+import unicode
+import server/store
+import ./paths
+
+pub type Length = Int where it >= 1
+pub type LengthUnit = bytes | utf16 | characters
+
+// Digits have to stay legal, since numbers are what keeps colliding names apart.
+pub type Characters = Text
+  where it.size <= 1024 and not it.bytes.any(byte => byte.is_digit()),
+    "must have up to 1024 bytes, and no digits"
+
+pub type ReservedName = Text where 1 <= it.size <= 255
+pub type ReservedNames = List<ReservedName> where it.size <= 256
+
+pub data Limits is Json {
+  ignores_case: Bool,
+  ignores_normalization: Bool,  // whether "é" equals "e" with a combining accent
+  max_name_length: Length,
+  max_path_length: Length,  // measured from the working folder
+  length_unit: LengthUnit = :bytes,
+  forbidden_characters: Characters = "",
+  forbidden_last_characters: Characters = "",
+  reserved_names: ReservedNames = [],
+}
+
+pub fn Limits.length(self, text: Str) -> Int {
+  match @length_unit {
+    :bytes => text.size
+    :utf16 => text.utf16_size()
+    :characters => text.char_count()
+  }
+}
+
+// Two names or paths have the same key if the machine might treat them as equal. File systems
+// differ on pairs such as "ß" and "ss", or "ı" and "i", so this joins all that either upper-casing
+// or case folding would.
+pub fn Limits.key(self, text: Str) -> Text {
+  if text.is_ascii() {
+    return if @ignores_case { text.lower_ascii() } else { copy text }
+  }
+
+  normal = @normalized(text)
+  if @ignores_case { @normalized(unicode.fold_full(unicode.upper(normal))) } else { normal }
+}
+
+fn Limits.normalized(self, text: Str) -> Text {
+  if @ignores_normalization { unicode.nfd(text) } else { copy text }
+}
+
+pub fn Limits.forbids(self, character: Char) -> Bool {
+  Int(character) is 0..=31 | 127 or is_among(character, @forbidden_characters)
+}
+
+pub fn Limits.forbids_last(self, character: Char) -> Bool {
+  @forbids(character) or is_among(character, @forbidden_last_characters)
+}
+
+fn is_among(character: Char, characters: Str) -> Bool {
+  characters.chars.any(each => each == character)
+}
+
+// A machine's limits, prepared for judging many names.
+pub type Dialect { pub readonly limits: Limits, reserved_keys: Set<Text> }
+pub Dialect is store.Row
+pub Dialect is Equal
+
+pub fn Dialect.new(limits: Limits) -> Dialect {
+  Dialect { limits, reserved_keys: Set.of(limits.reserved_names.map(name => limits.key(name))) }
+}
+
+// As on Windows, reserving "CON" also rules out "CON.tar.gz" and "CON .txt".
+pub fn Dialect.reserves(self, name: Str) -> Bool {
+  key = @limits.key(name)
+  @reserved_keys.has(key) or @reserved_keys.has(key.cut('.').0.trim_end_chars(" "))
+}
+
+// Whether one file or folder may have this name.
+pub fn Dialect.allows(self, name: Str) -> Bool {
+  paths.is_name(name)
+    and @limits.length(name) <= @limits.max_name_length
+    and not name.chars.any(character => @limits.forbids(character))
+    and not (name.chars.last() is some(last) and @limits.forbids_last(last))
+    and not @reserves(name)
+}
