@@ -1,10 +1,13 @@
 // Says who is calling.
+import codec
 import keys { Keys }
 import settings
 import server/auth
 import server/http
+import ./state { database }
 
 pub const owner_role = 1
+const machine_role = 0
 
 pub type Owner = http.Staff<Text>
 
@@ -17,10 +20,16 @@ pub fn load_owner_key() -> keys.Key {
   key
 }
 
+// A machine is signed in under its id.
 pub fn sign_in(owner_key: keys.Key, request: http.SignInRequest) -> auth.SignIn<Text> {
   owner = auth.verify_key("OWNER_TOKEN", request.bearer(), owner_key) catch e {
     return auth.key_unavailable(e)
   }
 
-  auth.by_proof(owner, owner_role)
+  if owner is not none { return auth.by_proof(owner, owner_role) }
+  auth.by_hash(request.bearer(), hash => {
+    (id, _) =
+      database.state().machines.find(it => it.token_hash, codec.hex(hash)) else return :unknown
+    :found(id, machine_role)
+  })
 }

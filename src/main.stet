@@ -9,6 +9,7 @@ import server/config
 import server/http
 import server/saved_state
 import ./access
+import ./machines
 import ./originals
 import ./state { database }
 
@@ -19,6 +20,7 @@ const store_options: saved_state.Options = saved_state.Options {
 
 fn add_routes(edit router: http.Router<Text>) {
   originals.add_routes(edit router)
+  machines.add_routes(edit router)
   router.health("/healthz", () => true)
 }
 

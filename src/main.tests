@@ -1,5 +1,8 @@
 // These tests run the real server on a simulated network, disk and clock.
+import json
 import server/scenarios { Reply, TestClient, anonymous, as_user }
+import ./limits { Limits }
+import ./samples { windows }
 
 with scenarios
 
@@ -82,5 +85,74 @@ test "the owner reads, lists and removes files" {
 
     expect owner().delete("/file?path=d/a").status() == 204
     expect fetch("d/a").status() == 404 and fetch("d/b").body == "in d/b"
+  })
+}
+
+// ## Machines
+
+data Registered { id: Text, client: TestClient }
+
+fn try_to_register(limits: Limits, folders: List<Text>) -> Reply {
+  body = json.object().put("label", "Laptop").put("limits", limits).put("folders", folders)
+  owner().post("/machines", body.finish())
+}
+
+fn registered_by(reply: Reply) -> Registered {
+  Registered { id: reply.text_at("id"), client: bearer("machine", reply.text_at("token")) }
+}
+
+fn register(limits: Limits, folders: List<Text> = ["/"]) -> Registered {
+  registered_by(try_to_register(limits, folders))
+}
+
+fn Registered.grant(self, folders: List<Text>) {
+  body = json.object().put("folders", folders).finish()
+  expect owner().put("/machines/{@id}/folders", body).status() == 200
+}
+
+test "the owner registers a machine and changes its folders" {
+  with_server(() => {
+    register(windows(), ["a"]).grant(["b/c"])
+    listing = owner().get("/machines")
+    expect listing.json_at("machines.0.limits") == json.encode(windows())
+    expect listing.json_at("machines.0.folders") == `["b/c"]` and not listing.contains("token")
+  })
+}
+
+test "a machine with a malformed folder, or with no digits, is refused" {
+  with_server(() => {
+    for folder in ["", "a/", "../a"] { expect try_to_register(windows(), [folder]).status() == 400 }
+    body =
+      json.object().put("label", "Laptop").put("limits", windows()).put("folders", ["/"]).finish()
+    expect owner().post("/machines", body.replace("<>", "7")).status() == 400
+    expect owner().post("/machines", body).status() == 201
+  })
+}
+
+test "a machine can't use the owner's routes" {
+  with_server(() => {
+    laptop = register(windows())
+    for (method, path) in [
+      ("GET", "/files"),
+      ("GET", "/file?path=a"),
+      ("PUT", "/file?path=a"),
+      ("DELETE", "/file?path=a"),
+      ("GET", "/machines"),
+      ("POST", "/machines"),
+      ("PUT", "/machines/{laptop.id}/folders"),
+      ("POST", "/machines/{laptop.id}/token"),
+    ] {
+      expect laptop.client.call(method, path, "").status() == 403
+      expect anonymous().call(method, path, "").status() == 401
+    }
+  })
+}
+
+test "a new token ends the old one" {
+  with_server(() => {
+    lost = register(windows())
+    laptop = registered_by(owner().post("/machines/{lost.id}/token", ""))
+    expect lost.client.get("/machines").status() == 401
+    expect laptop.client.get("/machines").status() == 403
   })
 }

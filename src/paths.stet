@@ -18,6 +18,10 @@ pub fn parent(path: Str) -> Str {
 
 pub fn last_name(path: Str) -> Str { path.cut_last('/').1 else path }
 
+pub fn is_inside(path: Str, folder: Str) -> Bool {
+  path.get(folder.size) == '/' and path.starts_with(folder)
+}
+
 // Returns the folders that contain `path`, from the innermost out, and without the top.
 pub fn ancestors(path: Str) -> List<Str> {
   var found = List<Str>(), folder = parent(path)

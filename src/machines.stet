@@ -1,0 +1,75 @@
+// The owner's routes for machines.
+import codec
+import error
+import json { Json }
+import server/auth
+import server/http { Request, Response }
+import server/verbs { Verbs }
+import ./access { Owner }
+import ./limits { Dialect, Limits }
+import ./reach { Folders }
+import ./state { Label, Machine, database }
+
+const max_machines = 100
+
+pub fn add_routes(edit router: http.Router<Text>) {
+  router.read("GET /machines", list)
+  router.write("POST /machines", register)
+  router.write("PUT /machines/:id/folders", set_folders)
+  router.write("POST /machines/:id/token", replace_token)
+}
+
+data MachineView is Json { id: Text, label: Text, limits: Limits, folders: Folders }
+
+fn view(id: Str, machine: Machine) -> MachineView {
+  MachineView { id, label: machine.label, limits: machine.dialect.limits, folders: machine.folders }
+}
+
+data Listing is Json { machines: List<MachineView> }
+
+fn list(_: Owner, request: Request) -> Listing {
+  database.read(request, state => Listing {
+    machines: state.machines.all().to_list().map(((id, machine)) => view(id, machine)),
+  })
+}
+
+data NewMachine is Json { label: Label, limits: Limits, folders: Folders }
+
+fn register(owner: Owner, request: Request, new: NewMachine) -> Response {
+  token = auth.new_token()
+  machine = Machine {
+    label: new.label,
+    dialect: Dialect(new.limits),
+    folders: new.folders,
+    token_hash: codec.hex(token.hash),
+  }
+
+  database.write(request, owner, (state, tx) => {
+    if state.machines.size() >= max_machines {
+      fail error.new(403, "There are too many machines.", code: "over_quota")
+    }
+
+    id = tx.new_id()
+    state.machines.insert(id, machine)
+    http.json_of(201, view(id, machine)).with_token("token", token)
+  })
+}
+
+data NewFolders is Json { folders: Folders }
+
+fn set_folders(owner: Owner, request: Request, id: Str, new: NewFolders) -> Response {
+  database.write(request, owner, (state, _) => {
+    machine = Machine { ..error.found(state.machines.get(id)), folders: new.folders }
+    state.machines.put(id, machine)
+    http.json_of(200, view(id, machine))
+  })
+}
+
+fn replace_token(owner: Owner, request: Request, id: Str) -> Response {
+  token = auth.new_token()
+  database.write(request, owner, (state, _) => {
+    machine = Machine { ..error.found(state.machines.get(id)), token_hash: codec.hex(token.hash) }
+    state.machines.put(id, machine)
+    http.json_of(200, view(id, machine)).with_token("token", token)
+  })
+}
