@@ -1,0 +1,80 @@
+// Spells one original name in ways that a machine allows.
+import unicode
+import ./limits { Dialect, Limits }
+
+const max_extension_bytes = 10
+
+// A name whose forbidden characters have been replaced. The extension is "", or starts with its
+// dot.
+pub type Spelling { stem: Text, extension: Text }
+
+pub fn Spelling.new(dialect: Dialect, original: Str) -> Spelling {
+  name = cleaned(dialect, original)
+  if name.cut_last('.') is (stem, some(ending)) and stem != "" and is_extension(ending) {
+    Spelling { stem, extension: ".{ending}" }
+  } else {
+    Spelling { stem: name, extension: "" }
+  }
+}
+
+fn is_extension(ending: Str) -> Bool {
+  1 <= ending.size <= max_extension_bytes and not ending.has(' ')
+}
+
+fn cleaned(dialect: Dialect, original: Str) -> Text {
+  limits = dialect.limits
+  filler = "_-".chars.first_where(character => not limits.forbids_last(character)) else '0'
+  var name = ""
+  for character in original.chars {
+    name.push_char(if limits.forbids(character) { filler } else { character })
+  }
+
+  if name.pop() is some(last) {
+    name.push_char(if limits.forbids_last(last) { filler } else { last })
+  }
+
+  if dialect.reserves(name) { "{filler}{name}" } else { name }
+}
+
+// Returns a legal name no longer than `room`, such as "report.txt" for number 1 and "report~2.txt"
+// for number 2. As the room shrinks, that becomes "r~2.txt", "2.txt", "re~2" and at last "2".
+pub fn Spelling.numbered(self, dialect: Dialect, number: Int, room: Size) -> Text? {
+  claim if result is some(name) { dialect.allows(name) and dialect.limits.length(name) <= room }
+
+  limits = dialect.limits
+  tag = if number == 1 { "" } else { "{separator(limits)}{number}" }
+  for extension in [@extension[..], ""] {
+    stem = shortened(limits, @stem, room - tag.size - limits.length(extension))
+    if stem != "" and fitting(dialect, "{stem}{tag}{extension}", room) is some(name) { return name }
+    if fitting(dialect, "{number}{extension}", room) is some(name) { return name }
+  }
+
+  none
+}
+
+fn separator(limits: Limits) -> Text {
+  if "~_-".chars.first_where(character => not limits.forbids(character)) is some(found) {
+    "{found}"
+  } else {
+    ""
+  }
+}
+
+fn fitting(dialect: Dialect, take name: Text, room: Size) -> Text? {
+  if dialect.limits.length(name) <= room and dialect.allows(name) { name } else { none }
+}
+
+// Never cuts an accent from its letter, or an emoji in two.
+fn shortened(limits: Limits, stem: Str, room: Int) -> Str {
+  if limits.length(stem) <= room { return stem }
+  var end = 0, length = 0
+  for grapheme in unicode.graphemes(stem) {
+    length += limits.length(grapheme)
+    if length > room { break }
+    end += grapheme.size
+  }
+
+  stem[..end].trim_end_chars(dots_and_spaces)
+}
+
+const dots_and_spaces = ascii_set(". ")

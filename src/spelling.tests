@@ -1,0 +1,40 @@
+import ./samples { linux, windows }
+
+fn spelled(limits: Limits, original: Str, number: Int = 1, room: Size = 255) -> Text? {
+  dialect = Dialect(limits)
+  Spelling(dialect, original).numbered(dialect, number, room)
+}
+
+test "a legal name is left as it is" (name: Text) {
+  if Dialect(windows()).allows(name) { expect spelled(windows(), name) == name }
+}
+
+test "what a machine forbids is replaced" {
+  expect spelled(windows(), "Q1: plan?.txt") == "Q1_ plan_.txt"
+  expect spelled(windows(), "etc..") == "etc._"
+  expect spelled(windows(), "con.tar.gz") == "_con.tar.gz"
+  expect spelled(linux(), "a:b\n") == "a:b_"
+}
+
+test "the stem gives way before the extension, and the number never does" {
+  (room, name) = each((12, "report~2.txt"), (7, "r~2.txt"), (5, "2.txt"), (4, "re~2"), (1, "2"))
+  expect spelled(windows(), "report.txt", 2, room) == name
+  expect spelled(windows(), "report.txt", 10, room: 1) is none
+}
+
+test "shortening doesn't make a name illegal" {
+  expect spelled(windows(), "console.txt", room: 7) == "1.txt"
+  expect spelled(windows(), "annual report", room: 7) == "annual"
+  expect spelled(linux(), "...", room: 2) == "1"
+}
+
+test "shortening keeps characters whole" {
+  expect spelled(linux(), "cafe\u{301}s", room: 5) == "caf"
+  expect spelled(windows(), "😀😀😀", room: 5) == "😀😀"
+}
+
+test "a machine may rule out the usual replacements" {
+  expect spelled(Limits { ..linux(), forbidden_characters: ":_~" }, "a:b", 2) == "a-b-2"
+  expect spelled(Limits { ..linux(), forbidden_characters: ":_~-" }, "a:b", 2) == "a0b2"
+  expect spelled(Limits { ..linux(), reserved_names: ["con", "_con"] }, "con.tar.gz") == "1.gz"
+}
