@@ -32,3 +32,7 @@ pub fn ancestors(path: Str) -> List<Str> {
 
   found
 }
+
+pub fn join(folder: Str, name: Str) -> Text {
+  if folder == "" { copy name } else { "{folder}/{name}" }
+}

@@ -15,8 +15,15 @@ pub fn Siblings.new(dialect: Dialect, names: [Text]) -> Siblings {
   Siblings { keys: Set.of(names.map(name => dialect.limits.key(name))) }
 }
 
+// Adds a name as it is, unless it's illegal, too long or taken.
+pub fn Siblings.keep(edit self, dialect: Dialect, name: Str, room: Int) -> Bool {
+  dialect.limits.length(name) <= room
+    and dialect.allows(name)
+    and @keys.add(dialect.limits.key(name))
+}
+
 // Adds a name that's no longer than `room`. Returns none once the numbers that fit are used up.
-pub fn Siblings.add(edit self, dialect: Dialect, spelling: Spelling, room: Size) -> Text? {
+pub fn Siblings.add(edit self, dialect: Dialect, spelling: Spelling, room: Int) -> Text? {
   for number in 1..first_shared_number {
     name = spelling.numbered(dialect, number, room) else continue
     if @keys.add(dialect.limits.key(name)) { return name }

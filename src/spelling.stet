@@ -17,6 +17,8 @@ pub fn Spelling.new(dialect: Dialect, original: Str) -> Spelling {
   }
 }
 
+pub fn Spelling.text(self) -> Text { @stem + @extension }
+
 fn is_extension(ending: Str) -> Bool {
   1 <= ending.size <= max_extension_bytes and not ending.has(' ')
 }
@@ -38,7 +40,7 @@ fn cleaned(dialect: Dialect, original: Str) -> Text {
 
 // Returns a legal name no longer than `room`, such as "report.txt" for number 1 and "report~2.txt"
 // for number 2. As the room shrinks, that becomes "r~2.txt", "2.txt", "re~2" and at last "2".
-pub fn Spelling.numbered(self, dialect: Dialect, number: Int, room: Size) -> Text? {
+pub fn Spelling.numbered(self, dialect: Dialect, number: Int, room: Int) -> Text? {
   claim if result is some(name) { dialect.allows(name) and dialect.limits.length(name) <= room }
 
   limits = dialect.limits
@@ -60,7 +62,7 @@ fn separator(limits: Limits) -> Text {
   }
 }
 
-fn fitting(dialect: Dialect, take name: Text, room: Size) -> Text? {
+fn fitting(dialect: Dialect, take name: Text, room: Int) -> Text? {
   if dialect.limits.length(name) <= room and dialect.allows(name) { name } else { none }
 }
 

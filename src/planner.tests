@@ -1,0 +1,63 @@
+import ./limits { Limits }
+import ./samples { linux, mac, windows }
+
+// Plans for these files, adds the new names to `issued`, and returns each one's path or obstacle.
+fn add(limits: Limits, edit issued: List<Name>, files: [Str]) -> List<Text> {
+  made = plan(Dialect(limits), issued, files.map(path => Entry { path, kind: :file }))
+  issued.extend(made.new_names)
+  made.outcomes.map(outcome => match outcome {
+    :named(local) => copy local
+    :impossible(obstacle) => "({obstacle.name})"
+  })
+}
+
+fn first_plan(limits: Limits, files: [Str]) -> List<Text> {
+  var issued = List<Name>()
+  add(limits, edit issued, files)
+}
+
+test "names are separated only on a machine that would confuse them" {
+  files = ["Doc/a", "doc/a", "é", "e\u{301}"]
+  expect first_plan(linux(), files) == ["Doc/a", "doc/a", "é", "e\u{301}"]
+  expect first_plan(windows(), files) == ["Doc/a", "doc~2/a", "é", "e\u{301}"]
+  expect first_plan(mac(), files) == ["Doc/a", "doc~2/a", "é", "e\u{301}~2"]
+}
+
+test "a file and a folder can collide" {
+  expect first_plan(windows(), ["BUILD", "build/a"]) == ["BUILD", "build~2/a"]
+}
+
+test "a name that's already legal wins over an altered one" {
+  expect first_plan(windows(), ["a:b", "a_b"]) == ["a_b~2", "a_b"]
+  expect first_plan(windows(), ["A", "a", "a~2"]) == ["A", "a~3", "a~2"]
+}
+
+test "a folder is shortened for the deepest file in it, and has one name for all of them" {
+  files = ["Client Engagements/a.txt", "Client Engagements/Quarterly Reports/summary.txt"]
+  expect first_plan(windows(48), files) == ["Client Engagements/a.txt", "{files[1]}"]
+  expect first_plan(windows(47), files)
+    == ["Client Enga/a.txt", "Client Enga/Quarterly R/summary.txt"]
+}
+
+test "a file that's too deep is reported, and doesn't shorten anything" {
+  expect first_plan(windows(8), ["folder/a", "folder/b/c/d/e"]) == ["folder/a", "(too_deep)"]
+}
+
+test "a later file makes do with the room that issued folders leave" {
+  var issued = List<Name>()
+  expect add(windows(14), edit issued, ["reports/a"]) == ["reports/a"]
+  expect add(windows(14), edit issued, [
+    "reports/A", "reports/a", "reports/summary.txt", "reports/1/2/3/4",
+  ]) == ["reports/A~2", "reports/a", "reports/su.txt", "(no_room)"]
+}
+
+test "a file is reported when its folder runs out of names" {
+  files = List.filled_by(10, index => "file{index}")
+  expect first_plan(windows(1), files.map(path => path[..]))
+    == ["f", "2", "3", "4", "5", "6", "7", "8", "9", "(no_free_name)"]
+}
+
+test "a limit may be as large as a number can be" {
+  limits = Limits { ..windows(Int.max_value()), max_name_length: Int.max_value() }
+  expect first_plan(limits, ["a/b", "a/B"]) == ["a/b", "a/B~2"]
+}
