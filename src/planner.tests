@@ -61,3 +61,86 @@ test "a limit may be as large as a number can be" {
   limits = Limits { ..windows(Int.max_value()), max_name_length: Int.max_value() }
   expect first_plan(limits, ["a/b", "a/B"]) == ["a/b", "a/B~2"]
 }
+
+// ## Generated trees
+// These judge a plan with a model of a machine, which calls none of the code in limits.stet.
+
+// Few enough that they often meet, and chosen to collide before and after they're altered.
+const awkward_names: List<Text> = (
+  "a|A|a~2|A~2|1|2|_|:|?|a.|a |a_|con|CON.txt|_con|console|a.txt|A.TXT|é|É|...|"
+    + "a long name|a long name too|A LONG NAME.txt"
+).split('|').map(name => copy name)
+
+type NameIndex = Int where 0 <= it < 24
+type DrawnPath = List<NameIndex> where 1 <= it.size <= 5
+type SmallLength = Int where 1 <= it <= 40
+
+data Model { ignores_case: Bool, counts_bytes: Bool, max_name: SmallLength, max_path: SmallLength }
+
+fn Model.limits(self) -> Limits {
+  Limits {
+    ..windows(@max_path),
+    ignores_case: @ignores_case,
+    max_name_length: @max_name,
+    length_unit: if @counts_bytes { :bytes } else { :characters },
+  }
+}
+
+fn Model.sees(self, path: Str) -> Text {
+  if @ignores_case { path.lower_ascii().replace("É", "é") } else { copy path }
+}
+
+fn Model.measures(self, text: Str) -> Int {
+  if @counts_bytes { text.size } else { text.char_list().size }
+}
+
+fn Model.accepts(self, path: Str) -> Bool {
+  for name in path.split('/') {
+    if not (1 <= @measures(name) <= @max_name) or name.has(':') or name.has('?') { return false }
+    if name.ends_with(".") or name.ends_with(" ") { return false }
+    if @sees(name.cut('.').0.trim_end()) == @sees("CON") { return false }
+  }
+
+  @measures(path) <= @max_path
+}
+
+fn path_of(drawn: DrawnPath) -> Text { drawn.map(index => awkward_names[index][..]).join("/") }
+
+test "as a tree grows, its names stay legal, distinct and unchanged" (
+  model: Model,
+  rounds: List<List<DrawnPath>>,
+) {
+  var issued = List<Name>(), files = List<Text>(), promised = Map<Text, Text>()
+  for round in rounds {
+    for drawn in round { files.push_unique(path_of(drawn)) }
+    for index, local in add(model.limits(), edit issued, files.map(path => path[..])) {
+      if promised.get(files[index]) is some(earlier) { expect local == earlier }
+      if not local.starts_with("(") { promised[files[index]] = local }
+      expect (local == "(too_deep)") == (2 * files[index].count("/") + 1 > model.max_path)
+    }
+  }
+
+  var seen = Set<Text>(), folders = Set<(Text, Text)>()
+  folders.add(("", ""))
+  for name in issued {
+    expect model.accepts(name.local)
+    expect seen.add(model.sees(name.local))
+    expect folders.has((copy paths.parent(name.entry.path), copy paths.parent(name.local)))
+    match name.entry.kind {
+      :folder => expect folders.add((name.entry.path, name.local))
+      :file => expect promised.swap_remove(name.entry.path) == name.local
+    }
+  }
+
+  expect promised.is_empty()
+}
+
+test "a lone file gets a name if any could fit, and keeps its own if that's legal" (
+  model: Model,
+  drawn: DrawnPath,
+) {
+  path = path_of(drawn)
+  local = first_plan(model.limits(), [path])[0]
+  expect local.starts_with("(") == (2 * drawn.size - 1 > model.max_path)
+  expect (local == path) == model.accepts(path)
+}
