@@ -85,3 +85,8 @@ pub fn Dialect.allows(self, name: Str) -> Bool {
     and not (name.chars.last() is some(last) and @limits.forbids_last(last))
     and not @reserves(name)
 }
+
+// Whether a path is legal, given that its folder's is.
+pub fn Dialect.allows_in_folder(self, path: Str) -> Bool {
+  @limits.length(path) <= @limits.max_path_length and @allows(paths.last_name(path))
+}

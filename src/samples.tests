@@ -1,5 +1,6 @@
-// The limits of some real machines, for tests to share.
+// The limits of some real machines, and other values that tests share.
 import ./limits { Limits }
+import ./planner { Entry, Name }
 
 pub fn linux() -> Limits {
   Limits {
@@ -25,4 +26,12 @@ pub fn windows(max_path_length: limits.Length = 259) -> Limits {
     forbidden_last_characters: ". ",
     reserved_names: ["CON", "PRN", "AUX", "NUL", "COM1", "COM¹", "LPT1"],
   }
+}
+
+pub fn file_name(path: Str, local: Str) -> Name {
+  Name { entry: Entry { path, kind: :file }, local }
+}
+
+pub fn folder_name(path: Str, local: Str) -> Name {
+  Name { entry: Entry { path, kind: :folder }, local }
 }

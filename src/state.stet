@@ -3,7 +3,9 @@ import error
 import server/attachments
 import server/saved_state { Tx }
 import server/store
-import ./limits { Dialect }
+import ./limits { Dialect, Limits }
+import ./paths
+import ./planner { Name }
 import ./reach
 
 pub type Node = folder | file(attachments.File)
@@ -17,10 +19,24 @@ pub MachineIndexes is store.Indexes<Text, Machine> {
   fn add_keys(edit self, _id: Text, machine: Machine) { @token_hash.add_unique(machine.token_hash) }
 }
 
+// A machine's id, and the `Limits.key` of a local path. Names that the machine would treat as equal
+// have the same key, so the table can't hold two of them.
+pub type NameKey = (Text, Text)
+
+pub data NameIndexes { entry: store.Index<(Text, Text, Text)> }
+
+pub NameIndexes is store.Indexes<NameKey, Name> {
+  fn add_keys(edit self, key: NameKey, name: Name) {
+    @entry.add_unique((key.0, name.entry.path, name.entry.kind.name))
+  }
+}
+
 pub type State {
   // The original tree, by path. A folder is here for as long as it holds a file.
   pub tree: store.Table<Text, Node> = store.Table(),
   pub machines: store.Table<Text, Machine, store.InMemory, MachineIndexes> = store.Table(),
+  // A name outlives its file, since the machine may still have a copy to upload.
+  pub names: store.Table<NameKey, Name, store.InMemory, NameIndexes> = store.Table(),
 }
 
 pub State is store.Tables
@@ -37,7 +53,7 @@ pub State is saved_state.Stored {
   }
 
   fn rules(before: State, after: State, edit tx: Tx) {
-    State { tree: _, machines } = after
+    State { tree: _, machines, names } = after
 
     same_limits = machines.all_changes(before.machines, (_, was, now) => match (was, now) {
       (some(earlier), some(later)) => earlier.dialect == later.dialect
@@ -46,5 +62,33 @@ pub State is saved_state.Stored {
 
     kept_limits = tx.keeps_rule("a machine's limits never change", same_limits)
     proved require kept_limits
+
+    kept_stable =
+      tx.keeps_rule("an issued name never changes", names.all_old_rows(before.names, _ => false))
+    proved require kept_stable
+
+    are_sound = names.all_changes(before.names, (key, _, now) => {
+      if now is some(name) { after.is_sound(key, name) } else { true }
+    })
+
+    kept_sound = tx.keeps_rule("a name is legal, distinct and in its folder", are_sound)
+    proved require kept_sound
   }
+}
+
+fn State.is_sound(self, key: NameKey, name: Name) -> Bool {
+  machine = @machines.get(key.0) else return false
+  machine.dialect.allows_in_folder(name.local)
+    and key.1 == machine.dialect.limits.key(name.local)
+    and @is_in_issued_folder(key.0, machine.dialect.limits, name)
+}
+
+// Whether the local path's folder is exactly the name that was issued for the original's folder.
+pub fn State.is_in_issued_folder(self, machine_id: Str, limits: Limits, name: Name) -> Bool {
+  if not name.local.has('/') { return not name.entry.path.has('/') }
+  local_folder = paths.parent(name.local)
+  folder = @names.get((machine_id, limits.key(local_folder))) else return false
+  folder.local == local_folder
+    and folder.entry.kind is :folder
+    and folder.entry.path == paths.parent(name.entry.path)
 }

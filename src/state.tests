@@ -1,7 +1,7 @@
 // These tests break each rule in `State.rules` on purpose. The routes never do, so nothing else
 // would notice if one were weakened.
 import ./limits { Limits }
-import ./samples { linux, windows }
+import ./samples { file_name, folder_name, linux, windows }
 
 fn machine_with(limits: Limits) -> Machine {
   Machine { label: "Laptop", dialect: Dialect(limits), folders: ["work"], token_hash: "hash" }
@@ -10,6 +10,8 @@ fn machine_with(limits: Limits) -> Machine {
 fn sample_state() -> State {
   var sample = State {}
   sample.machines.insert("laptop", machine_with(windows(12)))
+  sample.names.insert(("laptop", "w"), folder_name("work", "w"))
+  sample.names.insert(("laptop", "w/a"), file_name("work/a", "w/a"))
   sample
 }
 
@@ -25,4 +27,30 @@ test "a machine's limits never change" {
   expect not is_allowed("owner", state => state.machines.put("laptop", machine_with(linux())))
   moved = Machine { ..machine_with(windows(12)), folders: [] }
   expect is_allowed("owner", state => state.machines.put("laptop", moved))
+}
+
+fn may_save(key: Str, name: Name) -> Bool {
+  is_allowed("laptop", state => state.names.put(("laptop", key), name))
+}
+
+test "an issued name never changes" {
+  expect not may_save("w/a", file_name("work/b", "w/a"))
+  expect not may_save("w/a", file_name("work/a", "w/A"))
+  expect not is_allowed("owner", state => state.names.remove(("laptop", "w/a")))
+}
+
+test "a new name meets its machine's limits" {
+  expect may_save("w/just right", file_name("work/b", "w/Just right"))
+  local = each("w/is too long", "w/con", "w/b?")
+  expect not may_save(local, file_name("work/b", local))
+}
+
+test "a name can't be saved beside one that's equal to it" {
+  expect not may_save("w/A", file_name("work/b", "w/A"))
+}
+
+test "a name is inside its folder's name" {
+  (path, local) =
+    each(("work/b", "b"), ("b", "w/b"), ("play/b", "w/b"), ("work/b", "W/b"), ("work/a/b", "w/a/b"))
+  expect not may_save(local.lower_ascii(), file_name(path, local))
 }
