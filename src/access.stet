@@ -1,10 +1,11 @@
 // Says who is calling.
 import codec
+import error
 import keys { Keys }
 import settings
 import server/auth
 import server/http
-import ./state { database }
+import ./state { Machine, State, database }
 
 pub const owner_role = 1
 const machine_role = 0
@@ -32,4 +33,10 @@ pub fn sign_in(owner_key: keys.Key, request: http.SignInRequest) -> auth.SignIn<
       database.state().machines.find(it => it.token_hash, codec.hex(hash)) else return :unknown
     :found(id, machine_role)
   })
+}
+
+// The machine that's calling. The owner isn't one, and has no local names.
+pub fn machine(state: State, caller_id: Str) -> Machine {
+  state.machines.get(caller_id)
+    else fail error.new(403, "Use a machine's token.", code: "not_a_machine")
 }

@@ -10,6 +10,7 @@ import server/http
 import server/saved_state
 import ./access
 import ./machines
+import ./manifest
 import ./originals
 import ./state { database }
 
@@ -21,6 +22,7 @@ const store_options: saved_state.Options = saved_state.Options {
 fn add_routes(edit router: http.Router<Text>) {
   originals.add_routes(edit router)
   machines.add_routes(edit router)
+  manifest.add_routes(edit router)
   router.health("/healthz", () => true)
 }
 

@@ -1,8 +1,8 @@
 // These tests run the real server on a simulated network, disk and clock.
 import json
-import server/scenarios { Reply, TestClient, anonymous, as_user }
+import server/scenarios { Reply, TestClient, anonymous, as_user, power_loss, start }
 import ./limits { Limits }
-import ./samples { windows }
+import ./samples { linux, windows }
 
 with scenarios
 
@@ -154,5 +154,74 @@ test "a new token ends the old one" {
     laptop = registered_by(owner().post("/machines/{lost.id}/token", ""))
     expect lost.client.get("/machines").status() == 401
     expect laptop.client.get("/machines").status() == 403
+  })
+}
+
+// ## Manifests
+
+fn Registered.manifest(self) -> Reply { @client.post("/manifest", "") }
+
+// Returns each file in a manifest as "original => local".
+fn lines_of(manifest: Reply) -> List<Text> {
+  List.filled_by(manifest.int_at("files.size"), index => {
+    "{manifest.text_at("files.{index}.original")} => {manifest.text_at("files.{index}.local")}"
+  })
+}
+
+// Each file holds its own path.
+fn store_all(files: [Str]) {
+  for path in files { expect store(path, path).status() == 201 }
+}
+
+test "each machine gets names that suit it" {
+  with_server(() => {
+    store_all(["A", "a", "q:/con"])
+    expect lines_of(register(linux()).manifest()) == ["A => A", "a => a", "q:/con => q:/con"]
+    expect lines_of(register(windows()).manifest()) == ["A => A", "a => a~2", "q:/con => q_/_con"]
+    expect owner().post("/manifest", "").status() == 403
+  })
+}
+
+test "a manifest accounts for all that the token reaches, and nothing else" {
+  with_server(() => {
+    store_all(["w:/a", "w:/b/c/d", "w:x/secret", "secret"])
+    manifest = register(windows(6), ["w:", "w:", "new?", "e/f/g"]).manifest()
+    expect lines_of(manifest) == ["w:/a => w_/a"] and not manifest.contains("secret")
+    expect manifest.int_at("files.0.size") == 4
+    expect manifest.json_at("folders")
+      == `[{"original":"w:","local":"w_"},{"original":"new?","local":"new_"}]`
+    expect manifest.int_at("impossible.size") == 2
+    expect manifest.json_at("impossible.0")
+      == `{"original":"w:/b/c/d","kind":"file","reason":"too_deep"}`
+    expect manifest.json_at("impossible.1")
+      == `{"original":"e/f/g","kind":"folder","reason":"too_deep"}`
+  })
+}
+
+test "a name outlasts new files, a power loss and its own file" {
+  with_server(() => {
+    laptop = register(windows())
+    store_all(["a:b"])
+    expect lines_of(laptop.manifest()) == ["a:b => a_b"]
+    power_loss()
+    start([])
+    store_all(["a_b"])
+    expect lines_of(laptop.manifest()) == ["a:b => a_b", "a_b => a_b~2"]
+
+    expect owner().delete("/file?path=a:b").status() == 204
+    store_all(["a:b/c"])
+    expect lines_of(laptop.manifest()) == ["a:b/c => a_b~3/c", "a_b => a_b~2"]
+  })
+}
+
+test "whatever fails, the names that were sent stay" {
+  with_server(() => {
+    laptop = register(windows())
+    store_all(["d/a"])
+    first = simulate(() => laptop.manifest())
+    store_all(["D/A"])
+    later = lines_of(laptop.manifest())
+    expect later.size == 2
+    if first.end is :status(200) { expect later == ["D/A => D~2/A", "d/a => d/a"] }
   })
 }
