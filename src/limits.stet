@@ -46,6 +46,15 @@ pub fn Limits.key(self, text: Str) -> Text {
   if @ignores_case { @normalized(unicode.fold_full(unicode.upper(normal))) } else { normal }
 }
 
+// Whether the two differ only in ways that every file system with these limits ignores.
+pub fn Limits.surely_equal(self, a: Str, b: Str) -> Bool {
+  (one, other) = (@normalized(a), @normalized(b))
+  if one == other { return true }
+  @ignores_case
+    and unicode.lower_simple(one) == unicode.lower_simple(other)
+    and unicode.upper(one) == unicode.upper(other)
+}
+
 fn Limits.normalized(self, text: Str) -> Text {
   if @ignores_normalization { unicode.nfd(text) } else { copy text }
 }

@@ -46,3 +46,10 @@ test "a name is measured in the machine's own unit" {
   expect Dialect(Limits { ..linux(), length_unit, max_name_length: length }).allows("aé😀")
   expect not Dialect(Limits { ..linux(), length_unit, max_name_length: length - 1 }).allows("aé😀")
 }
+
+test "only plain differences of case and normalization are sure" {
+  expect windows().surely_equal("Dir/É.txt", "DIR/é.TXT") and mac().surely_equal("É", "e\u{301}")
+  expect not linux().surely_equal("a", "A")
+  (a, b) = each(("straße", "strasse"), ("\u{212a}", "k"), ("ı", "i"), ("é", "e\u{301}"))
+  expect not windows().surely_equal(a, b)
+}

@@ -9,6 +9,7 @@ import server/config
 import server/http
 import server/saved_state
 import ./access
+import ./locals
 import ./machines
 import ./manifest
 import ./originals
@@ -23,6 +24,7 @@ fn add_routes(edit router: http.Router<Text>) {
   originals.add_routes(edit router)
   machines.add_routes(edit router)
   manifest.add_routes(edit router)
+  locals.add_routes(edit router)
   router.health("/healthz", () => true)
 }
 

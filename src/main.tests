@@ -2,7 +2,7 @@
 import json
 import server/scenarios { Reply, TestClient, anonymous, as_user, power_loss, start }
 import ./limits { Limits }
-import ./samples { linux, windows }
+import ./samples { linux, mac, windows }
 
 with scenarios
 
@@ -223,5 +223,116 @@ test "whatever fails, the names that were sent stay" {
     later = lines_of(laptop.manifest())
     expect later.size == 2
     if first.end is :status(200) { expect later == ["D/A => D~2/A", "d/a => d/a"] }
+  })
+}
+
+// ## Local names
+
+fn Registered.download(self, local: Str) -> Reply {
+  @client.get("/local?path={local.percent_encode()}")
+}
+
+fn Registered.upload(self, local: Str, contents: Str = "uploaded") -> Reply {
+  @client.put("/local?path={local.percent_encode()}", contents, :text)
+}
+
+test "files travel to a machine and come back to their own originals" {
+  with_server(() => {
+    files = ["Client: A/PLAN.txt", "Client: A/aux", "Client: A/plan.txt", "Client? A/plan.txt"]
+    store_all(files)
+    laptop = register(each(linux(), windows(), windows(12), windows(3)))
+    manifest = laptop.manifest()
+    for index, path in files {
+      local = manifest.text_at("files.{index}.local")
+      expect laptop.download(local).body == path
+      receipt = laptop.upload(local, "edited {path}")
+      expect receipt.status() == 200 and receipt.text_at("original") == path
+    }
+
+    for path in files { expect fetch(path).body == "edited {path}" }
+    expect lines_of(laptop.manifest()) == lines_of(manifest)
+  })
+}
+
+test "a machine's new file joins the original folder, and keeps its local name" {
+  with_server(() => {
+    laptop = register(windows(), ["q:"])
+    expect laptop.manifest().text_at("folders.0.local") == "q_"
+    receipt = laptop.upload("Q_/new/a")
+    expect receipt.status() == 201 and fetch("q:/new/a").body == "uploaded"
+    store_all(["q:/NEW"])
+    expect lines_of(laptop.manifest()) == ["q:/NEW => q_/NEW~2", "q:/new/a => q_/new/a"]
+  })
+}
+
+test "another spelling leads to the same original, unless that would be a guess" {
+  with_server(() => {
+    store_all(["café", "straße"])
+    laptop = register(mac())
+    _ = laptop.manifest()
+    expect laptop.upload("CAFE\u{301}").text_at("original") == "café"
+    expect laptop.upload("strasse").text_at("error") == "ambiguous_name"
+    expect fetch("straße").body == "straße"
+  })
+}
+
+test "an upload never replaces an original that its name wasn't issued for" {
+  with_server(() => {
+    store_all(["a long name"])
+    laptop = register(windows(6))
+    _ = laptop.manifest()
+    store_all(["unseen"])
+    for path in ["a long name", "unseen"] {
+      expect laptop.upload(path).text_at("error") == "not_in_manifest" and fetch(path).body == path
+    }
+  })
+}
+
+test "a removed file's name still leads to it" {
+  with_server(() => {
+    store_all(["d:/a"])
+    laptop = register(windows())
+    _ = laptop.manifest()
+    expect owner().delete("/file?path=d:/a").status() == 204
+    store_all(["d_/a"])
+    expect laptop.download("d_/a").status() == 404
+    expect laptop.upload("d_/a").text_at("original") == "d:/a" and fetch("d_/a").body == "d_/a"
+  })
+}
+
+test "an upload that's refused leaves no file and no name behind" {
+  with_server(() => {
+    store_all(["d/a"])
+    laptop = register(windows(20))
+    _ = laptop.manifest()
+    for local in ["new/con", "new/a:b/c", "new/{"x".repeat(17)}", "new/{"x".repeat(8188)}"] {
+      expect laptop.upload(local).status() == 422
+    }
+
+    for local in ["D", "d/a/b"] {
+      expect laptop.upload(local).text_at("error") == "name_conflict"
+    }
+
+    expect laptop.upload("d/../b").status() == 400
+    expect laptop.download("ΐ".repeat(4096)).status() == 404
+    store_all(["NEW"])
+    expect lines_of(laptop.manifest()) == ["NEW => NEW", "d/a => d/a"]
+  })
+}
+
+test "a token reaches only the folders that it has now" {
+  with_server(() => {
+    store_all(["acme/a", "ACME/a", "rival/a"])
+    laptop = register(windows(), ["acme"])
+    _ = laptop.manifest()
+    expect laptop.download("ACME/a").body == "acme/a"
+    for local in ["rival/a", "rival/b", "acme2/a", "a"] {
+      expect laptop.download(local).status() == 404 and laptop.upload(local).status() == 403
+    }
+
+    laptop.grant([])
+    expect laptop.download("acme/a").status() == 404 and laptop.upload("acme/a").status() == 403
+    laptop.grant(["ACME", "acme"])
+    expect lines_of(laptop.manifest()) == ["ACME/a => ACME~2/a", "acme/a => acme/a"]
   })
 }

@@ -72,10 +72,7 @@ fn produce(caller: SignedIn<Text>, request: Request) -> http.Response {
   })
 
   for batch in new_names.chunks(names_per_change) {
-    database.change(caller, (state, tx) => {
-      dialect = access.machine(state, tx.user_id).dialect
-      for name in batch { names.issue(edit state, tx.user_id, dialect, name) }
-    })
+    database.change(caller, (state, tx) => names.issue_all(edit state, tx.user_id, batch))
   }
 
   http.json(200, body)

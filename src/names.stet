@@ -1,32 +1,80 @@
 // The names that have been issued to machines.
 import error
-import ./limits { Dialect }
-import ./planner { Name }
+import ./access
+import ./limits { Dialect, Limits }
+import ./paths { Local, Original }
+import ./planner { Entry, Kind, Name }
 import ./state { State }
 
 pub fn issued_to(state: State, machine_id: Str) -> List<Name> {
   state.names.all().under(machine_id).values()
 }
 
+pub fn issue_all(edit state: State, machine_id: Str, names: [Name]) {
+  dialect = access.machine(state, machine_id).dialect
+  for name in names { issue(edit state, machine_id, dialect, name) }
+}
+
 // Saves a name, unless it's already saved. Fails with 409 if the name is taken, or its entry has
 // another.
-pub fn issue(edit state: State, machine_id: Str, dialect: Dialect, name: Name) {
+fn issue(edit state: State, machine_id: Str, dialect: Dialect, name: Name) {
   if not dialect.allows_in_folder(name.local) {
     fail error.new(422, "The path breaks this machine's limits.", code: "illegal_name")
   }
 
   key = (copy machine_id, dialect.limits.key(name.local))
   if state.names.get(key) == name { return }
-  if state.names.has(key) or state.names.has_conflict(key, name) {
-    fail error.conflict(
-      "That conflicts with an issued name. Ask for a new manifest.",
-      code: "name_conflict",
-    )
-  }
+  if state.names.has(key) or state.names.has_conflict(key, name) { fail name_conflict() }
 
   if not state.is_in_issued_folder(machine_id, dialect.limits, name) {
     panic("a folder is named before what's in it")
   }
 
   state.names.insert(key, name)
+}
+
+// Finds the issued name that a local path spells. Fails with 409 if there's one that only some file
+// systems would take it for, since a guess could lead to the wrong original.
+pub fn find(state: State, machine_id: Str, limits: Limits, local: Str) -> Name? {
+  name = try state.names.get((machine_id, limits.key(local)))
+  if not limits.surely_equal(name.local, local) {
+    fail error.conflict("That's too like an issued name.", code: "ambiguous_name")
+  }
+
+  name
+}
+
+// Returns the original that an upload belongs in, and the names that have to be issued for it, from
+// the outermost in. Whatever the machine has made itself keeps its local name in the original tree.
+pub fn trace_back(
+  state: State,
+  machine_id: Str,
+  limits: Limits,
+  local: Local,
+) -> (Original, List<Name>) {
+  var at = Name { entry: Entry { path: "", kind: :folder }, local: "" }, new_names = List<Name>()
+  parts = local.split('/').list()
+  for index, part in parts {
+    kind: Kind = if index == parts.size - 1 { :file } else { :folder }
+    next = paths.join(at.local, part)
+    if find(state, machine_id, limits, next) is some(issued) {
+      if issued.entry.kind != kind { fail name_conflict() }
+      at = issued
+    } else {
+      path = Original.of(paths.join(at.entry.path, part)) else fail error.new(
+        422,
+        "The original's path would be too long.",
+        code: "original_too_long",
+      )
+
+      at = Name { entry: Entry { path, kind }, local: next }
+      new_names.push(at)
+    }
+  }
+
+  (at.entry.path, new_names)
+}
+
+fn name_conflict() -> error.Error {
+  error.conflict("That conflicts with an issued name.", code: "name_conflict")
 }

@@ -1,10 +1,12 @@
 // Paths are names joined by "/", with no slash at either end. The top of a tree is "".
 
-pub const max_bytes = 1024
-
 // A path in the original tree. Two are the same only if their bytes are.
 pub type Original = Text
-  where it.size <= max_bytes and is_path(it), "must be a relative path of up to 1024 bytes"
+  where it.size <= 1024 and is_path(it), "must be a relative path of up to 1024 bytes"
+
+// A path on a machine. Numbers and other spellings can make it longer than its original.
+pub type Local = Text
+  where it.size <= 8192 and is_path(it), "must be a relative path of up to 8192 bytes"
 
 pub fn is_name(name: Str) -> Bool {
   not (name is "" | "." | ".." or name.has('/') or name.has(0))

@@ -1,0 +1,99 @@
+// A machine's routes for files, which go by their local paths.
+import error
+import json { Json }
+import server/attachments { File }
+import server/http { Request, SignedIn }
+import server/rules
+import server/verbs { Verbs }
+import ./access
+import ./names
+import ./paths { Local, Original }
+import ./planner { Name }
+import ./reach
+import ./state { Machine, State, database }
+import ./tree
+
+pub fn add_routes(edit router: http.Router<Text>) {
+  router.stream("GET /local", download)
+  router.with(http.Options { max_body: tree.max_file_bytes, stream_body: true }, group => {
+    group.write_stream("PUT /local", upload)
+  })
+}
+
+data AtPath is http.Query { path: Local }
+
+fn download(caller: SignedIn<Text>, edit out: http.Stream, request: Request, at: AtPath) {
+  file = error.found(database.read(request, state => {
+    tree.file_at(state, source(state, caller.id, at.path))
+  }))
+
+  name = paths.last_name(at.path)
+  attachments.send(
+    request,
+    database.upload_folder(),
+    file,
+    "application/octet-stream",
+    name,
+    edit out,
+  )
+}
+
+// Returns the original that a download comes from.
+fn source(state: State, machine_id: Str, local: Local) -> Text {
+  claim if succeeds {
+    state.machines.row(machine_id) is some(caller)
+      and reach.covers(caller.folders, result)
+      and state.names.row((machine_id, caller.dialect.limits.key(local))) is some(issued)
+      and issued.entry.path == result
+  }
+
+  machine = access.machine(state, machine_id)
+  name = names.find(state, machine_id, machine.dialect.limits, local) else fail error.not_found()
+  if name.entry.kind is :folder or not reach.covers(machine.folders, name.entry.path) {
+    fail error.not_found()
+  }
+
+  name.entry.path
+}
+
+data Receipt is Json { original: Text, size: Int, sha256: Text }
+
+fn upload(caller: SignedIn<Text>, edit out: http.Stream, request: Request, at: AtPath) {
+  attachments.receive(
+    request,
+    rules.caller(caller),
+    database.upload_folder(),
+    tree.max_file_bytes,
+    edit out,
+    database,
+    (state, tx) => {
+      _ = destination(state, tx.user_id, at.path)  // so that most refusals come before the body
+      tx.user_id
+    },
+    (state, tx, file) => save(edit state, tx.user_id, at.path, file),
+  )
+}
+
+// Returns the original that an upload may be saved as, and the names that it needs.
+fn destination(state: State, machine_id: Str, local: Local) -> (Original, List<Name>) {
+  machine = access.machine(state, machine_id)
+  (original, new_names) = names.trace_back(state, machine_id, machine.dialect.limits, local)
+  if not reach.covers(machine.folders, original) {
+    fail error.new(403, "That's outside this machine's folders.", code: "out_of_reach")
+  }
+
+  // The machine has never been told of that original, so this can't be a new version of it.
+  if not new_names.is_empty() and state.tree.has(original) {
+    fail error.conflict("That path is in use. Ask for a new manifest.", code: "not_in_manifest")
+  }
+
+  (original, new_names)
+}
+
+fn save(edit state: State, machine_id: Str, local: Local, file: File) -> http.Response {
+  (original, new_names) = destination(state, machine_id, local)
+  names.issue_all(edit state, machine_id, new_names)
+  status: u16 = if state.tree.has(original) { 200 } else { 201 }
+  tree.put(edit state, original, file)
+  http.json_of(status, Receipt { original, size: file.blob.size, sha256: file.sha256 })
+}
