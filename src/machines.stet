@@ -4,19 +4,26 @@ import error
 import json { Json }
 import server/auth
 import server/http { Request, Response }
+import server/jobs
+import server/saved_state { Tx }
 import server/verbs { Verbs }
 import ./access { Owner }
 import ./limits { Dialect, Limits }
 import ./reach { Folders }
-import ./state { Label, Machine, database }
+import ./state { Label, Machine, Retired, State, database }
 
 const max_machines = 100
+const names_per_sweep = 1000
 
 pub fn add_routes(edit router: http.Router<Text>) {
   router.read("GET /machines", list)
   router.write("POST /machines", register)
   router.write("PUT /machines/:id/folders", set_folders)
   router.write("POST /machines/:id/token", replace_token)
+  router.write("DELETE /machines/:id", retire)
+  router.background(
+    () => jobs.when_due(database, state => state.retired.times(it => it.sweep), sweep)
+  )
 }
 
 data MachineView is Json { id: Text, label: Text, limits: Limits, folders: Folders }
@@ -72,4 +79,26 @@ fn replace_token(owner: Owner, request: Request, id: Str) -> Response {
     state.machines.put(id, machine)
     http.json_of(200, view(id, machine)).with_token("token", token)
   })
+}
+
+// The token stops working at once. The machine may have too many names to remove in one change, so
+// that's left to `sweep`.
+fn retire(owner: Owner, request: Request, id: Str) -> Response {
+  database.write(request, owner, (state, tx) => {
+    if not state.machines.has(id) { fail error.not_found() }
+    state.machines.remove(id)
+    state.retired.put(id, Retired { sweep_at: tx.now })
+    tx.allow_when_full()
+    http.empty(204)
+  })
+}
+
+fn sweep(edit state: State, edit _tx: Tx, id: Str) {
+  if state.machines.has(id) { panic("a retired machine's id isn't used again") }
+  _ = state.names.remove_range(:under(id), limit: names_per_sweep)
+  if state.names.count_under(id) == 0 {
+    state.retired.remove(id)
+  } else {
+    _ = state.retired.update(id, retired => { retired.sweep_at += 1ms })
+  }
 }

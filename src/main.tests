@@ -1,6 +1,6 @@
 // These tests run the real server on a simulated network, disk and clock.
 import json
-import server/scenarios { Reply, TestClient, anonymous, as_user, power_loss, start }
+import server/scenarios { Reply, TestClient, anonymous, as_user, power_loss, start, wait }
 import ./limits { Limits }
 import ./samples { linux, mac, windows }
 
@@ -141,6 +141,7 @@ test "a machine can't use the owner's routes" {
       ("POST", "/machines"),
       ("PUT", "/machines/{laptop.id}/folders"),
       ("POST", "/machines/{laptop.id}/token"),
+      ("DELETE", "/machines/{laptop.id}"),
     ] {
       expect laptop.client.call(method, path, "").status() == 403
       expect anonymous().call(method, path, "").status() == 401
@@ -334,5 +335,17 @@ test "a token reaches only the folders that it has now" {
     expect laptop.download("acme/a").status() == 404 and laptop.upload("acme/a").status() == 403
     laptop.grant(["ACME", "acme"])
     expect lines_of(laptop.manifest()) == ["ACME/a => ACME~2/a", "acme/a => acme/a"]
+  })
+}
+
+test "a retired machine loses its token, and its files stay" {
+  with_server(() => {
+    (laptop, desktop) = (register(windows()), register(windows()))
+    expect laptop.upload("a").status() == 201
+    expect lines_of(desktop.manifest()) == ["a => a"]
+    expect owner().delete("/machines/{laptop.id}").status() == 204
+    expect laptop.download("a").status() == 401
+    wait(1m)
+    expect desktop.download("a").body == "uploaded"
   })
 }

@@ -31,12 +31,21 @@ pub NameIndexes is store.Indexes<NameKey, Name> {
   }
 }
 
+// A machine that has been removed, and whose names haven't all been yet.
+pub data Retired { sweep_at: Moment }
+pub data RetiredIndexes { sweep: store.Due }
+
+pub RetiredIndexes is store.Indexes<Text, Retired> {
+  fn add_keys(edit self, _id: Text, retired: Retired) { @sweep.add(retired.sweep_at) }
+}
+
 pub type State {
   // The original tree, by path. A folder is here for as long as it holds a file.
   pub tree: store.Table<Text, Node> = store.Table(),
   pub machines: store.Table<Text, Machine, store.InMemory, MachineIndexes> = store.Table(),
   // A name outlives its file, since the machine may still have a copy to upload.
   pub names: store.Table<NameKey, Name, store.InMemory, NameIndexes> = store.Table(),
+  pub retired: store.Table<Text, Retired, store.InMemory, RetiredIndexes> = store.Table(),
 }
 
 pub State is store.Tables
@@ -53,7 +62,7 @@ pub State is saved_state.Stored {
   }
 
   fn rules(before: State, after: State, edit tx: Tx) {
-    State { tree: _, machines, names } = after
+    State { tree: _, machines, names, retired: _ } = after
 
     same_limits = machines.all_changes(before.machines, (_, was, now) => match (was, now) {
       (some(earlier), some(later)) => earlier.dialect == later.dialect
@@ -63,8 +72,9 @@ pub State is saved_state.Stored {
     kept_limits = tx.keeps_rule("a machine's limits never change", same_limits)
     proved require kept_limits
 
-    kept_stable =
-      tx.keeps_rule("an issued name never changes", names.all_old_rows(before.names, _ => false))
+    are_stable =
+      names.all_changes(before.names, (key, was, _) => was is none or not machines.has(key.0))
+    kept_stable = tx.keeps_rule("a name lasts as long as its machine", are_stable)
     proved require kept_stable
 
     are_sound = names.all_changes(before.names, (key, _, now) => {

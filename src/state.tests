@@ -39,6 +39,13 @@ test "an issued name never changes" {
   expect not is_allowed("owner", state => state.names.remove(("laptop", "w/a")))
 }
 
+test "a retired machine's names may be removed" {
+  expect is_allowed("owner", state => {
+    state.machines.remove("laptop")
+    state.names.remove(("laptop", "w/a"))
+  })
+}
+
 test "a new name meets its machine's limits" {
   expect may_save("w/just right", file_name("work/b", "w/Just right"))
   local = each("w/is too long", "w/con", "w/b?")
