@@ -5,10 +5,8 @@ import keys { Keys }
 import settings
 import server/auth
 import server/http
-import ./state { Machine, State, database }
-
-pub const owner_role = 1
-const machine_role = 0
+import server/saved_state { Tx }
+import ./state { Machine, State, database, machine_role, owner_role }
 
 pub type Owner = http.Staff<Text>
 
@@ -33,6 +31,11 @@ pub fn sign_in(owner_key: keys.Key, request: http.SignInRequest) -> auth.SignIn<
       database.state().machines.find(it => it.token_hash, codec.hex(hash)) else return :unknown
     :found(id, machine_role)
   })
+}
+
+// An `Owner` route has already checked this, but the store's rules go by the change's own role.
+pub fn confirm_owner(tx: Tx) {
+  if tx.role != owner_role { fail error.forbidden() }
 }
 
 // The machine that's calling. The owner isn't one, and has no local names.

@@ -88,10 +88,16 @@ pub fn Dialect.reserves(self, name: Str) -> Bool {
 
 // Whether one file or folder may have this name.
 pub fn Dialect.allows(self, name: Str) -> Bool {
+  // However lax the limits are, a name can't be a step out of its folder.
+  claim if result {
+    name != "" and name != "." and name != ".." and not name.has('/')
+  }
+
+  characters = name.char_list()
   paths.is_name(name)
     and @limits.length(name) <= @limits.max_name_length
-    and not name.chars.any(character => @limits.forbids(character))
-    and not (name.chars.last() is some(last) and @limits.forbids_last(last))
+    and not characters.any(character => @limits.forbids(character))
+    and not (characters.last() is some(last) and @limits.forbids_last(last))
     and not @reserves(name)
 }
 

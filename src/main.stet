@@ -13,7 +13,7 @@ import ./locals
 import ./machines
 import ./manifest
 import ./originals
-import ./state { database }
+import ./state { database, owner_role }
 
 // The owner and each machine have a quota of their own, which counts the files that they uploaded.
 const store_options: saved_state.Options = saved_state.Options {
@@ -33,7 +33,7 @@ fn main() {
   host = settings.host("HOST") else "127.0.0.1"
   port = settings.port("PORT") else 8080
   owner_key = access.load_owner_key()
-  http_config = http.Config { staff_role: access.owner_role }
+  http_config = http.Config { staff_role: owner_role }
 
   // Check the settings first, since opening the data may upgrade it, and that can't be undone.
   http_config.validate(host)

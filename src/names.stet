@@ -4,7 +4,7 @@ import ./access
 import ./limits { Dialect, Limits }
 import ./paths { Local, Original }
 import ./planner { Entry, Kind, Name }
-import ./state { State }
+import ./state { NameKey, State }
 
 pub fn issued_to(state: State, machine_id: Str) -> List<Name> {
   state.names.all().under(machine_id).values()
@@ -12,7 +12,20 @@ pub fn issued_to(state: State, machine_id: Str) -> List<Name> {
 
 pub fn issue_all(edit state: State, machine_id: Str, names: [Name]) {
   dialect = access.machine(state, machine_id).dialect
-  for name in names { issue(edit state, machine_id, dialect, name) }
+  for name in names {
+    invariant adds_sound_names(old state, state)
+
+    issue(edit state, machine_id, dialect, name)
+  }
+}
+
+spec fn adds_sound_names(before: State, after: State) -> Bool {
+  every key: NameKey {
+    identical(after.names.row(key), before.names.row(key))
+      or (before.names.row(key) is none
+        and after.names.row(key) is some(name)
+        and after.is_sound(key, name))
+  }
 }
 
 // Saves a name, unless it's already saved. Fails with 409 if the name is taken, or its entry has

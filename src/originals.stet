@@ -37,7 +37,8 @@ fn upload(owner: Owner, edit out: http.Stream, request: Request, at: AtPath) {
     edit out,
     database,
     (_, tx) => tx.user_id,
-    (state, _, file) => {
+    (state, tx, file) => {
+      access.confirm_owner(tx)
       is_new = not state.tree.has(at.path)
       tree.put(edit state, at.path, file)
       http.json_of(if is_new { 201 } else { 200 }, view(at.path, file))
@@ -59,7 +60,8 @@ fn download(_: Owner, edit out: http.Stream, request: Request, at: AtPath) {
 }
 
 fn remove(owner: Owner, request: Request, at: AtPath) -> http.Response {
-  database.write(request, owner, (state, _) => {
+  database.write(request, owner, (state, tx) => {
+    access.confirm_owner(tx)
     tree.remove(edit state, at.path)
     http.empty(204)
   })

@@ -8,6 +8,9 @@ import ./paths
 import ./planner { Name }
 import ./reach
 
+pub const owner_role = 1
+pub const machine_role = 0
+
 pub type Node = folder | file(attachments.File)
 
 pub type Label = Text where 1 <= it.size <= 200
@@ -62,7 +65,7 @@ pub State is saved_state.Stored {
   }
 
   fn rules(before: State, after: State, edit tx: Tx) {
-    State { tree: _, machines, names, retired: _ } = after
+    State { tree, machines, names, retired: _ } = after
 
     same_limits = machines.all_changes(before.machines, (_, was, now) => match (was, now) {
       (some(earlier), some(later)) => earlier.dialect == later.dialect
@@ -83,10 +86,21 @@ pub State is saved_state.Stored {
 
     kept_sound = tx.keeps_rule("a name is legal, distinct and in its folder", are_sound)
     proved require kept_sound
+
+    is_in_reach = tree.all_changes(before.tree, (path, was, now) => match now {
+      some(:file(_)) =>
+        before.machines.get(tx.user_id) is some(caller) and reach.covers(caller.folders, path)
+      some(:folder) => was is none  // An upload may have to make the folders above a machine's own.
+      none => false
+    })
+
+    kept_reach =
+      tx.keeps_rule("a machine writes only in its folders", tx.role == owner_role or is_in_reach)
+    proved require kept_reach
   }
 }
 
-fn State.is_sound(self, key: NameKey, name: Name) -> Bool {
+pub fn State.is_sound(self, key: NameKey, name: Name) -> Bool {
   machine = @machines.get(key.0) else return false
   machine.dialect.allows_in_folder(name.local)
     and key.1 == machine.dialect.limits.key(name.local)

@@ -12,12 +12,14 @@ fn sample_state() -> State {
   sample.machines.insert("laptop", machine_with(windows(12)))
   sample.names.insert(("laptop", "w"), folder_name("work", "w"))
   sample.names.insert(("laptop", "w/a"), file_name("work/a", "w/a"))
+  for path in ["work/a", "secret"] { sample.tree.insert(path, :file(attachments.fake_file(path))) }
   sample
 }
 
 fn is_allowed(user_id: Str, make_edit: fn(edit State)) -> Bool {
   before = sample_state()
-  var after = copy before, tx = saved_state.fake_tx(user_id, Moment.epoch())
+  role = if user_id == "owner" { owner_role } else { machine_role }
+  var after = copy before, tx = saved_state.fake_tx(user_id, Moment.epoch(), role)
   make_edit(edit after)
   saved_state.run_rules(before, after, edit tx)
   tx.broken_rule is none
@@ -60,4 +62,15 @@ test "a name is inside its folder's name" {
   (path, local) =
     each(("work/b", "b"), ("b", "w/b"), ("play/b", "w/b"), ("work/b", "W/b"), ("work/a/b", "w/a/b"))
   expect not may_save(local.lower_ascii(), file_name(path, local))
+}
+
+test "a machine changes files only in its folders, and removes none" {
+  file = Node.file(attachments.fake_file("new"))
+  expect is_allowed("laptop", state => state.tree.put("work/a", file))
+  expect is_allowed("owner", state => state.tree.put("secret", file))
+  expect not is_allowed("", state => state.tree.put("work/a", file))
+  path = each("secret", "work2/a")
+  expect not is_allowed("laptop", state => state.tree.put(path, file))
+  expect not is_allowed("laptop", state => state.tree.put("secret", :folder))
+  expect not is_allowed("laptop", state => state.tree.remove("work/a"))
 }
