@@ -59,6 +59,7 @@ fn source(state: State, machine_id: Str, local: Local) -> Text {
 data Receipt is Json { original: Text, size: Int, sha256: Text }
 
 fn upload(caller: SignedIn<Text>, edit out: http.Stream, request: Request, at: AtPath) {
+  intended = database.read(request, state => destination(state, caller.id, at.path).0)
   attachments.receive(
     request,
     rules.caller(caller),
@@ -66,11 +67,13 @@ fn upload(caller: SignedIn<Text>, edit out: http.Stream, request: Request, at: A
     tree.max_file_bytes,
     edit out,
     database,
-    (state, tx) => {
-      _ = destination(state, tx.user_id, at.path)  // so that most refusals come before the body
-      tx.user_id
+    (_, tx) => tx.user_id,
+    (state, tx, file) => {
+      is_new = not state.tree.has(intended)
+      save(edit state, tx.user_id, at.path, intended, file)
+      receipt = Receipt { original: intended, size: file.blob.size, sha256: file.sha256 }
+      http.json_of(if is_new { 201 } else { 200 }, receipt)
     },
-    (state, tx, file) => save(edit state, tx.user_id, at.path, file),
   )
 }
 
@@ -90,10 +93,18 @@ fn destination(state: State, machine_id: Str, local: Local) -> (Original, List<N
   (original, new_names)
 }
 
-fn save(edit state: State, machine_id: Str, local: Local, file: File) -> http.Response {
+// `intended` is where the local path led when the upload began. If it was a new name then, a
+// manifest may since have issued it for another file.
+fn save(edit state: State, machine_id: Str, local: Local, intended: Original, file: File) {
+  // No other file is touched.
+  claim every path: Text {
+    if path != intended and (old state).tree.row(path) is some(:file(_)) {
+      identical(state.tree.row(path), (old state).tree.row(path))
+    }
+  }
+
   (original, new_names) = destination(state, machine_id, local)
+  if original != intended { fail names.name_conflict() }
   names.issue_all(edit state, machine_id, new_names)
-  status: u16 = if state.tree.has(original) { 200 } else { 201 }
   tree.put(edit state, original, file)
-  http.json_of(status, Receipt { original, size: file.blob.size, sha256: file.sha256 })
 }

@@ -1,5 +1,6 @@
 // These tests run the real server on a simulated network, disk and clock.
 import json
+import tasks
 import server/scenarios { Reply, TestClient, anonymous, as_user, power_loss, start, wait }
 import ./limits { Limits }
 import ./samples { linux, mac, windows }
@@ -347,5 +348,97 @@ test "a retired machine loses its token, and its files stay" {
     expect laptop.download("a").status() == 401
     wait(1m)
     expect desktop.download("a").body == "uploaded"
+  })
+}
+
+// ## Races and failures
+
+test "manifests that are asked for at once agree, while the owner adds a file" {
+  with_server(() => {
+    store_all(["d/a"])
+    laptop = register(windows())
+    replies = simulate(only: [], () => tasks.map_index(3, index => {
+      if index > 0 { store_all([["D/a", "d/A"][index - 1]]) }
+      laptop.manifest()
+    }))
+
+    last = lines_of(laptop.manifest())
+    expect last.size == 3 and replies.any(reply => reply.status() == 200)
+    for reply in replies {
+      if reply.status() == 200 {
+        expect lines_of(reply).all(line => last.has(line))
+      } else {
+        expect reply.text_at("error") == "name_conflict"
+      }
+    }
+  })
+}
+
+test "when a manifest and an upload want the same name, it gets one meaning" {
+  with_server(() => {
+    store_all(["a:"])
+    laptop = register(windows())
+    replies = simulate(only: [], () => tasks.map_index(2, index => {
+      if index == 0 { laptop.upload("a_") } else { laptop.manifest() }
+    }))
+
+    last = lines_of(laptop.manifest())
+    match replies[0].status() {
+      201 => expect last == ["a: => a_~2", "a_ => a_"] and fetch("a:").body == "a:"
+      200 => expect last == ["a: => a_"] and fetch("a:").body == "uploaded"
+      else => {
+        expect replies[0].text_at("error") == "name_conflict"
+        expect last == ["a: => a_"] and fetch("a:").body == "a:"
+      }
+    }
+
+    if replies[1].status() == 200 {
+      expect lines_of(replies[1]) == last
+    } else {
+      expect replies[1].text_at("error") == "name_conflict" and replies[0].status() == 201
+    }
+  })
+}
+
+// Starts a slow upload, and does something else while its body is on the way.
+fn Registered.upload_during(self, local: Str, interruption: concurrent fn() -> Reply) -> Reply {
+  slow = Registered { ..self, client: @client.with_slow_body(10s) }
+  tasks.map_index(2, index => {
+    if index == 0 { return slow.upload(local) }
+    wait(2s)
+    interruption()
+  })[0]
+}
+
+test "a new file doesn't replace an original that gets its name during the upload" {
+  with_server(() => {
+    store_all(["a:"])
+    laptop = register(windows())
+    expect laptop.upload_during("a_", () => laptop.manifest()).status() == 409
+    expect fetch("a:").body == "a:"
+  })
+}
+
+test "an upload saves nothing if its token or its folder is taken away meanwhile" {
+  with_server(() => {
+    laptop = register(windows())
+    (method, part, status) = each(("POST", "token", 401), ("PUT", "folders", 403))
+    reply = laptop.upload_during(
+      "a",
+      () => owner().call(method, "/machines/{laptop.id}/{part}", `{"folders":[]}`),
+    )
+    expect reply.status() == status and fetch("a").status() == 404
+  })
+}
+
+test "whatever fails, an upload and its name are saved together" {
+  with_server(() => {
+    laptop = register(windows())
+    reply = simulate(() => laptop.upload("a"))
+    store_all(["A"])
+    lines = lines_of(laptop.manifest())
+    if reply.end is :status(201) or lines != ["A => A"] {
+      expect lines == ["A => A~2", "a => a"] and laptop.download("a").body == "uploaded"
+    }
   })
 }

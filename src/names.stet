@@ -88,6 +88,6 @@ pub fn trace_back(
   (at.entry.path, new_names)
 }
 
-fn name_conflict() -> error.Error {
+pub fn name_conflict() -> error.Error {
   error.conflict("That conflicts with an issued name.", code: "name_conflict")
 }
