@@ -1,0 +1,129 @@
+#!/usr/bin/env python3
+"""Carries a large, awkward tree through the built server, and judges the names with Python's own
+Unicode tables. An argument sets the number of files, which may be up to 98,000."""
+import hashlib
+import http.client
+import json
+import os
+import posixpath
+import re
+import subprocess
+import sys
+import time
+import unicodedata
+from concurrent.futures import ThreadPoolExecutor
+from contextlib import contextmanager
+from urllib.parse import quote
+
+OWNER = "the-owner-token-for-this-script"
+LIMITS = {
+    "ignores_case": True,
+    "ignores_normalization": True,
+    "max_name_length": 255,
+    "length_unit": "utf16",
+    "forbidden_characters": '<>:"\\|?*',
+    "forbidden_last_characters": ". ",
+    "reserved_names": ["CON", "NUL"],
+}
+DEEPEST = "d/" * 511 + "ff"
+
+
+def call(token, method, target, body=None):
+    connection = http.client.HTTPConnection("127.0.0.1", int(os.environ["PORT"]), timeout=300)
+    headers = {"authorization": f"Bearer {token}", "content-type": "application/json"}
+    connection.request(method, target, body, headers)
+    response = connection.getresponse()
+    data = response.read()
+    connection.close()
+    assert response.status < 300, (method, target, response.status, data)
+    return data
+
+
+@contextmanager
+def server():
+    """Runs the server, and ends it without warning."""
+    settings = {**os.environ, "OWNER_TOKEN": OWNER, "DATA": "data"}
+    with open("server.log", "a") as log:
+        process = subprocess.Popen([os.environ["PROGRAM"]], env=settings, stderr=log)
+    try:
+        for _ in range(600):
+            try:
+                call(OWNER, "GET", "/healthz")
+                break
+            except ConnectionError:
+                time.sleep(0.1)
+        yield
+    finally:
+        process.kill()
+        process.wait()
+
+
+def awkward_path(number):
+    folder = ["Café", "Cafe\u0301", "CAFÉ", "con", "end. ", "報告😀" * 30][number % 6]
+    cased = "".join("aA"[number >> bit & 1] for bit in range(17))
+    longest = "é" * ((1013 - len(folder.encode())) // 2) + f"{number:06}.txt"
+    name = [cased, f"why? {number}.", f"NUL.{number}", longest, f"{number % 25}/{cased}"][number % 5]
+    return f"{folder}/{name}"
+
+
+def store(paths):
+    with ThreadPoolExecutor(8) as pool:
+        list(pool.map(lambda path: call(OWNER, "PUT", f"/file?path={quote(path)}", path.encode()), paths))
+
+
+def register(max_path):
+    machine = {"label": "Laptop", "limits": {**LIMITS, "max_path_length": max_path}, "folders": ["/"]}
+    return json.loads(call(OWNER, "POST", "/machines", json.dumps(machine)))["token"]
+
+
+def utf16_length(text):
+    return len(text.encode("utf-16-le")) // 2
+
+
+def checked_names(token, max_path, paths):
+    """Returns the local path of each original, once the manifest has passed every check."""
+    started = time.monotonic()
+    manifest = json.loads(call(token, "POST", "/manifest"))
+    print(f"{len(paths)} files within {max_path}: {time.monotonic() - started:.2f} s")
+
+    impossible = [item["original"] for item in manifest["impossible"]]
+    assert impossible == ([DEEPEST] if max_path < 1023 else [])
+    assert sorted([file["original"] for file in manifest["files"]] + impossible) == sorted(paths)
+
+    meanings = {}
+    for file in manifest["files"]:
+        local, original = file["local"], file["original"]
+        assert file["sha256"] == hashlib.sha256(original.encode()).hexdigest()
+        assert utf16_length(local) <= max_path
+        while local or original:
+            seen_as = unicodedata.normalize("NFD", unicodedata.normalize("NFD", local).casefold())
+            assert meanings.setdefault(seen_as, original) == original
+            (local, name), original = posixpath.split(local), posixpath.dirname(original)
+            assert 1 <= utf16_length(name) <= 255
+            assert not re.search(r'[<>:"\\|?*]|[. ]$|^(con|nul) *(\.|$)', name, re.IGNORECASE), name
+
+    return {file["original"]: file["local"] for file in manifest["files"]}
+
+
+def main():
+    count = int(sys.argv[1]) if len(sys.argv) > 1 else 2000
+    paths = [DEEPEST] + [awkward_path(number) for number in range(count)]
+    early, late = paths[: count // 2], paths[count // 2 :]
+    with server():
+        store(early)
+        tokens = {max_path: register(max_path) for max_path in [24, 259, 32767]}
+        first = {max_path: checked_names(token, max_path, early) for max_path, token in tokens.items()}
+
+    with server():
+        store(late)
+        for max_path, token in tokens.items():
+            names = checked_names(token, max_path, paths)
+            assert first[max_path].items() <= names.items()
+            for original, local in list(names.items())[:: count // 40]:
+                contents = call(token, "GET", f"/local?path={quote(local)}")
+                assert contents == original.encode()
+                receipt = call(token, "PUT", f"/local?path={quote(local)}", contents)
+                assert json.loads(receipt)["original"] == original
+
+
+main()
