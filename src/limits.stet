@@ -59,25 +59,32 @@ fn Limits.normalized(self, text: Str) -> Text {
   if @ignores_normalization { unicode.nfd(text) } else { copy text }
 }
 
-pub fn Limits.forbids(self, character: Char) -> Bool {
-  Int(character) is 0..=31 | 127 or is_among(character, @forbidden_characters)
-}
-
-pub fn Limits.forbids_last(self, character: Char) -> Bool {
-  @forbids(character) or is_among(character, @forbidden_last_characters)
-}
-
-fn is_among(character: Char, characters: Str) -> Bool {
-  characters.chars.any(each => each == character)
-}
-
 // A machine's limits, prepared for judging many names.
-pub type Dialect { pub readonly limits: Limits, reserved_keys: Set<Text> }
+pub type Dialect {
+  pub readonly limits: Limits,
+  forbidden: Set<Char>,
+  forbidden_last: Set<Char>,
+  reserved_keys: Set<Text>,
+}
+
 pub Dialect is store.Row
 pub Dialect is Equal
 
 pub fn Dialect.new(limits: Limits) -> Dialect {
-  Dialect { limits, reserved_keys: Set.of(limits.reserved_names.map(name => limits.key(name))) }
+  Dialect {
+    limits,
+    forbidden: Set.of(limits.forbidden_characters.char_list()),
+    forbidden_last: Set.of(limits.forbidden_last_characters.char_list()),
+    reserved_keys: Set.of(limits.reserved_names.map(name => limits.key(name))),
+  }
+}
+
+pub fn Dialect.forbids(self, character: Char) -> Bool {
+  Int(character) is 0..=31 | 127 or @forbidden.has(character)
+}
+
+pub fn Dialect.forbids_last(self, character: Char) -> Bool {
+  @forbids(character) or @forbidden_last.has(character)
 }
 
 // As on Windows, reserving "CON" also rules out "CON.tar.gz" and "CON .txt".
@@ -96,8 +103,8 @@ pub fn Dialect.allows(self, name: Str) -> Bool {
   characters = name.char_list()
   paths.is_name(name)
     and @limits.length(name) <= @limits.max_name_length
-    and not characters.any(character => @limits.forbids(character))
-    and not (characters.last() is some(last) and @limits.forbids_last(last))
+    and not characters.any(character => @forbids(character))
+    and not (characters.last() is some(last) and @forbids_last(last))
     and not @reserves(name)
 }
 

@@ -13,7 +13,8 @@ import ./state { State, database }
 const names_per_change = 500
 
 pub fn add_routes(edit router: http.Router<Text>) {
-  router.with(http.Options { time_limit: 5m, memory: 4 << 30 }, group => {
+  // These allow for a full tree of the longest paths.
+  router.with(http.Options { time_limit: 5m, cpu: 10s, memory: 4 << 30 }, group => {
     group.write("POST /manifest", produce)
   })
 }

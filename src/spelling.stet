@@ -24,15 +24,14 @@ fn is_extension(ending: Str) -> Bool {
 }
 
 fn cleaned(dialect: Dialect, original: Str) -> Text {
-  limits = dialect.limits
-  filler = "_-".chars.first_where(character => not limits.forbids_last(character)) else '0'
+  filler = "_-".chars.first_where(character => not dialect.forbids_last(character)) else '0'
   var name = ""
   for character in original.chars {
-    name.push_char(if limits.forbids(character) { filler } else { character })
+    name.push_char(if dialect.forbids(character) { filler } else { character })
   }
 
   if name.pop() is some(last) {
-    name.push_char(if limits.forbids_last(last) { filler } else { last })
+    name.push_char(if dialect.forbids_last(last) { filler } else { last })
   }
 
   if dialect.reserves(name) { "{filler}{name}" } else { name }
@@ -44,7 +43,7 @@ pub fn Spelling.numbered(self, dialect: Dialect, number: Int, room: Int) -> Text
   claim if result is some(name) { dialect.allows(name) and dialect.limits.length(name) <= room }
 
   limits = dialect.limits
-  tag = if number == 1 { "" } else { "{separator(limits)}{number}" }
+  tag = if number == 1 { "" } else { "{separator(dialect)}{number}" }
   for extension in [@extension[..], ""] {
     stem = shortened(limits, @stem, room - tag.size - limits.length(extension))
     if stem != "" and fitting(dialect, "{stem}{tag}{extension}", room) is some(name) { return name }
@@ -54,8 +53,8 @@ pub fn Spelling.numbered(self, dialect: Dialect, number: Int, room: Int) -> Text
   none
 }
 
-fn separator(limits: Limits) -> Text {
-  if "~_-".chars.first_where(character => not limits.forbids(character)) is some(found) {
+fn separator(dialect: Dialect) -> Text {
+  if "~_-".chars.first_where(character => not dialect.forbids(character)) is some(found) {
     "{found}"
   } else {
     ""
