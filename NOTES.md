@@ -11,3 +11,20 @@
 4. A name that a machine has been given never changes, and never comes to mean another file.
 5. A machine's token reads and writes only in the folders that I gave it.
 6. An upload that was acknowledged, and a name that was sent, survive a crash.
+
+## Other rules
+- Originals are compared byte for byte. A name in one can be any UTF-8 without `/` or NUL, except `.` and `..`.
+- A local path keeps the whole hierarchy, including the folders above those that the token reaches.
+- Among names issued together, one that's already legal is kept in preference to one that has to be altered.
+- A shortened folder leaves up to 12 units to spare for later files. One that fits isn't shortened in advance.
+- Folders are shortened by length alone. With room for only a character or two, `no_free_name` can be reported though some other choice of names would have fitted.
+- A shortened name keeps an extension of up to 10 bytes if there's room. In very little room, a name may be just a number.
+- No local name has an ASCII control character. A machine can't forbid digits. If it forbids `_`, then `-` or `0` is used, and if it forbids `~`, then `_`, `-` or nothing.
+- A name's length is measured as it's issued, even on a machine that ignores normalization.
+- Names that only some file systems confuse, such as `ß` and `ss`, are kept apart, and using one for the other gets 409. A plain difference of case or normalization is accepted if the machine ignores it.
+- A file or folder that a machine makes keeps its local name in the original tree. If there's already a file there that the name wasn't issued for, the upload gets 409.
+- The last upload to an original wins, and earlier contents aren't kept.
+- Only the owner removes files. A removed file's name stays taken, and an upload under it brings the file back.
+- Names survive a folder being taken from a machine and given back.
+- The store holds 100,000 files and folders, and 100 machines. A file may have 4 GiB, an original path 1,024 bytes, and the owner's or one machine's uploads 256 GiB in all.
+- A machine may have a label of 200 bytes, 256 folders, 256 reserved names of 255 bytes, and 1,024 bytes in each list of characters.

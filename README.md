@@ -1,3 +1,97 @@
 # Filenames That Travel
 
 An HTTP file store that gives each of a consultant's machines a legal, stable set of local names, and maps uploads back to the right originals.
+
+## Running it
+    stet build
+    export OWNER_TOKEN=$(head -c 24 /dev/urandom | base64)
+    tmp/main &
+
+It listens on `HOST` and `PORT` (127.0.0.1:8080), and keeps its data in the folder `DATA` (./data). `OWNER_TOKEN` needs at least 16 bytes.
+
+As the owner, store two files that Windows couldn't hold, and register a Windows machine:
+
+    url=http://127.0.0.1:8080
+    owner() { curl -s -H "authorization: Bearer $OWNER_TOKEN" "$@"; }
+    echo one | owner -T - $url/file --url-query 'path=Acme/Q1: review/Plan.txt'
+    echo two | owner -T - $url/file --url-query 'path=Acme/Q1: review/plan.txt'
+    token=$(owner $url/machines --json '{
+      "label": "Acme laptop",
+      "folders": ["Acme"],
+      "limits": {
+        "ignores_case": true,
+        "ignores_normalization": false,
+        "max_name_length": 255,
+        "max_path_length": 230,
+        "length_unit": "utf16",
+        "forbidden_characters": "<>:\"\\|?*",
+        "forbidden_last_characters": ". ",
+        "reserved_names": ["CON", "PRN", "AUX", "NUL", "CONIN$", "CONOUT$",
+          "COM1", "COM2", "COM3", "COM4", "COM5", "COM6", "COM7", "COM8", "COM9", "COM¹", "COM²", "COM³",
+          "LPT1", "LPT2", "LPT3", "LPT4", "LPT5", "LPT6", "LPT7", "LPT8", "LPT9", "LPT¹", "LPT²", "LPT³"]
+      }
+    }' | sed 's/.*"token":"\([^"]*\)".*/\1/')
+
+On that machine, get the manifest, and use its local names to download a file and send it back:
+
+    laptop() { curl -s -H "authorization: Bearer $token" "$@"; }
+    laptop -X POST $url/manifest
+    laptop $url/local --url-query 'path=Acme/Q1_ review/plan~2.txt'
+    echo edited | laptop -T - $url/local --url-query 'path=Acme/Q1_ review/plan~2.txt'
+
+The last reply shows that the upload went to `Acme/Q1: review/plan.txt`.
+
+## Routes
+A path is relative, has `/` between its names, and is encoded as any query value is, so a `+` is `%2B`. An error is `{"error": code, "message": …}`. `GET /healthz` needs no token.
+
+| The owner's | |
+|-|-|
+| `PUT`, `GET`, `DELETE /file?path=` | Stores, downloads or removes an original |
+| `GET /files?from=&limit=` | Lists originals. Pass a page's `next` as `from` |
+| `POST /machines` | Registers a machine, and shows its `id` and, just once, its `token` |
+| `GET /machines` | Lists machines |
+| `PUT /machines/:id/folders` | Sets `{"folders": […]}`, which are original paths, or `/` for everything |
+| `POST /machines/:id/token` | Replaces the token. The names stay |
+| `DELETE /machines/:id` | Retires a machine. The files that it uploaded stay |
+
+| A machine's | |
+|-|-|
+| `POST /manifest` | Issues any names that are missing. Returns `files` (`original`, `local`, `size`, `sha256`), the token's `folders` (`original`, `local`), and what's `impossible` (`original`, `kind`, `reason`) |
+| `GET /local?path=` | Downloads a file |
+| `PUT /local?path=` | Replaces an original (200) or adds one (201) |
+
+An upload is refused if it's `out_of_reach` (403), has an `illegal_name` or would make an `original_too_long` (422), or might land on the wrong file (409: `name_conflict`, `ambiguous_name` or `not_in_manifest`). A manifest gets `name_conflict` if it races with another request from the same machine, and should be asked for again.
+
+## Limits and names
+The first four limits in the example are required.
+
+| Limit | |
+|-|-|
+| `ignores_case` | Whether `A` and `a` are one name |
+| `ignores_normalization` | Whether `é` and `e` with a combining accent are one name, as on a Mac |
+| `max_name_length` | For each file's or folder's own name |
+| `max_path_length` | For the path inside the working folder, so subtract that folder's own path |
+| `length_unit` | `bytes` of UTF-8 (the default), `utf16` or `characters` |
+| `forbidden_characters`, `forbidden_last_characters` | Anywhere in a name, and at its end. These become `_` |
+| `reserved_names` | With or without an extension. These get a `_` in front |
+
+Colliding names get `~2`, `~3` and so on. If a path is too long, its longest names are cut first, apart from those already issued. A file is impossible if it's `too_deep` even for one-letter names, if issued folder names leave `no_room` for it, or if its folder has `no_free_name` that's short enough.
+
+## What's proved, and what's tested
+These are proved for every route, assuming that the store works as documented. Each holds because the code checks it on every write, and refuses otherwise.
+- An issued name is never changed or removed while its machine is registered, and a machine's limits never change.
+- A saved name passes its machine's test of legality, sits in the local folder issued for its original's folder, and is filed under the key by which that machine compares names. So equal names can't both be saved, and each has one original.
+- A machine adds or replaces files only in its folders, and removes none.
+
+These are proved of single functions.
+- The original chosen for a download is the one that its name was issued for, and is in the machine's folders.
+- Saving an upload changes no file but the one that it was traced to.
+- Sharing out a path's length leaves room for a file, cuts no folder if the path fits, and gives up only if one-letter names wouldn't fit.
+
+These are only tested.
+- That the test of legality and the key mean what the limits say. They're compared with a model and with Python's Unicode tables, and not with a real Windows or Mac.
+- The choice of names, and that a manifest lists or reports every file in reach and no other.
+- Tracing an upload to its original.
+- Sign-in, revoked tokens, races, and recovery from crashes and disk faults.
+
+That an original has just one local name on each machine is checked at run time, by a unique index.
