@@ -8,6 +8,41 @@ test "machines disagree about which names are equal" {
   expect not confuses(mac(), "é", "e")
 }
 
+test "case and normalization are each ignored just when the limits say so" {
+  (ignores_case, ignores_normalization) = (each(false, true), each(false, true))
+  limits = Limits { ..linux(), ignores_case, ignores_normalization }
+  for (a, b, are_equal) in [
+    ("a", "A", ignores_case),
+    ("é", "É", ignores_case),
+    ("é", "e\u{301}", ignores_normalization),
+    ("한", "\u{1112}\u{1161}\u{11ab}", ignores_normalization),
+    ("q\u{307}\u{323}", "q\u{323}\u{307}", ignores_normalization),
+    (";", "\u{37e}", ignores_normalization),  // A Greek question mark normalizes to ASCII.
+    ("É", "e\u{301}", ignores_case and ignores_normalization),
+    ("é", "e", false),
+    ("2", "²", false),
+  ] {
+    expect confuses(limits, a, b) == are_equal and limits.surely_equal(a, b) == are_equal
+  }
+}
+
+// The planner compares names, and the store compares whole paths. This also sets the shortcut for
+// ASCII beside the long way.
+test "a path's key is made of its names' keys" {
+  limits = Limits {
+    ..linux(),
+    ignores_case: each(false, true),
+    ignores_normalization: each(false, true),
+  }
+
+  awkward: List<Text> = ["É", "\u{301}", "\u{345}\u{301}", "ΟΣ", "ß", "İ", "\u{1161}"]
+  for a in List.filled_by(128, code => "{Char(u8(code))}") + awkward {
+    for b in awkward {
+      expect limits.key("{a}/{b}") == "{limits.key(a)}/{limits.key(b)}"
+    }
+  }
+}
+
 test "names that only some file systems confuse count as equal" {
   (a, b) = each(("straße", "STRASSE"), ("\u{212a}", "k"), ("ı", "i"), ("ς", "σ"), ("ẞ", "ß"))
   expect confuses(windows(), a, b) and confuses(mac(), a, b)
@@ -32,6 +67,17 @@ test "Windows refuses its devices, its punctuation and a final dot or space" {
   }
 
   for name in ["console", "a.con", "COM10", ".git", " a", "日本語"] { expect dialect.allows(name) }
+}
+
+test "the laxest machine refuses every ASCII control character, and no other but the slash" {
+  dialect = Dialect(linux())
+  for code in 0..128 {
+    character = Char(u8(code))
+    is_printable = character is ' '..='~'
+    for name in ["{character}a", "a{character}a", "a{character}"] {
+      expect dialect.allows(name) == (is_printable and character != '/')
+    }
+  }
 }
 
 test "a reserved name may have a dot in it" {
