@@ -2,28 +2,13 @@
 import json
 import tasks
 import server/scenarios { Reply, TestClient, anonymous, as_user, power_loss, start, wait }
-import ./limits { Limits }
+import ./clients {
+  Registered, bearer, fetch, owner, register, registered_by, remove, store, store_all,
+  try_to_register, with_server,
+}
 import ./samples { linux, mac, windows }
 
 with scenarios
-
-const owner_token = "the-owner-token-for-tests"
-
-fn with_server(scene: fn()) {
-  scenarios.run(main, settings: ["OWNER_TOKEN={owner_token}"], scene)
-}
-
-fn bearer(name: Str, token: Str) -> TestClient {
-  as_user(name).with_header("authorization", "Bearer {token}")
-}
-
-fn owner() -> TestClient { bearer("owner", owner_token) }
-
-fn store(path: Str, contents: Str) -> Reply {
-  owner().put("/file?path={path.percent_encode()}", contents, :text)
-}
-
-fn fetch(path: Str) -> Reply { owner().get("/file?path={path.percent_encode()}") }
 
 // ## The owner's files
 
@@ -84,32 +69,12 @@ test "the owner reads, lists and removes files" {
     expect first.text_at("files.0.path") == "d/a" and first.int_at("files.0.size") == 6
     expect second.text_at("files.0.path") == "d/b" and second.json_at("next") == "null"
 
-    expect owner().delete("/file?path=d/a").status() == 204
+    expect remove("d/a").status() == 204
     expect fetch("d/a").status() == 404 and fetch("d/b").body == "in d/b"
   })
 }
 
 // ## Machines
-
-data Registered { id: Text, client: TestClient }
-
-fn try_to_register(limits: Limits, folders: List<Text>) -> Reply {
-  body = json.object().put("label", "Laptop").put("limits", limits).put("folders", folders)
-  owner().post("/machines", body.finish())
-}
-
-fn registered_by(reply: Reply) -> Registered {
-  Registered { id: reply.text_at("id"), client: bearer("machine", reply.text_at("token")) }
-}
-
-fn register(limits: Limits, folders: List<Text> = ["/"]) -> Registered {
-  registered_by(try_to_register(limits, folders))
-}
-
-fn Registered.grant(self, folders: List<Text>) {
-  body = json.object().put("folders", folders).finish()
-  expect owner().put("/machines/{@id}/folders", body).status() == 200
-}
 
 test "the owner registers a machine and changes its folders" {
   with_server(() => {
@@ -161,18 +126,11 @@ test "a new token ends the old one" {
 
 // ## Manifests
 
-fn Registered.manifest(self) -> Reply { @client.post("/manifest", "") }
-
 // Returns each file in a manifest as "original => local".
 fn lines_of(manifest: Reply) -> List<Text> {
   List.filled_by(manifest.int_at("files.size"), index => {
     "{manifest.text_at("files.{index}.original")} => {manifest.text_at("files.{index}.local")}"
   })
-}
-
-// Each file holds its own path.
-fn store_all(files: [Str]) {
-  for path in files { expect store(path, path).status() == 201 }
 }
 
 test "each machine gets names that suit it" {
@@ -210,7 +168,7 @@ test "a name outlasts new files, a power loss and its own file" {
     store_all(["a_b"])
     expect lines_of(laptop.manifest()) == ["a:b => a_b", "a_b => a_b~2"]
 
-    expect owner().delete("/file?path=a:b").status() == 204
+    expect remove("a:b").status() == 204
     store_all(["a:b/c"])
     expect lines_of(laptop.manifest()) == ["a:b/c => a_b~3/c", "a_b => a_b~2"]
   })
@@ -229,14 +187,6 @@ test "whatever fails, the names that were sent stay" {
 }
 
 // ## Local names
-
-fn Registered.download(self, local: Str) -> Reply {
-  @client.get("/local?path={local.percent_encode()}")
-}
-
-fn Registered.upload(self, local: Str, contents: Str = "uploaded") -> Reply {
-  @client.put("/local?path={local.percent_encode()}", contents, :text)
-}
 
 test "files travel to a machine and come back to their own originals" {
   with_server(() => {
@@ -295,7 +245,7 @@ test "a removed file's name still leads to it" {
     store_all(["d:/a"])
     laptop = register(windows())
     _ = laptop.manifest()
-    expect owner().delete("/file?path=d:/a").status() == 204
+    expect remove("d:/a").status() == 204
     store_all(["d_/a"])
     expect laptop.download("d_/a").status() == 404
     expect laptop.upload("d_/a").text_at("original") == "d:/a" and fetch("d_/a").body == "d_/a"

@@ -1,0 +1,60 @@
+// Starts the real server on a simulated network, disk and clock, and calls its routes.
+import json
+import server/scenarios { Reply, TestClient, as_user }
+import ./limits { Limits }
+import ./main
+
+const owner_token = "the-owner-token-for-tests"
+
+pub fn with_server(scene: fn()) {
+  scenarios.run(main.main, settings: ["OWNER_TOKEN={owner_token}"], scene)
+}
+
+pub fn bearer(name: Str, token: Str) -> TestClient {
+  as_user(name).with_header("authorization", "Bearer {token}")
+}
+
+pub fn owner() -> TestClient { bearer("owner", owner_token) }
+
+pub fn store(path: Str, contents: Str) -> Reply {
+  owner().put("/file?path={path.percent_encode()}", contents, :text)
+}
+
+// Each file holds its own path.
+pub fn store_all(files: [Str]) {
+  for path in files { expect store(path, path).status() == 201 }
+}
+
+pub fn fetch(path: Str) -> Reply { owner().get("/file?path={path.percent_encode()}") }
+
+pub fn remove(path: Str) -> Reply { owner().delete("/file?path={path.percent_encode()}") }
+
+pub data Registered { id: Text, client: TestClient }
+
+pub fn try_to_register(limits: Limits, folders: List<Text>) -> Reply {
+  body = json.object().put("label", "Laptop").put("limits", limits).put("folders", folders)
+  owner().post("/machines", body.finish())
+}
+
+pub fn registered_by(reply: Reply) -> Registered {
+  Registered { id: reply.text_at("id"), client: bearer("machine", reply.text_at("token")) }
+}
+
+pub fn register(limits: Limits, folders: List<Text> = ["/"]) -> Registered {
+  registered_by(try_to_register(limits, folders))
+}
+
+pub fn Registered.grant(self, folders: List<Text>) {
+  body = json.object().put("folders", folders).finish()
+  expect owner().put("/machines/{@id}/folders", body).status() == 200
+}
+
+pub fn Registered.manifest(self) -> Reply { @client.post("/manifest", "") }
+
+pub fn Registered.download(self, local: Str) -> Reply {
+  @client.get("/local?path={local.percent_encode()}")
+}
+
+pub fn Registered.upload(self, local: Str, contents: Str = "uploaded") -> Reply {
+  @client.put("/local?path={local.percent_encode()}", contents, :text)
+}
