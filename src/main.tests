@@ -95,6 +95,19 @@ test "a machine with a malformed folder, or with no digits, is refused" {
   })
 }
 
+test "the 101st machine is refused until another is retired" {
+  with_server(() => {
+    first = register(linux())
+    for _ in 2..=100 { expect try_to_register(linux(), ["/"]).status() == 201 }
+    refusal = try_to_register(linux(), ["/"])
+    expect refusal.status() == 403 and refusal.text_at("error") == "over_quota"
+    expect owner().get("/machines").int_at("machines.size") == 100
+
+    expect owner().delete("/machines/{first.id}").status() == 204
+    expect try_to_register(linux(), ["/"]).status() == 201
+  })
+}
+
 test "a machine can't use the owner's routes" {
   with_server(() => {
     laptop = register(windows())
@@ -155,6 +168,28 @@ test "a manifest accounts for all that the token reaches, and nothing else" {
       == `{"original":"w:/b/c/d","kind":"file","reason":"too_deep"}`
     expect manifest.json_at("impossible.1")
       == `{"original":"e/f/g","kind":"folder","reason":"too_deep"}`
+  })
+}
+
+test "a manifest reports each kind of impossible file, every time" {
+  with_server(() => {
+    laptop = register(windows(5))
+    store_all(["abc/a"])
+    _ = laptop.manifest()
+    for n in 1..=9 { store_all(["abc/a{n}"]) }
+    store_all(["abc/d/e", "w/x/y/z"])
+    for _ in 0..2 {
+      manifest = laptop.manifest()
+      expect manifest.int_at("files.size") == 9 and manifest.int_at("impossible.size") == 3
+      for index, (original, reason) in [
+        ("abc/a9", "no_free_name"),
+        ("abc/d/e", "no_room"),
+        ("w/x/y/z", "too_deep"),
+      ] {
+        expect manifest.text_at("impossible.{index}.original") == original
+        expect manifest.text_at("impossible.{index}.reason") == reason
+      }
+    }
   })
 }
 
@@ -249,6 +284,21 @@ test "a removed file's name still leads to it" {
     store_all(["d_/a"])
     expect laptop.download("d_/a").status() == 404
     expect laptop.upload("d_/a").text_at("original") == "d:/a" and fetch("d_/a").body == "d_/a"
+  })
+}
+
+test "a folder's name doesn't lead to a file that later takes the folder's path" {
+  with_server(() => {
+    store_all(["d/a"])
+    laptop = register(windows())
+    _ = laptop.manifest()
+    expect remove("d/a").status() == 204
+    store_all(["d"])
+    expect lines_of(laptop.manifest()) == ["d => d~2"]
+    expect laptop.download("d").status() == 404
+    expect laptop.upload("d").text_at("error") == "name_conflict"
+    expect laptop.upload("d/a").text_at("error") == "not_a_folder"
+    expect laptop.download("d~2").body == "d"
   })
 }
 
