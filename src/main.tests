@@ -1,7 +1,9 @@
 // These tests run the real server on a simulated network, disk and clock.
 import json
 import tasks
-import server/scenarios { Reply, TestClient, anonymous, as_user, power_loss, start, wait }
+import server/scenarios {
+  Reply, TestClient, anonymous, as_user, power_loss, set_disk_fault, start, wait,
+}
 import ./clients {
   Registered, bearer, fetch, owner, register, registered_by, remove, store, store_all,
   try_to_register, with_server,
@@ -374,29 +376,57 @@ test "manifests that are asked for at once agree, while the owner adds a file" {
   })
 }
 
+// The owner has stored "a:", which a manifest would call "a_", and the machine makes its own "a_".
+// Returns the upload's reply and then the manifest's. A negative `head_start` is the manifest's.
+fn Registered.race_for_name(self, head_start: Duration) -> List<Reply> {
+  tasks.map_index(2, index => {
+    wait(max(if index == 0 { 0s - head_start } else { head_start }, 0s))
+    if index == 0 { @upload("a_") } else { @manifest() }
+  })
+}
+
+fn Registered.expect_one_meaning(self, replies: [Reply]) {
+  last = lines_of(@manifest())
+  match replies[0].status() {
+    201 => expect last == ["a: => a_~2", "a_ => a_"] and fetch("a:").body == "a:"
+    200 => expect last == ["a: => a_"] and fetch("a:").body == "uploaded"
+    else => {
+      expect replies[0].text_at("error") == "name_conflict"
+      expect last == ["a: => a_"] and fetch("a:").body == "a:"
+    }
+  }
+
+  if replies[1].status() == 200 {
+    expect lines_of(replies[1]) == last
+  } else {
+    expect replies[1].text_at("error") == "name_conflict" and replies[0].status() == 201
+  }
+}
+
 test "when a manifest and an upload want the same name, it gets one meaning" {
   with_server(() => {
     store_all(["a:"])
     laptop = register(windows())
-    replies = simulate(only: [], () => tasks.map_index(2, index => {
-      if index == 0 { laptop.upload("a_") } else { laptop.manifest() }
-    }))
+    laptop.expect_one_meaning(simulate(only: [], () => laptop.race_for_name(0s)))
+  })
+}
 
-    last = lines_of(laptop.manifest())
-    match replies[0].status() {
-      201 => expect last == ["a: => a_~2", "a_ => a_"] and fetch("a:").body == "a:"
-      200 => expect last == ["a: => a_"] and fetch("a:").body == "uploaded"
-      else => {
-        expect replies[0].text_at("error") == "name_conflict"
-        expect last == ["a: => a_"] and fetch("a:").body == "a:"
-      }
+// A slow disk holds each request between its reading and its saving.
+test "that race can end in four ways, and each leaves the name one meaning" {
+  with_server(() => {
+    var endings = List<(Int, Int)>()
+    for step in -8..16 {
+      store_all(["a:"])
+      laptop = register(windows())
+      set_disk_fault(:slow(1s))
+      replies = laptop.race_for_name(250ms + 500ms * step)
+      set_disk_fault(:ok)
+      laptop.expect_one_meaning(replies)
+      endings.push_unique((replies[0].status(), replies[1].status()))
+      for path in ["a:", "a_"] { _ = remove(path) }
     }
 
-    if replies[1].status() == 200 {
-      expect lines_of(replies[1]) == last
-    } else {
-      expect replies[1].text_at("error") == "name_conflict" and replies[0].status() == 201
-    }
+    expect endings == [(200, 200), (409, 200), (201, 409), (201, 200)]
   })
 }
 
