@@ -1,4 +1,5 @@
 import ./limits { Limits }
+import ./models { DrawnPath, Model, path_of }
 import ./samples { linux, mac, windows }
 
 // Plans for these files, adds the new names to `issued`, and returns each one's path or obstacle.
@@ -63,48 +64,6 @@ test "a limit may be as large as a number can be" {
 }
 
 // ## Generated trees
-// These judge a plan with a model of a machine, which calls none of the code in limits.stet.
-
-// Few enough that they often meet, and chosen to collide before and after they're altered.
-const awkward_names: List<Text> = (
-  "a|A|a~2|A~2|1|2|_|:|?|a.|a |a_|con|CON.txt|_con|console|a.txt|A.TXT|é|É|...|"
-    + "a long name|a long name too|A LONG NAME.txt"
-).split('|').map(name => copy name)
-
-type NameIndex = Int where 0 <= it < 24
-type DrawnPath = List<NameIndex> where 1 <= it.size <= 5
-type SmallLength = Int where 1 <= it <= 40
-
-data Model { ignores_case: Bool, counts_bytes: Bool, max_name: SmallLength, max_path: SmallLength }
-
-fn Model.limits(self) -> Limits {
-  Limits {
-    ..windows(@max_path),
-    ignores_case: @ignores_case,
-    max_name_length: @max_name,
-    length_unit: if @counts_bytes { :bytes } else { :characters },
-  }
-}
-
-fn Model.sees(self, path: Str) -> Text {
-  if @ignores_case { path.lower_ascii().replace("É", "é") } else { copy path }
-}
-
-fn Model.measures(self, text: Str) -> Int {
-  if @counts_bytes { text.size } else { text.char_list().size }
-}
-
-fn Model.accepts(self, path: Str) -> Bool {
-  for name in path.split('/') {
-    if not (1 <= @measures(name) <= @max_name) or name.has(':') or name.has('?') { return false }
-    if name.ends_with(".") or name.ends_with(" ") { return false }
-    if @sees(name.cut('.').0.trim_end()) == @sees("CON") { return false }
-  }
-
-  @measures(path) <= @max_path
-}
-
-fn path_of(drawn: DrawnPath) -> Text { drawn.map(index => awkward_names[index][..]).join("/") }
 
 test "as a tree grows, its names stay legal, distinct and unchanged" (
   model: Model,
