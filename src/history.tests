@@ -1,0 +1,289 @@
+// Plays generated histories through the routes, and compares each reply with a plain model. The
+// model doesn't choose names. It learns them from manifests, and then holds the server to them.
+import json
+import random
+import server/scenarios { power_loss, start }
+import ./clients { Registered, fetch, owner, register, registered_by, remove, store, with_server }
+import ./models { Model }
+
+with scenarios
+
+// ## The model
+
+data Known { original: Text, local: Text, is_file: Bool }
+
+type Laptop { model: Model, remote: Registered, folders: List<Text>, known: List<Known> = [] }
+
+fn Laptop.new(model: Model) -> Laptop {
+  Laptop { model, remote: register(model.limits()), folders: ["/"] }
+}
+
+fn Laptop.reaches(self, original: Str) -> Bool {
+  @folders.any(folder => folder == "/" or original.starts_with("{folder}/"))
+}
+
+fn Laptop.meaning(self, local: Str) -> Known? {
+  seen = @model.sees(local)
+  copy @known.first_where(name => @model.sees(name.local) == seen)
+}
+
+// Remembers a name and its folders' names, which have to agree with all that came before.
+fn Laptop.learn(edit self, name: Known) {
+  if @known.has(name) { return }
+  expect @model.accepts(name.local) and @meaning(name.local) is none
+  expect not @has_name_for(name.original, name.is_file)
+  expect name.local.count("/") == name.original.count("/")
+  @known.push(name)
+  if name.local.cut_last('/') is (local, some(_)) {
+    @learn(Known { original: name.original.cut_last('/').0, local, is_file: false })
+  }
+}
+
+fn Laptop.has_name_for(self, original: Str, is_file: Bool) -> Bool {
+  @known.any(name => name.original == original and name.is_file == is_file)
+}
+
+// What each part of a local path stands for, from the outermost in.
+fn Laptop.follow(self, local: Str) -> List<Known> {
+  var trail = List<Known>(), original = "", spelled = ""
+  for part in local.split('/') {
+    is_file = trail.size == local.count("/")
+    name = @meaning(spelled + part)
+      else Known { original: original + part, local: spelled + part, is_file }
+    original = "{name.original}/"
+    spelled = "{name.local}/"
+    trail.push(name)
+  }
+
+  trail
+}
+
+type World {
+  laptops: List<Laptop>,
+  files: Map<Text, Text> = Map(),
+  versions: Int = 0,
+  endings: Set<Text> = Set(),  // how uploads ended, and why files were impossible
+}
+
+fn World.has_folder(self, path: Str) -> Bool {
+  @files.any((file, _) => file.starts_with("{path}/"))
+}
+
+fn World.is_below_file(self, path: Str) -> Bool {
+  @files.any((file, _) => path.starts_with("{file}/"))
+}
+
+fn World.new_contents(edit self) -> Text {
+  @versions += 1
+  "version {@versions}"
+}
+
+// Every reason to refuse an upload. README.md doesn't say which of several is given.
+fn World.refusals(self, laptop: Laptop, trail: [Known]) -> List<Str> {
+  target = trail[trail.size - 1]
+  new_names = trail.filter(name => not laptop.known.has(name))
+  is_folder = @has_folder(target.original)
+  [
+    ("out_of_reach", not laptop.reaches(target.original)),
+    ("illegal_name", not laptop.model.accepts(target.local)),
+    ("name_conflict", trail.find_where(name => name.is_file) != trail.size - 1),
+    ("name_conflict", new_names.any(name => laptop.has_name_for(name.original, name.is_file))),
+    ("not_in_manifest", not new_names.is_empty() and (@files.has(target.original) or is_folder)),
+    ("is_a_folder", new_names.is_empty() and is_folder),
+    ("not_a_folder", @is_below_file(target.original)),
+  ].filter_map(((code, applies)) => if applies { some(code) } else { none })
+}
+
+// ## Steps
+
+fn World.store(edit self, path: Str) {
+  contents = @new_contents()
+  status = store(path, contents).status()
+  if @has_folder(path) or @is_below_file(path) {
+    expect status == 409
+  } else {
+    expect status == if @files.has(path) { 200 } else { 201 }
+    @files[path] = contents
+  }
+}
+
+fn World.remove(edit self, path: Str) {
+  expect remove(path).status() == if @files.swap_remove(path) is none { 404 } else { 204 }
+}
+
+// Puts a folder where a file was, or a file where a folder was.
+fn World.swap_kind(edit self, path: Str) {
+  was_file = @files.has(path)
+  for file in @files.keys() {
+    if file == path or file.starts_with("{path}/") { @remove(file) }
+  }
+
+  @store(if was_file { "{path}/a" } else { copy path })
+}
+
+fn World.ask_for_manifest(edit self, who: Int) {
+  edit laptop = @laptops[who]
+  manifest = json.parse(laptop.remote.manifest().body)
+  var listed = List<(Text, Bool)>()
+  for (section, is_file) in [("files", true), ("folders", false)] {
+    for item in manifest.at(section).items() {
+      original = item.at("original").text()
+      laptop.learn(Known { original, local: item.at("local").text(), is_file })
+      if is_file { expect item.at("size").int() == @files.get(original)?.size }
+      listed.push((original, is_file))
+    }
+  }
+
+  for item in manifest.at("impossible").items() {
+    (original, reason) = (item.at("original").text(), item.at("reason").text())
+    is_file = item.at("kind").text() == "file"
+    shortest = 2 * original.count("/") + if is_file { 1 } else { 3 }
+    expect (reason == "too_deep") == (shortest > laptop.model.max_path)
+    expect not laptop.has_name_for(original, is_file)
+    listed.push((original, is_file))
+    @endings.add(reason)
+  }
+
+  files = @files.keys().filter(path => laptop.reaches(path)).map(path => (copy path, true))
+  folders =
+    Set.of(laptop.folders).keys().filter(path => path != "/").map(path => (copy path, false))
+  expect listed.sorted() == (files + folders).sorted()
+}
+
+fn World.upload(edit self, who: Int, local: Str) {
+  contents = @new_contents()
+  reply = @laptops[who].remote.upload(local, contents)
+  trail = @laptops[who].follow(local)
+  refusals = @refusals(@laptops[who], trail)
+  if refusals.is_empty() {
+    target = trail[trail.size - 1]
+    expect reply.status() == if @files.has(target.original) { 200 } else { 201 }
+    expect reply.text_at("original") == target.original
+    @files[target.original] = contents
+    @laptops[who].learn(target)
+    @endings.add("{reply.status()}")
+  } else {
+    expect refusals.has(reply.text_at("error"))
+    @endings.add(reply.text_at("error"))
+  }
+}
+
+fn World.download(self, laptop: Laptop, local: Str) {
+  reply = laptop.remote.download(local)
+  if laptop.meaning(local) is some(name)
+      and name.is_file
+      and laptop.reaches(name.original)
+      and @files.get(name.original) is some(contents) {
+    expect reply.status() == 200 and reply.body == contents
+  } else {
+    expect reply.status() == 404
+  }
+}
+
+// Ends a machine's token, by replacing it or by retiring the machine and registering it again.
+fn World.end_token(edit self, who: Int, retires: Bool) {
+  edit laptop = @laptops[who]
+  ended = copy laptop.remote
+  if retires {
+    expect owner().delete("/machines/{ended.id}").status() == 204
+    laptop = Laptop(laptop.model)
+  } else {
+    laptop.remote = registered_by(owner().post("/machines/{ended.id}/token", ""))
+  }
+
+  expect ended.manifest().status() == 401
+}
+
+// Reads every file, by its original path and by each name that a machine was ever given.
+fn World.audit(edit self) {
+  expect owner().get("/files").int_at("files.size") == @files.size
+  for path, contents in @files { expect fetch(path).body == contents }
+  for who in 0..@laptops.size {
+    @ask_for_manifest(who)
+    for name in @laptops[who].known { @download(@laptops[who], name.local) }
+  }
+}
+
+// ## Histories
+
+// Fewer than the planner's tests use, since steps have to meet at the same paths.
+const names: List<Text> = ["a", "A", "a:", "a_", "a~2", "é", "e\u{301}", "con", "a long name"]
+
+fn pick(edit rng: random.Rng, choices: [Text]) -> Text { copy rng.choice(choices) else "a" }
+
+// Returns one of the paths that are in use, or one near it.
+fn path_near(edit rng: random.Rng, used: [Text]) -> Text {
+  (path, name) = (pick(edit rng, used), pick(edit rng, names))
+  match rng.below(8) {
+    0 => name
+    1 => "{name}/{path}"
+    2 => "{path}/{name}"
+    3 => "{path.cut_last('/').0}/{name}"
+    4 => path.cut_last('/').0
+    5 => path.upper_ascii().replace("é", "e\u{301}")
+    else => path
+  }
+}
+
+fn World.take_step(edit self, edit rng: random.Rng) {
+  who = rng.below(@laptops.size)
+  originals = @files.keys() + @laptops[who].known.map(name => copy name.original)
+  original = path_near(edit rng, originals)
+  local = path_near(edit rng, @laptops[who].known.map(name => copy name.local) + [original])
+  match rng.below(24) {
+    0..=5 => @store(original)
+    6 | 7 => @remove(original)
+    8 | 9 => @swap_kind(original)
+    10..=13 => @ask_for_manifest(who)
+    14..=19 => @upload(who, local)
+    20 | 21 => {
+      folders = List.filled_by(rng.below(4), _ => {
+        if rng.below(3) == 0 { "/" } else { copy path_near(edit rng, originals).cut_last('/').0 }
+      })
+
+      @laptops[who].remote.grant(folders)
+      @laptops[who].folders = folders
+    }
+    22 => @end_token(who, retires: rng.below(2) == 0)
+    else => {
+      power_loss()
+      start([])
+    }
+  }
+
+  @download(@laptops[who], local)
+}
+
+// Each step is drawn from what the earlier ones left, so a history is given by its seed.
+fn play(machines: [Model], seed: Int, steps: Int) -> World {
+  var world = World { laptops: machines.map(model => Laptop(model)) }, rng = random.new(seed)
+  for _ in 0..steps { world.take_step(edit rng) }
+  world.audit()
+  world
+}
+
+const roomy = Model {
+  ignores_case: true,
+  ignores_normalization: true,
+  unit: :utf16,
+  max_name: 8,
+  max_path: 40,
+}
+
+test "the server agrees with the model through any history" (one: Model, other: Model, seed: Int) {
+  set_time_limit(120s)
+  with_server(() => { _ = play([roomy, one, other], seed, steps: 80) })
+}
+
+test "a long history meets each way that an upload can end, and a file can be impossible" {
+  set_time_limit(120s)
+  with_server(() => {
+    shallow = Model { ..roomy, ignores_case: false, max_path: 5 }
+    cramped = Model { ..roomy, max_name: 1 }
+    endings = play([roomy, shallow, cramped], seed: 1, steps: 1200).endings
+    expect endings.keys().sorted() == [
+      "200", "201", "illegal_name", "is_a_folder", "name_conflict", "no_free_name", "no_room",
+      "not_a_folder", "not_in_manifest", "out_of_reach", "too_deep",
+    ]
+  })
+}
