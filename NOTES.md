@@ -3,6 +3,7 @@
 ## Open questions
 - **A new file may not fit under folder names that were already issued.** Shortening the folder would change issued names, and giving it a second local name would split it in two on the machine. So the file is reported as impossible. Would the owner rather have the split?
 - **May a machine's limits change?** Issued names could become illegal, so they can't. The owner registers the machine again, and it gets a new token and new names.
+- **Two refusals tell a machine a little about what's outside its folders.** `not_a_folder` shows that a file has the path of one of its folders, or of one above it, and `over_quota` shows that the store is full. Hiding those would take a quota for each machine, and refusing the owner such a file. Is that wanted?
 
 ## Rules that must always hold
 1. No two of my files or folders get names that the machine would treat as equal.
