@@ -1,7 +1,11 @@
 // A machine's naming limits: which names it allows, and which it treats as equal.
+part proofs/limits
+
 import json { Json }
 import unicode
 import server/store
+import unicode/forms
+import ./meaning
 import ./paths
 
 pub type Length = Int where it >= 1
@@ -38,11 +42,17 @@ pub fn Limits.length(self, text: Str) -> Int {
 // differ on pairs such as "ß" and "ss", or "ı" and "i", so this joins all that either upper-casing
 // or case folding would.
 pub fn Limits.key(self, text: Str) -> Text {
+  claim result == meaning.seen_as(self, text)
+
   if text.is_ascii() {
+    proof ascii_is_decomposed(text)
+    proof caseless_ascii_is_lower(text)
+    proof ascii_is_decomposed(text.lower_ascii())
     return if @ignores_case { text.lower_ascii() } else { copy text }
   }
 
   normal = @normalized(text)
+  proof forms.mapping_matches_utf8(:upper, normal)
   if @ignores_case { @normalized(unicode.fold_full(unicode.upper(normal))) } else { normal }
 }
 
@@ -56,7 +66,13 @@ pub fn Limits.surely_equal(self, a: Str, b: Str) -> Bool {
 }
 
 fn Limits.normalized(self, text: Str) -> Text {
-  if @ignores_normalization { unicode.nfd(text) } else { copy text }
+  claim if @ignores_normalization { result == meaning.decomposed(text) } else { result == text }
+
+  if not @ignores_normalization { return copy text }
+  normal = unicode.nfd(text)
+  proof forms.form_matches_spec(:nfd, text)
+  proof unicode.utf8_round_trips_text(normal)
+  normal
 }
 
 // A machine's limits, prepared for judging many names.
@@ -70,7 +86,23 @@ pub type Dialect {
 pub Dialect is store.Row
 pub Dialect is Equal
 
+// Whether its sets hold just what its limits list. This isn't a claim on the type, since that would
+// be tested each time that a saved machine is read.
+pub spec fn Dialect.matches_limits(self) -> Bool {
+  every character: Char {
+    @forbidden.has(character) == meaning.is_among(Int(character), @limits.forbidden_characters)
+      and @forbidden_last.has(character)
+        == meaning.is_among(Int(character), @limits.forbidden_last_characters)
+  }
+    and every key: Text {
+      @reserved_keys.has(key)
+        == any name in @limits.reserved_names { meaning.seen_as(@limits, name) == key }
+    }
+}
+
 pub fn Dialect.new(limits: Limits) -> Dialect {
+  claim result.limits == limits and result.matches_limits()
+
   Dialect {
     limits,
     forbidden: Set.of(limits.forbidden_characters.char_list()),
@@ -89,12 +121,16 @@ pub fn Dialect.forbids_last(self, character: Char) -> Bool {
 
 // As on Windows, reserving "CON" also rules out "CON.tar.gz" and "CON .txt".
 pub fn Dialect.reserves(self, name: Str) -> Bool {
+  claim if @matches_limits() { result == meaning.is_reserved(@limits, name) }
+
   key = @limits.key(name)
   @reserved_keys.has(key) or @reserved_keys.has(key.cut('.').0.trim_end_chars(" "))
 }
 
 // Whether one file or folder may have this name.
 pub fn Dialect.allows(self, name: Str) -> Bool {
+  claim if @matches_limits() { result == meaning.is_legal_name(@limits, name) }
+
   // However lax the limits are, a name can't be a step out of its folder.
   claim if result {
     name != "" and name != "." and name != ".." and not name.has('/')
