@@ -57,6 +57,7 @@ fn register(owner: Owner, request: Request, new: NewMachine) -> Response {
     }
 
     id = tx.new_id()
+    if state.names.count_under(id) > 0 { panic("a retired machine's id isn't used again") }
     state.machines.insert(id, machine)
     http.json_of(201, view(id, machine)).with_token("token", token)
   })

@@ -55,3 +55,8 @@ pub spec fn is_legal_name(limits: Limits, name: [u8]) -> Bool {
 }
 
 pub spec fn is_among(code: Int, characters: Str) -> Bool { utf8_chars(characters).has(code) }
+
+pub spec fn is_legal_path(limits: Limits, path: [u8]) -> Bool {
+  length(limits, path) <= limits.max_path_length
+    and every name in path.parts('/') { is_legal_name(limits, name) }
+}

@@ -4,6 +4,7 @@ import server/attachments
 import server/saved_state { Tx }
 import server/store
 import ./limits { Dialect, Limits }
+import ./meaning
 import ./paths
 import ./planner { Name }
 import ./reach
@@ -97,6 +98,37 @@ pub State is saved_state.Stored {
     kept_reach =
       tx.keeps_rule("a machine writes only in its folders", tx.role == owner_role or is_in_reach)
     proved require kept_reach
+
+    if not tx.skips_proof {
+      proved require if before.is_valid() { after.is_valid() }
+    }
+  }
+}
+
+// The rules above judge one name at a time, with the code's own tests. This is what they add up to,
+// in terms of the limits as the owner gave them. A new store has it, and every change keeps it.
+pub spec fn State.is_valid(self) -> Bool {
+  every id: Text {
+    if @machines.row(id) is some(machine) { machine.dialect.matches_limits() }
+  }
+    and every key: NameKey {
+      if @machines.row(key.0) is some(machine) and @names.row(key) is some(name) {
+        meaning.is_legal_path(machine.dialect.limits, name.local)
+          and key.1 == meaning.seen_as(machine.dialect.limits, name.local)
+      }
+    }
+}
+
+pub proof fn a_new_store_is_valid() { claim State {}.is_valid() }
+
+pub proof fn no_two_names_are_seen_alike(state: State, one: NameKey, other: NameKey) {
+  require state.is_valid() and one.0 == other.0 and one != other
+
+  claim if state.machines.row(one.0) is some(machine)
+      and state.names.row(one) is some(a)
+      and state.names.row(other) is some(b) {
+    meaning.seen_as(machine.dialect.limits, a.local)
+      != meaning.seen_as(machine.dialect.limits, b.local)
   }
 }
 
