@@ -6,6 +6,7 @@ import server/http { Request, SignedIn }
 import server/rules
 import server/verbs { Verbs }
 import ./access
+import ./meaning
 import ./names
 import ./paths { Local, Original }
 import ./planner { Name }
@@ -45,6 +46,14 @@ fn source(state: State, machine_id: Str, local: Local) -> Text {
       and reach.covers(caller.folders, result)
       and state.names.row((machine_id, caller.dialect.limits.key(local))) is some(issued)
       and issued.entry.path == result
+      and issued.entry.kind is :file
+  }
+
+  // A file's name is never refused while the file is in reach.
+  claim every name: Name {
+    if is_usable(state, machine_id, name) and name.local == local {
+      succeeds and result == name.entry.path
+    }
   }
 
   machine = access.machine(state, machine_id)
@@ -54,6 +63,23 @@ fn source(state: State, machine_id: Str, local: Local) -> Text {
   }
 
   name.entry.path
+}
+
+// Whether this name was issued for a file that the machine can still reach.
+spec fn is_usable(state: State, machine_id: Str, name: Name) -> Bool {
+  state.is_valid()
+    and names.is_issued(state, machine_id, name)
+    and name.entry.kind is :file
+    and state.machines.row(machine_id) is some(machine)
+    and reach.covers(machine.folders, name.entry.path)
+}
+
+// Whether this name was issued, and the machine might take `local` for it.
+spec fn is_spelling_of(state: State, machine_id: Str, local: Str, name: Name) -> Bool {
+  limits = state.machines.row(machine_id)?.dialect.limits else return false
+  state.is_valid()
+    and names.is_issued(state, machine_id, name)
+    and meaning.seen_as(limits, local) == meaning.seen_as(limits, name.local)
 }
 
 data Receipt is Json { original: Text, size: Int, sha256: Text }
@@ -79,6 +105,19 @@ fn upload(caller: SignedIn<Text>, edit out: http.Stream, request: Request, at: A
 
 // Returns the original that an upload may be saved as, and the names that it needs.
 fn destination(state: State, machine_id: Str, local: Local) -> (Original, List<Name>) {
+  // A file's name is never refused while the file is in reach.
+  claim every name: Name {
+    if is_usable(state, machine_id, name) and name.local == local {
+      succeeds and result.0 == name.entry.path and result.1.is_empty()
+    }
+  }
+
+  claim every name: Name {
+    if succeeds and is_spelling_of(state, machine_id, local, name) {
+      name.entry.kind is :file and result.0 == name.entry.path
+    }
+  }
+
   machine = access.machine(state, machine_id)
   (original, new_names) = names.trace_back(state, machine_id, machine.dialect.limits, local)
   if not reach.covers(machine.folders, original) {
@@ -96,9 +135,24 @@ fn destination(state: State, machine_id: Str, local: Local) -> (Original, List<N
 // `intended` is where the local path led when the upload began. If it was a new name then, a
 // manifest may since have issued it for another file.
 fn save(edit state: State, machine_id: Str, local: Local, intended: Original, file: File) {
-  // No other file is touched.
+  // An upload under an issued name, however it's spelled, goes to that name's original.
+  claim if succeeds { identical(state.tree.row(intended), some(:file(file))) }
+  claim every name: Name {
+    if succeeds and is_spelling_of(old state, machine_id, local, name) {
+      name.entry.kind is :file and name.entry.path == intended
+    }
+  }
+
+  // No other name will replace a file.
+  claim if succeeds and (old state).is_valid() and (old state).tree.row(intended) is not none {
+    any name: Name { is_spelling_of(old state, machine_id, local, name) }
+  }
+
+  // No other file is added, changed or removed.
   claim every path: Text {
-    if path != intended and (old state).tree.row(path) is some(:file(_)) {
+    if path != intended
+        and ((old state).tree.row(path) is some(:file(_))
+          or state.tree.row(path) is some(:file(_))) {
       identical(state.tree.row(path), (old state).tree.row(path))
     }
   }

@@ -2,6 +2,7 @@
 import error
 import ./access
 import ./limits { Dialect, Limits }
+import ./meaning
 import ./paths { Local, Original }
 import ./planner { Entry, Kind, Name }
 import ./state { NameKey, State }
@@ -10,10 +11,19 @@ pub fn issued_to(state: State, machine_id: Str) -> List<Name> {
   state.names.all().under(machine_id).values()
 }
 
+pub spec fn is_issued(state: State, machine_id: Str, name: Name) -> Bool {
+  any key: NameKey { key.0 == machine_id and state.names.row(key) == name }
+}
+
 pub fn issue_all(edit state: State, machine_id: Str, names: [Name]) {
+  claim if succeeds {
+    every name in names { is_issued(state, machine_id, name) }
+  }
+
   dialect = access.machine(state, machine_id).dialect
-  for name in names {
+  for done, name in names {
     invariant adds_sound_names(old state, state)
+    invariant every i in 0..done { is_issued(state, machine_id, names[i]) }
 
     issue(edit state, machine_id, dialect, name)
   }
@@ -31,6 +41,8 @@ spec fn adds_sound_names(before: State, after: State) -> Bool {
 // Saves a name, unless it's already saved. Fails with 409 if the name is taken, or its entry has
 // another.
 fn issue(edit state: State, machine_id: Str, dialect: Dialect, name: Name) {
+  claim if succeeds { is_issued(state, machine_id, name) }
+
   if not dialect.allows_in_folder(name.local) {
     fail error.new(422, "The path breaks this machine's limits.", code: "illegal_name")
   }
@@ -65,13 +77,29 @@ pub fn trace_back(
   limits: Limits,
   local: Local,
 ) -> (Original, List<Name>) {
+  claim if succeeds and result.1.is_empty() {
+    any key: NameKey {
+      key.0 == machine_id
+        and key.1 == meaning.seen_as(limits, local)
+        and state.names.row(key) is not none
+    }
+  }
+
+  if find(state, machine_id, limits, local) is some(issued) {
+    if issued.entry.kind is :folder { fail name_conflict() }
+    return (issued.entry.path, [])
+  }
+
+  // The file is new, though some of its folders may have names.
   var at = Name { entry: Entry { path: "", kind: :folder }, local: "" }, new_names = List<Name>()
   parts = local.split('/').list()
   for index, part in parts {
+    invariant index < parts.size or not new_names.is_empty()
+
     kind: Kind = if index == parts.size - 1 { :file } else { :folder }
     next = paths.join(at.local, part)
     if find(state, machine_id, limits, next) is some(issued) {
-      if issued.entry.kind != kind { fail name_conflict() }
+      if kind is :file or issued.entry.kind is :file { fail name_conflict() }
       at = issued
     } else {
       path = Original.of(paths.join(at.entry.path, part)) else fail error.new(
