@@ -2,12 +2,14 @@
 import json { Json }
 import server/attachments { File }
 import server/http { Request, SignedIn }
+import server/saved_state
 import server/verbs { Verbs }
 import ./access
+import ./limits { Dialect }
 import ./names
 import ./planner { Entry, Kind, Name, Obstacle }
 import ./reach
-import ./state { State, database }
+import ./state { Machine, State, database }
 
 // Other writers wait for a change, so a large tree's names are saved in several.
 const names_per_change = 500
@@ -33,24 +35,72 @@ data Manifest is Json {
 data Draft { manifest: Manifest, new_names: List<Name> }
 
 fn draft(state: State, machine_id: Str) -> Draft {
-  machine = access.machine(state, machine_id)
-  var wanted = List<Entry>(), contents = List<File?>()
-  for row in state.tree.all() {
-    if row.value() is :file(file) and reach.covers(machine.folders, row.key()) {
-      wanted.push(Entry { path: row.key(), kind: :file })
-      contents.push(file)
+  claim succeeds == (state.machines.row(machine_id) is not none)
+
+  // No file in reach is left out.
+  claim if succeeds {
+    every path: Text {
+      reachable(state, machine_id, path) is none or result.manifest.accounts_for(path)
     }
   }
 
-  for path in Set.of(machine.folders) {
-    if path == reach.whole_tree { continue }
-    wanted.push(Entry { path, kind: :folder })
-    contents.push(none)
+  // A listed file is in reach, and its name is saved or about to be.
+  claim if succeeds {
+    every listed in result.manifest.files {
+      reachable(state, machine_id, listed.original) is some(file)
+        and listed.describes(file)
+        and (names.is_issued(state, machine_id, listed.name())
+          or result.new_names.has(listed.name()))
+    }
   }
 
-  plan = planner.plan(machine.dialect, names.issued_to(state, machine_id), wanted)
+  // An impossible file is in reach, and was never given a name.
+  claim if succeeds {
+    every item in result.manifest.impossible {
+      (item.kind is :folder or reachable(state, machine_id, item.original) is not none)
+        and every name: Name {
+          if names.is_issued(state, machine_id, name) { name.entry != item.entry() }
+        }
+    }
+  }
+
+  machine = access.machine(state, machine_id)
+  var wanted = files_in(state, machine.folders)
+  wanted.append(own_folders(machine))
+  compose(machine.dialect, names.issued_to(state, machine_id), wanted)
+}
+
+data Wanted { entry: Entry, contents: File? } where (entry.kind is :file) == (contents is not none)
+
+fn files_in(state: State, folders: reach.Folders) -> List<Wanted> {
+  state.tree.all().to_list().filter_map(((path, node)) => {
+    if node is :file(file) and reach.covers(folders, path) {
+      some(Wanted { entry: Entry { path, kind: :file }, contents: file })
+    } else {
+      none
+    }
+  })
+}
+
+fn own_folders(machine: Machine) -> List<Wanted> {
+  Set.of(machine.folders)
+    .keys()
+    .filter(path => path != reach.whole_tree)
+    .map(path => Wanted { entry: Entry { path, kind: :folder }, contents: none })
+}
+
+// This isn't given the State, so that files out of reach can't affect a manifest.
+fn compose(dialect: Dialect, issued: [Name], wanted: [Wanted]) -> Draft {
+  claim result.manifest.answers(wanted, issued, result.new_names)
+
+  plan = planner.plan(dialect, issued, wanted.map(item => copy item.entry))
   var manifest = Manifest { files: [], folders: [], impossible: [] }
-  for index, entry in wanted { manifest.add(entry, contents[index], plan.outcomes[index]) }
+  for index, item in wanted {
+    invariant manifest.answers(wanted[..index], issued, plan.new_names)
+
+    manifest.add(item.entry, item.contents, plan.outcomes[index])
+  }
+
   Draft { manifest, new_names: plan.new_names }
 }
 
@@ -67,6 +117,8 @@ fn Manifest.add(edit self, entry: Entry, contents: File?, outcome: planner.Outco
 // The manifest shows the tree at one moment. If another of the machine's requests takes one of its
 // names before they're saved, this fails with 409, and the machine asks again.
 fn produce(caller: SignedIn<Text>, request: Request) -> http.Response {
+  claim if succeeds { saved_state.Database.change never failed }
+
   (body, new_names) = database.read(request, state => {
     made = draft(state, caller.id)
     (json.encode(made.manifest), made.new_names)
@@ -78,3 +130,46 @@ fn produce(caller: SignedIn<Text>, request: Request) -> http.Response {
 
   http.json(200, body)
 }
+
+// ## Terms for the claims
+
+spec fn reachable(state: State, machine_id: Str, path: Str) -> File? {
+  machine = try state.machines.row(machine_id)
+  if state.tree.row(path) is some(:file(file)) and reach.covers(machine.folders, path) {
+    file
+  } else {
+    none
+  }
+}
+
+spec fn Manifest.accounts_for(self, path: Str) -> Bool {
+  @files.any(file => file.original == path)
+    or @impossible.any(item => item.original == path and item.kind is :file)
+}
+
+spec fn Manifest.answers(self, wanted: [Wanted], issued: [Name], new_names: [Name]) -> Bool {
+  every each in wanted {
+    if each.entry.kind is :file { @accounts_for(each.entry.path) }
+  }
+    and every listed in @files {
+      (issued.has(listed.name()) or new_names.has(listed.name())) and any each in wanted {
+        each.entry.path == listed.original
+          and each.contents is some(file)
+          and listed.describes(file)
+      }
+    }
+    and every item in @impossible {
+      wanted.any(each => each.entry == item.entry())
+        and not issued.any(name => name.entry == item.entry())
+    }
+}
+
+spec fn NamedFile.name(self) -> Name {
+  Name { entry: Entry { path: @original, kind: :file }, local: @local }
+}
+
+spec fn NamedFile.describes(self, file: File) -> Bool {
+  @size == file.blob.size and @sha256 == file.sha256
+}
+
+spec fn Impossible.entry(self) -> Entry { Entry { path: @original, kind: @kind } }

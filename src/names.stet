@@ -8,6 +8,8 @@ import ./planner { Entry, Kind, Name }
 import ./state { NameKey, State }
 
 pub fn issued_to(state: State, machine_id: Str) -> List<Name> {
+  claim every name: Name { result.has(name) == is_issued(state, machine_id, name) }
+
   state.names.all().under(machine_id).values()
 }
 

@@ -29,8 +29,27 @@ pub data Plan {
 pub fn plan(dialect: Dialect, issued: [Name], wanted: [Entry]) -> Plan {
   claim result.outcomes.size == wanted.size
 
+  // Each path is one that was issued for its entry, or is about to be.
+  claim every i in 0..wanted.size {
+    if result.outcomes[i] is :named(local) {
+      issued.has(Name { entry: wanted[i], local })
+        or result.new_names.has(Name { entry: wanted[i], local })
+    }
+  }
+
+  // An entry that has a name is never impossible.
+  claim every i in 0..wanted.size {
+    if issued.any(name => name.entry == wanted[i]) { result.outcomes[i] is :named(_) }
+  }
+
   var planner = Planner { dialect }
-  for name in issued { planner.recall(name) }
+  for done, name in issued {
+    invariant every entry, local in planner.locals { issued.has(Name { entry, local }) }
+    invariant every i in 0..done { planner.locals.has(issued[i].entry) }
+
+    planner.recall(name)
+  }
+
   for folder, length in planner.queue_files(wanted) { planner.queue_folders(folder, length) }
   new_names = planner.name_queued()
   Plan { new_names, outcomes: wanted.map(entry => planner.outcome(entry)) }
@@ -114,6 +133,11 @@ fn Planner.room_in(self, local_folder: Str) -> Int {
 }
 
 fn Planner.name_queued(edit self) -> List<Name> {
+  claim every entry, _ in old @locals { @locals.has(entry) }
+  claim every entry, local in @locals {
+    (old @locals).get(entry) == local or result.has(Name { entry, local })
+  }
+
   children = @queue.keys().group_by(entry => copy paths.parent(entry.path))
   var new_names = List<Name>()
 
