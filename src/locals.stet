@@ -24,10 +24,7 @@ pub fn add_routes(edit router: http.Router<Text>) {
 data AtPath is http.Query { path: Local }
 
 fn download(caller: SignedIn<Text>, edit out: http.Stream, request: Request, at: AtPath) {
-  file = error.found(database.read(request, state => {
-    tree.file_at(state, source(state, caller.id, at.path))
-  }))
-
+  file = database.read(request, state => file_named(state, caller.id, at.path))
   name = paths.last_name(at.path)
   attachments.send(
     request,
@@ -37,6 +34,14 @@ fn download(caller: SignedIn<Text>, edit out: http.Stream, request: Request, at:
     name,
     edit out,
   )
+}
+
+pub fn file_named(state: State, machine_id: Str, local: Local) -> File {
+  claim if succeeds {
+    identical(state.tree.row(source(state, machine_id, local)), some(:file(result)))
+  }
+
+  error.found(tree.file_at(state, source(state, machine_id, local)))
 }
 
 // Returns the original that a download comes from.
@@ -104,7 +109,7 @@ fn upload(caller: SignedIn<Text>, edit out: http.Stream, request: Request, at: A
 }
 
 // Returns the original that an upload may be saved as, and the names that it needs.
-fn destination(state: State, machine_id: Str, local: Local) -> (Original, List<Name>) {
+pub fn destination(state: State, machine_id: Str, local: Local) -> (Original, List<Name>) {
   // A file's name is never refused while the file is in reach.
   claim every name: Name {
     if is_usable(state, machine_id, name) and name.local == local {

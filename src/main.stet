@@ -13,6 +13,7 @@ import ./locals
 import ./machines
 import ./manifest
 import ./originals
+import ./privacy
 import ./state { database, owner_role }
 
 // The owner and each machine have a quota of their own, which counts the files that they uploaded.

@@ -9,7 +9,8 @@ import ./limits { Dialect }
 import ./names
 import ./planner { Entry, Kind, Name, Obstacle }
 import ./reach
-import ./state { Machine, State, database }
+import ./state { Machine, Node, State, database }
+import ./tree
 
 // Other writers wait for a change, so a large tree's names are saved in several.
 const names_per_change = 500
@@ -32,9 +33,9 @@ data Manifest is Json {
 }
 
 // A manifest that mustn't be sent until `new_names` are saved.
-data Draft { manifest: Manifest, new_names: List<Name> }
+pub type Draft { manifest: Manifest, new_names: List<Name> }
 
-fn draft(state: State, machine_id: Str) -> Draft {
+pub fn draft(state: State, machine_id: Str) -> Draft {
   claim succeeds == (state.machines.row(machine_id) is not none)
 
   // No file in reach is left out.
@@ -65,20 +66,17 @@ fn draft(state: State, machine_id: Str) -> Draft {
   }
 
   machine = access.machine(state, machine_id)
-  var wanted = files_in(state, machine.folders)
+  var wanted = files_among(tree.rows_in(state, machine.folders))
   wanted.append(own_folders(machine))
   compose(machine.dialect, names.issued_to(state, machine_id), wanted)
 }
 
 data Wanted { entry: Entry, contents: File? } where (entry.kind is :file) == (contents is not none)
 
-fn files_in(state: State, folders: reach.Folders) -> List<Wanted> {
-  state.tree.all().to_list().filter_map(((path, node)) => {
-    if node is :file(file) and reach.covers(folders, path) {
-      some(Wanted { entry: Entry { path, kind: :file }, contents: file })
-    } else {
-      none
-    }
+fn files_among(rows: [(Text, Node)]) -> List<Wanted> {
+  rows.filter_map(((path, node)) => {
+    :file(file) = node else return none
+    some(Wanted { entry: Entry { path, kind: :file }, contents: file })
   })
 }
 

@@ -2,7 +2,6 @@ import error
 import ./limits { Dialect }
 import ./samples { file_name, windows }
 import ./state { Machine }
-import ./tree
 
 test "a draft whose name has since been taken isn't saved, and the next one avoids that name" {
   var state = State {}

@@ -9,12 +9,16 @@ pub type Folder = Text
 
 pub type Folders = List<Folder> where it.size <= 256
 
-pub fn covers(folders: Folders, path: Str) -> Bool {
-  // Whole names are compared, so "acme" doesn't reach "acme-rival/plan".
-  claim result == any folder in folders {
+// Whole names are compared, so "acme" doesn't reach "acme-rival/plan".
+pub spec fn is_covered(folders: Folders, path: Str) -> Bool {
+  any folder in folders {
     folder == "/"
       or (path.size > folder.size and path.starts_with(folder) and path[folder.size] == '/')
   }
+}
+
+pub fn covers(folders: Folders, path: Str) -> Bool {
+  claim result == is_covered(folders, path)
 
   folders.any(folder => folder == whole_tree or paths.is_inside(path, folder))
 }

@@ -2,7 +2,8 @@
 import error
 import server/attachments { File }
 import ./paths { Original }
-import ./state { State }
+import ./reach
+import ./state { Node, State }
 
 pub const max_file_bytes = 4 << 30
 
@@ -31,6 +32,15 @@ pub fn put(edit state: State, path: Original, file: File, quota: Int = max_nodes
 
 pub fn file_at(state: State, path: Str) -> File? {
   if state.tree.get(path) is some(:file(file)) { file } else { none }
+}
+
+// Returns the files and folders that are inside these folders, in the order of their paths.
+pub fn rows_in(state: State, folders: reach.Folders) -> List<(Text, Node)> {
+  claim identical(result, state.tree.entries().filter(row => reach.is_covered(folders, row.0)))
+
+  var rows = state.tree.all().to_list()
+  rows.retain(row => reach.covers(folders, row.0))
+  rows
 }
 
 // Removes a file, and the folders that this leaves empty.
