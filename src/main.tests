@@ -2,7 +2,7 @@
 import json
 import tasks
 import server/scenarios {
-  Reply, TestClient, anonymous, as_user, power_loss, set_disk_fault, start, wait,
+  Reply, TestClient, anonymous, as_user, power_loss, set_disk_fault, start, stored_rows, wait,
 }
 import ./clients {
   Registered, bearer, fetch, owner, register, registered_by, remove, store, store_all,
@@ -211,6 +211,20 @@ test "a name outlasts new files, a power loss and its own file" {
   })
 }
 
+test "a manifest that takes several changes to save is sent only once all are saved" {
+  set_time_limit(120s)
+  with_server(() => {
+    laptop = register(linux())
+    files = List.filled_by(13, n => "{n}/{"d/".repeat(38)}a")  // 520 names
+    for path in files { store_all([path]) }
+    manifest = simulate(() => laptop.manifest())
+    if manifest.end is not :status(200) { expect laptop.manifest().status() == 200 }
+    power_loss()
+    start([])
+    for path in files { expect laptop.download(path).body == path }
+  })
+}
+
 test "whatever fails, the names that were sent stay" {
   with_server(() => {
     laptop = register(windows())
@@ -240,6 +254,23 @@ test "files travel to a machine and come back to their own originals" {
 
     for path in files { expect fetch(path).body == "edited {path}" }
     expect lines_of(laptop.manifest()) == lines_of(manifest)
+  })
+}
+
+test "replies describe a file by its size and hash, and a download has its local name" {
+  with_server(() => {
+    laptop = register(windows())
+    abc = `"size":3,"sha256":"ba7816bf8f01cfea414140de5dae2223b00361a396177a9cb410ff61f20015ad"`
+    for reply in [
+      store("a:b", "abc"),
+      owner().get("/files"),
+      laptop.manifest(),
+      laptop.upload("a_b", "abc"),
+    ] {
+      expect reply.body.contains(abc)
+    }
+
+    expect laptop.download("a_b").header("content-disposition").contains(`"a_b"`)
   })
 }
 
@@ -353,6 +384,19 @@ test "a retired machine loses its token, and its files stay" {
   })
 }
 
+test "a retired machine's names are swept away, even after a power loss" {
+  with_server(() => {
+    (laptop, desktop) = (register(windows()), register(windows()))
+    expect laptop.upload("d/a").status() == 201 and desktop.upload("b").status() == 201
+    expect stored_rows("names").size == 3
+    expect owner().delete("/machines/{laptop.id}").status() == 204
+    power_loss()
+    start([])
+    wait(1m)
+    expect stored_rows("names").size == 1 and desktop.download("b").body == "uploaded"
+  })
+}
+
 // ## Races and failures
 
 test "manifests that are asked for at once agree, while the owner adds a file" {
@@ -427,6 +471,19 @@ test "that race can end in four ways, and each leaves the name one meaning" {
     }
 
     expect endings == [(200, 200), (409, 200), (201, 409), (201, 200)]
+  })
+}
+
+test "of two machines that make the same file at once, one is refused" {
+  with_server(() => {
+    laptops = [register(windows()), register(mac())]
+    replies = simulate(
+      only: [],
+      () => tasks.map_index(2, index => laptops[index].upload("d/a", "from {index}")),
+    )
+    winner = if replies[0].status() == 201 { 0 } else { 1 }
+    expect replies[winner].status() == 201 and fetch("d/a").body == "from {winner}"
+    expect replies[1 - winner].text_at("error") == "not_in_manifest"
   })
 }
 
