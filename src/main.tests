@@ -24,6 +24,14 @@ test "only the owner can store a file" {
   })
 }
 
+test "the server won't start with an owner's token of under 16 bytes" {
+  scenarios.run(main, autostart: false, () => {
+    expect scenarios.run_command(each("", "OWNER_TOKEN={"k".repeat(15)}")).exit_code == 2
+    start(["OWNER_TOKEN={"k".repeat(16)}"])
+    expect bearer("owner", "k".repeat(16)).get("/files").status() == 200
+  })
+}
+
 test "an original keeps its exact name" {
   with_server(() => {
     for path in [
@@ -94,6 +102,28 @@ test "a machine with a malformed folder, or with no digits, is refused" {
       json.object().put("label", "Laptop").put("limits", windows()).put("folders", ["/"]).finish()
     expect owner().post("/machines", body.replace("<>", "7")).status() == 400
     expect owner().post("/machines", body).status() == 201
+  })
+}
+
+test "a machine's description may reach each of its bounds, and not pass them" {
+  with_server(() => {
+    for over in -1..6 {
+      sizes =
+        List.filled_by(6, i => [200, 256, 256, 255, 1024, 1024][i] + if i == over { 1 } else { 0 })
+      limits = json.object()
+        .put("ignores_case", true)
+        .put("ignores_normalization", true)
+        .put("max_name_length", 1)
+        .put("max_path_length", 1)
+        .put("reserved_names", List.filled(sizes[2], "r".repeat(sizes[3])))
+        .put("forbidden_characters", ":".repeat(sizes[4]))
+        .put("forbidden_last_characters", ".".repeat(sizes[5]))
+      body = json.object()
+        .put("label", "l".repeat(sizes[0]))
+        .put("folders", List.filled_by(sizes[1], n => "{n}"))
+        .object("limits", limits)
+      expect owner().post("/machines", body.finish()).status() == if over < 0 { 201 } else { 400 }
+    }
   })
 }
 
@@ -352,6 +382,22 @@ test "an upload that's refused leaves no file and no name behind" {
     expect laptop.download("ΐ".repeat(4096)).status() == 404
     store_all(["NEW"])
     expect lines_of(laptop.manifest()) == ["NEW => NEW", "d/a => d/a"]
+  })
+}
+
+// A scene's disk has 1 GB free, so a size that passes the limit on a file goes on to get 507.
+test "the limit on a file is 4 GiB" {
+  with_server(() => {
+    (client, route) = if each(true, false) {
+      (owner(), "file")
+    } else {
+      (register(linux()).client, "local")
+    }
+
+    (size, status) = each((4 << 30, 507), ((4 << 30) + 1, 413))
+    head = "PUT /{route}?path=a HTTP/1.1\r\nhost: 127.0.0.1\r\nexpect: 100-continue\r\n"
+      + "authorization: {client.headers[0].1}\r\ncontent-length: {size}\r\n\r\n"
+    expect scenarios.write("upload", head, 2s)[0].status() == status
   })
 }
 

@@ -22,6 +22,11 @@ test "the stem gives way before the extension, and the number never does" {
   expect spelled(windows(), "report.txt", 10, room: 1) is none
 }
 
+test "an extension of up to 10 bytes is kept" {
+  expect spelled(linux(), "server.properties", room: 14) == "ser.properties"
+  expect spelled(linux(), "server.xcworkspace", room: 14) == "server.xcworks"
+}
+
 test "shortening doesn't make a name illegal" {
   expect spelled(windows(), "console.txt", room: 7) == "1.txt"
   expect spelled(windows(), "annual report", room: 7) == "annual"

@@ -19,6 +19,13 @@ test "folders count toward the quota, and a full tree still takes a replacement"
   }
 }
 
+test "the store holds 100,000 files and folders" {
+  var state = State {}
+  for n in 1..100_000 { state.tree.insert("{n}", :folder) }
+  expect put(edit state, "last", attachments.fake_file()) succeeds
+  expect put(edit state, "extra", attachments.fake_file()) fails error.Error { status: 403, .. }
+}
+
 test "a folder goes with its last file" {
   var state = State {}
   for path in ["a/b/c", "a/bb"] { put(edit state, path, attachments.fake_file()) }
