@@ -47,7 +47,6 @@ pub fn Limits.key(self, text: Str) -> Text {
   if text.is_ascii() {
     proof ascii_is_decomposed(text)
     proof caseless_ascii_is_lower(text)
-    proof ascii_is_decomposed(text.lower_ascii())
     return if @ignores_case { text.lower_ascii() } else { copy text }
   }
 
@@ -146,19 +145,19 @@ pub fn Dialect.allows(self, name: Str) -> Bool {
 
 // Whether a path is legal, given that its folder's is.
 pub fn Dialect.allows_in_folder(self, path: Str) -> Bool {
-  claim if result
-      and @matches_limits()
-      and not (path.find_last('/') is some(end)
-        and not meaning.is_legal_path(@limits, path.bytes[..end])) {
-    meaning.is_legal_path(@limits, path)
+  spec has_legal_folder = if path.find_last('/') is some(slash) {
+    meaning.is_legal_path(@limits, path.bytes[..slash])
+  } else {
+    true
   }
+
+  claim if @matches_limits() and has_legal_folder { result == meaning.is_legal_path(@limits, path) }
 
   spec end = path.find_last('/') else 0
   prove if path.has('/') {
     path.parts('/') == path.bytes[..end].parts('/') + [path.bytes[end + 1..]]
   } by {
     prove path == path.bytes[..end] + ['/'] + path.bytes[end + 1..]
-    parts_join(path.bytes[..end], '/', path.bytes[end + 1..])
   }
 
   @limits.length(path) <= @limits.max_path_length and @allows(paths.last_name(path))

@@ -41,6 +41,12 @@ pub fn file_named(state: State, machine_id: Str, local: Local) -> File {
     identical(state.tree.row(source(state, machine_id, local)), some(:file(result)))
   }
 
+  claim every name: Name {
+    if is_usable(state, machine_id, name) and name.local == local {
+      succeeds == (state.tree.row(name.entry.path) is some(:file(_)))
+    }
+  }
+
   error.found(tree.file_at(state, source(state, machine_id, local)))
 }
 
@@ -140,8 +146,9 @@ pub fn destination(state: State, machine_id: Str, local: Local) -> (Original, Li
 // `intended` is where the local path led when the upload began. If it was a new name then, a
 // manifest may since have issued it for another file.
 fn save(edit state: State, machine_id: Str, local: Local, intended: Original, file: File) {
-  // An upload under an issued name, however it's spelled, goes to that name's original.
   claim if succeeds { identical(state.tree.row(intended), some(:file(file))) }
+
+  // An upload under an issued name, however it's spelled, goes to that name's original.
   claim every name: Name {
     if succeeds and is_spelling_of(old state, machine_id, local, name) {
       name.entry.kind is :file and name.entry.path == intended

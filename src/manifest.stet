@@ -94,6 +94,7 @@ fn compose(dialect: Dialect, issued: [Name], wanted: [Wanted]) -> Draft {
   plan = planner.plan(dialect, issued, wanted.map(item => copy item.entry))
   var manifest = Manifest { files: [], folders: [], impossible: [] }
   for index, item in wanted {
+    // Each outcome goes in one of the three lists, so no file is dropped.
     invariant manifest.answers(wanted[..index], issued, plan.new_names)
 
     manifest.add(item.entry, item.contents, plan.outcomes[index])
@@ -115,6 +116,7 @@ fn Manifest.add(edit self, entry: Entry, contents: File?, outcome: planner.Outco
 // The manifest shows the tree at one moment. If another of the machine's requests takes one of its
 // names before they're saved, this fails with 409, and the machine asks again.
 fn produce(caller: SignedIn<Text>, request: Request) -> http.Response {
+  // It isn't sent if a batch of its names couldn't be saved.
   claim if succeeds { saved_state.Database.change never failed }
 
   (body, new_names) = database.read(request, state => {

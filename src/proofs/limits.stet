@@ -6,7 +6,6 @@ proof fn ascii_is_decomposed(text: [u8]) {
 
   claim meaning.decomposed(text) == text
 
-  utf8_ascii(text)
   forms.form_matches_spec(:nfd, text)
   unicode.utf8_round_trips_text(text)
 }
