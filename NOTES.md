@@ -10,7 +10,7 @@
 2. Every path that a machine is given meets its limits. A file that can't have one is reported as impossible, and never just left out.
 3. A local name leads back to exactly one original, and an upload under it changes no other file.
 4. A name that a machine has been given never changes, and never comes to mean another file.
-5. A machine's token reads and writes only in the folders that I gave it.
+5. A machine's token reads and writes only in the folders that I gave it. Its replies tell it nothing about other files, apart from the two refusals above.
 6. An upload that was acknowledged, and a name that was sent, survive a crash.
 
 ## Other rules
@@ -21,6 +21,7 @@
 - Folders are shortened by length alone. With room for only a character or two, `no_free_name` can be reported though some other choice of names would have fitted.
 - A shortened name keeps an extension of up to 10 bytes if there's room. In very little room, a name may be just a number.
 - No local name has an ASCII control character. A machine can't forbid digits. If it forbids `_`, then `-` or `0` is used, and if it forbids `~`, then `_`, `-` or nothing.
+- A reserved name that has a dot in it is reserved only as a whole, so `desktop.ini` doesn't rule out `desktop.ini.bak`.
 - A name's length is measured as it's issued, even on a machine that ignores normalization.
 - Names that only some file systems confuse, such as `ß` and `ss`, are kept apart, and using one for the other gets 409. A plain difference of case or normalization is accepted if the machine ignores it.
 - A file or folder that a machine makes keeps its local name in the original tree. If there's already a file there that the name wasn't issued for, the upload gets 409.

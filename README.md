@@ -78,20 +78,30 @@ The first four limits in the example are required.
 Colliding names get `~2`, `~3` and so on. If a path is too long, its longest names are cut first, apart from those already issued. A file is impossible if it's `too_deep` even for one-letter names, if issued folder names leave `no_room` for it, or if its folder has `no_free_name` that's short enough.
 
 ## What's proved, and what's tested
-These are proved for every route, assuming that the store works as documented. Each holds because the code checks it on every write, and refuses otherwise.
+The proofs assume that the store works as documented, and cover calls that don't panic. src/meaning.stet defines a legal path and equal names from the limits as the owner gave them, apart from the code.
+
+These are proved for every route. Most hold because the code checks each name or file as it's written, and refuses otherwise.
 - An issued name is never changed or removed while its machine is registered, and a machine's limits never change.
-- A saved name passes its machine's test of legality, sits in the local folder issued for its original's folder, and is filed under the key by which that machine compares names. So equal names can't both be saved, and each has one original.
+- Every saved path meets its machine's limits, as a whole and in each of its names, and no two are equal to that machine. This is proved of a new store and kept by each change. Rows on disk aren't checked again at startup.
+- A new name sits in the local folder that was issued for its original's folder.
 - A machine adds or replaces files only in its folders, and removes none.
 
-These are proved of single functions.
-- The original chosen for a download is the one that its name was issued for, and is in the machine's folders.
-- Saving an upload changes no file but the one that it was traced to.
+These are proved of the functions behind the routes. That a route passes them the real caller and path, and sends what they return, is only tested.
+- The test of legality accepts exactly the names that the limits allow.
+- A manifest lists every file in reach or reports it as impossible, and has no other file. A listed file has its own size and hash, and a name that was issued for it or is among those to be saved. A file that has a name is never reported as impossible.
+- A download is the file that its name was issued for, and is in the machine's folders. It's found under its exact name whenever it exists and is in reach.
+- An upload under an issued name, in any spelling that's accepted, is saved to that name's original. It adds, changes or removes no other file, and an upload under a new name replaces none. A file's exact name is always traced while it's in reach, though saving can still be refused.
+- Adding, changing or removing a file outside a machine's folders makes no difference to its manifest, its downloads, or the tracing of its uploads, including their refusals. This stops short of saving an upload, where `not_a_folder` and `over_quota` do give a little away (see NOTES.md). Nor does it cover timing, and a manifest takes longer in a larger store.
 - Sharing out a path's length leaves room for a file, cuts no folder if the path fits, and gives up only if one-letter names wouldn't fit.
 
 These are only tested.
-- That the test of legality and the key mean what the limits say. They're compared with a model and with Python's Unicode tables, and not with a real Windows or Mac.
-- The choice of names, and that a manifest lists or reports every file in reach and no other.
-- Tracing an upload to its original.
+- That the definitions of legal and equal suit real machines. The code is compared with a model and with Python's Unicode tables, and not with a real Windows or Mac.
+- The choice of names: that the store accepts them, that a file gets one if it can, and the reason given if it can't.
+- That a manifest has each file just once, lists the token's folders, and is sent only after all of its names are saved.
+- Where a machine's new file goes, and that a valid upload is saved.
+- That whole replies, through every route, are the same with and without files out of reach.
+- Generated histories of manifests, uploads, removals, changes of folders and tokens, and power losses, on three machines, against a model.
 - Sign-in, revoked tokens, races, and recovery from crashes and disk faults.
+- The limits on sizes and counts in NOTES.md, except that no test fills the quota of 256 GiB or sends a whole 4 GiB.
 
 That an original has just one local name on each machine is checked at run time, by a unique index.

@@ -83,7 +83,7 @@ test "the laxest machine refuses every ASCII control character, and no other but
 test "a reserved name may have a dot in it" {
   dialect = Dialect(Limits { ..mac(), reserved_names: [".git", "desktop.ini"] })
   expect not dialect.allows(each(".GIT", "Desktop.ini"))
-  expect dialect.allows(each(".gitignore", "desktop.txt"))
+  expect dialect.allows(each(".gitignore", "desktop.txt", "desktop.ini.bak"))
 }
 
 test "a name is measured in the machine's own unit" {
