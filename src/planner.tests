@@ -40,6 +40,15 @@ test "a folder is shortened for the deepest file in it, and has one name for all
     == ["Client Enga/a.txt", "Client Enga/Quarterly R/summary.txt"]
 }
 
+test "a short folder that collides keeps its name and a number, however long a file in it is" {
+  long = "n".repeat(300)
+  expect first_plan(windows(), ["Q1/a", "q1/a", "q1/{long}"])[1] == "q1~2/a"
+
+  // The one-digit names are all taken here.
+  files = List.filled_by(9, n => "{n + 1}/a") + ["X/a", "x/a", "x/{long}"]
+  expect first_plan(windows(), files.map(path => path[..]))[10] == "x~2/a"
+}
+
 test "a file that's too deep is reported, and doesn't shorten anything" {
   expect first_plan(windows(8), ["folder/a", "folder/b/c/d/e"]) == ["folder/a", "(too_deep)"]
 }
