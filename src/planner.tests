@@ -112,3 +112,30 @@ test "a lone file gets a name if any could fit, and keeps its own if that's lega
   expect local.starts_with("(") == (2 * drawn.size - 1 > model.max_path)
   expect (local == path) == model.accepts(path)
 }
+
+fn first_names(limits: Limits, files: [Text]) -> List<Name> {
+  var issued = List<Name>()
+  _ = add(limits, edit issued, files.map(path => path[..]))
+  issued
+}
+
+test "a limit on paths costs no name its place, unless it's a long one in a path that's too long" (
+  model: Model,
+  drawn: List<DrawnPath>,
+) {
+  limits = model.limits()
+  files = Set.of(drawn.map(path => path_of(path))).keys()
+  unlimited = first_names(Limits { ..limits, max_path_length: 4096 }, files)
+  limited = first_names(limits, files)
+  all_fit = unlimited.all(name => limits.length(name.local) <= model.max_path)
+
+  // What each name could have if the deepest path were shared out evenly, with a part to spare.
+  depth = drawn.map(path => path.size).max() else 0
+  even_share = model.max_path / (depth + 1) - 1
+  for name in unlimited {
+    own = paths.last_name(name.local)
+    if all_fit or limits.length(own) <= even_share {
+      expect limited.any(other => other.entry == name.entry and paths.last_name(other.local) == own)
+    }
+  }
+}
