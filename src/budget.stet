@@ -27,11 +27,8 @@ pub fn share(folders: [u16], file: u16, room: Int) -> List<Int>? {
   }
 
   if room < least_room(folders.size) { return none }
-  slack = room - folders.sum(length => Int(length)) - folders.size - file
-  if slack >= 0 {
-    // A folder that collides can use its part of the slack for a number.
-    extra = slack / (folders.size + 1)
-    return folders.map(length => Int(length) + extra)
+  if folders.sum(length => Int(length)) + folders.size + file <= room {
+    return folders.map(length => Int(length))
   }
 
   cap = highest_cap(folders, file, room)

@@ -1,6 +1,6 @@
-test "a path that fits keeps its folders, which share what's left over" {
+test "a path that fits keeps its folders" {
   expect share([3, 5], 4, room: 14) == some([3, 5])
-  expect share([3, 5], 4, room: 20) == some([5, 7])
+  expect share([3, 5], 4, room: 20) == some([3, 5])
 }
 
 test "the longest folders are cut first, and leave the file room to spare" {

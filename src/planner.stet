@@ -50,14 +50,19 @@ pub fn plan(dialect: Dialect, issued: [Name], wanted: [Entry]) -> Plan {
     planner.recall(name)
   }
 
-  for folder, length in planner.queue_files(wanted) { planner.queue_folders(folder, length) }
+  homes = planner.queue_files(wanted)
+  for home in homes { planner.queue_folders(home) }
+
+  // Collisions are settled before any length is shared out, since a number takes room too.
+  planner.choose_full_names()
+  planner.share_room(homes)
   new_names = planner.name_queued()
   Plan { new_names, outcomes: wanted.map(entry => planner.outcome(entry)) }
 }
 
-// An entry that's waiting for a name. `length` is what it would like, and `share` the most that it
+// An entry that's waiting for a name. `name` is what it would like, and `share` the longest that it
 // can have without crowding out what's below it.
-data Queued { spelling: Spelling, length: u16, share: Int }
+data Queued { spelling: Spelling, name: Text, share: Int }
 
 // Each Text key is an original folder's path.
 type Planner {
@@ -78,49 +83,89 @@ fn Entry.home(self) -> Str {
   if @kind is :folder { @path } else { paths.parent(@path) }
 }
 
-// Queues the files that have no name, and returns the length of the longest in each folder.
-fn Planner.queue_files(edit self, wanted: [Entry]) -> Map<Text, u16> {
-  var longest = Map<Text, u16>()
+// Queues the files that have no name, and returns the homes of all the entries that have none.
+fn Planner.queue_files(edit self, wanted: [Entry]) -> Set<Text> {
+  var homes = Set<Text>()
   for entry in wanted {
     if @locals.has(entry) { continue }
-    edit length = longest.get_or_insert(entry.home(), 1)
-    if entry.kind is :file {
-      queued = Queued(@dialect, entry.path)
-      length = max(length, queued.length)
-      @queue[entry] = queued
-    }
+    homes.add(entry.home())
+    if entry.kind is :file { @queue[entry] = Queued(@dialect, entry.path) }
   }
 
-  longest
+  homes
 }
 
 fn Queued.new(dialect: Dialect, path: Str) -> Queued {
-  spelling = Spelling(dialect, paths.last_name(path))
-  share = dialect.limits.max_name_length
-  Queued { length: u16(min(dialect.limits.length(spelling.text()), share)), spelling, share }
+  name = paths.last_name(path)
+  Queued { spelling: Spelling(dialect, name), name, share: dialect.limits.max_name_length }
 }
 
-// Queues `home` and the unnamed folders above it, leaving room for a file of the given length.
-fn Planner.queue_folders(edit self, home: Str, file_length: u16) {
-  var unnamed = List<(Entry, Queued)>(), folder = home
-  while folder != "" {
-    entry = Entry { path: folder, kind: :folder }
-    if @locals.has(entry) { break }
-    queued = copy @queue.get(entry) else Queued(@dialect, folder)
-    unnamed.push((entry, queued))
-    folder = paths.parent(folder)
-  }
-
-  room = @room_in(@local_folder(folder) else panic("the loop stops at a folder that has a name"))
-  shares = budget.share(unnamed.map(((_, queued)) => queued.length), file_length, room) else {
-    could_fit = budget.least_room(home.split('/').count()) <= @dialect.limits.max_path_length
-    @blocked[home] = if could_fit { :no_room } else { :too_deep }
+// Queues `home` and the unnamed folders above it, unless no file could fit there.
+fn Planner.queue_folders(edit self, home: Str) {
+  if home != "" and budget.least_room(home.count("/") + 1) > @dialect.limits.max_path_length {
+    @blocked[home] = :too_deep
     return
   }
 
-  for index, (entry, queued) in take unnamed {
-    @queue[entry] = Queued { ..queued, share: min(queued.share, shares[index]) }
+  (folders, room) = @unnamed_folders(home)
+  if room < budget.least_room(folders.size) {
+    @blocked[home] = :no_room
+    return
   }
+
+  for entry in take folders {
+    if @queue.has(entry) { break }
+    @queue[entry] = Queued(@dialect, entry.path)
+  }
+}
+
+// Returns the folders from `home` outward that have no name, and the room for them and a file.
+fn Planner.unnamed_folders(self, home: Str) -> (List<Entry>, Int) {
+  var folders = List<Entry>(), folder = home
+  loop {
+    if @local_folder(folder) is some(local) { return (folders, @room_in(local)) }
+    folders.push(Entry { path: folder, kind: :folder })
+    folder = paths.parent(folder)
+  }
+}
+
+// Has each entry ask for the name that it would get if paths could be of any length.
+fn Planner.choose_full_names(edit self) {
+  for folder, children in @queued_by_folder() {
+    for (entry, name) in take @name_children(folder, children, @dialect.limits.max_name_length) {
+      @queue[entry].name = name
+    }
+  }
+}
+
+// Lowers the shares of the folders that lead to each home, until its longest file has room.
+fn Planner.share_room(edit self, homes: Set<Text>) {
+  var longest = Map<Text, u16>()
+  for entry, _ in @queue {
+    if entry.kind is :file {
+      edit length = longest.get_or_insert(entry.home(), 1)
+      length = max(length, @full_length(entry))
+    }
+  }
+
+  for home in homes {
+    if @blocked.has(home) { continue }
+    (folders, room) = @unnamed_folders(home)
+    shares = budget.share(folders.map(entry => @full_length(entry)), longest.get(home) else 1, room)
+      else panic("a home with too little room is blocked")
+    for index, entry in folders {
+      edit share = @queue[entry].share
+      share = min(share, shares[index])
+    }
+  }
+}
+
+fn Planner.full_length(self, entry: Entry) -> u16 {
+  u16(min(@dialect.limits.length(@queue[entry].name), @dialect.limits.max_name_length))
+}
+
+fn Planner.queued_by_folder(self) -> Map<Text, List<Entry>> {
+  @queue.keys().group_by(entry => copy paths.parent(entry.path))
 }
 
 fn Planner.local_folder(self, folder: Str) -> Text? {
@@ -138,12 +183,14 @@ fn Planner.name_queued(edit self) -> List<Name> {
     (old @locals).get(entry) == local or result.has(Name { entry, local })
   }
 
-  children = @queue.keys().group_by(entry => copy paths.parent(entry.path))
+  children = @queued_by_folder()
   var new_names = List<Name>()
 
   // A path sorts before any that it begins, so each folder is named before its own turn comes.
   for folder in children.keys().sorted() {
-    for name in take @name_children(folder, children[folder]) {
+    local_folder = @local_folder(folder) else continue
+    for (entry, own) in take @name_children(folder, children[folder], @room_in(local_folder)) {
+      name = Name { entry, local: paths.join(local_folder, own) }
       @locals[name.entry] = name.local
       new_names.push(name)
     }
@@ -152,17 +199,16 @@ fn Planner.name_queued(edit self) -> List<Name> {
   new_names
 }
 
-fn Planner.name_children(self, folder: Str, children: [Entry]) -> List<Name> {
-  local_folder = @local_folder(folder) else return []
-  room = @room_in(local_folder)
+// Returns a name of its own, no longer than `room`, for each child that can have one.
+fn Planner.name_children(self, folder: Str, children: [Entry], room: Int) -> List<(Entry, Text)> {
   var siblings = Siblings(@dialect, @issued_in.get(folder) else [])
-  var names = List<Name>(), to_alter = List<Entry>()
+  var names = List<(Entry, Text)>(), to_alter = List<Entry>()
 
-  // Those that can keep their own names go first, so that no altered name takes one of them.
+  // Those that can have the names they'd like go first, so that no altered name takes one of them.
   for entry in children {
-    name = paths.last_name(entry.path)
-    if siblings.keep(@dialect, name, min(room, @queue[entry].share)) {
-      names.push(Name { entry, local: paths.join(local_folder, name) })
+    queued = @queue[entry]
+    if siblings.keep(@dialect, queued.name, min(room, queued.share)) {
+      names.push((entry, queued.name))
     } else {
       to_alter.push(entry)
     }
@@ -171,7 +217,7 @@ fn Planner.name_children(self, folder: Str, children: [Entry]) -> List<Name> {
   for entry in to_alter {
     queued = @queue[entry]
     name = siblings.add(@dialect, queued.spelling, min(room, queued.share)) else continue
-    names.push(Name { entry, local: paths.join(local_folder, name) })
+    names.push((entry, name))
   }
 
   names

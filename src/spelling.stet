@@ -17,8 +17,6 @@ pub fn Spelling.new(dialect: Dialect, original: Str) -> Spelling {
   }
 }
 
-pub fn Spelling.text(self) -> Text { @stem + @extension }
-
 fn is_extension(ending: Str) -> Bool {
   1 <= ending.size <= max_extension_bytes and not ending.has(' ')
 }
