@@ -67,6 +67,13 @@ test "a file is reported when its folder runs out of names" {
     == ["f", "2", "3", "4", "5", "6", "7", "8", "9", "(no_free_name)"]
 }
 
+test "a folder that was to be cut to one letter takes two, if that's the only way to name it" {
+  deep = "data/".repeat(80)
+  files = List.filled_by(10, n => "Project {n}").flat_map(top => ["{top}/{deep}a", "{top}/notes"])
+  expect first_plan(windows(230), files.map(path => path[..]))[18..]
+    == ["Pr/{"d/".repeat(80)}a", "Pr/notes"]
+}
+
 test "a limit may be as large as a number can be" {
   limits = Limits { ..windows(Int.max_value()), max_name_length: Int.max_value() }
   expect first_plan(limits, ["a/b", "a/B"]) == ["a/b", "a/B~2"]
