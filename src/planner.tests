@@ -146,3 +146,36 @@ test "a limit on paths costs no name its place, unless it's a long one in a path
     }
   }
 }
+
+type Crowd = Int where 1 <= it <= 120
+
+test "an entry goes without a name only if its folder has as many as there are numbers that fit" (
+  model: Model,
+  above: DrawnPath?,
+  crowd: Crowd,
+  below: (DrawnPath, DrawnPath),
+) {
+  (limits, top) = (model.limits(), above.map(path => path_of(path)) else "")
+  files = List
+    .filled_by(crowd, n => paths.join(top, "crowd {n}"))
+    .flat_map(folder => ["{folder}/{path_of(below.0)}", "{folder}/{path_of(below.1)}"])
+  names = first_names(limits, files)
+  locals = Map.of(names, name => (copy name.entry, copy name.local))
+  for file in files {
+    if 2 * file.count("/") + 1 > model.max_path { continue }
+    var folder = "", room = Int(model.max_path)
+    for part in file.split('/') {
+      path = paths.join(folder, part)
+      kind: Kind = if path == file { :file } else { :folder }
+      local = locals.get(Entry { path, kind }) else {
+        widest = min(model.max_name, if kind is :file { room } else { room - 2 })
+        taken = names.count(name => paths.parent(name.entry.path) == folder)
+        expect widest < "{taken + 1}".size
+        break
+      }
+
+      folder = path
+      room = model.max_path - limits.length(local) - 1
+    }
+  }
+}
