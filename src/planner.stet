@@ -132,7 +132,7 @@ fn Planner.unnamed_folders(self, home: Str) -> (List<Entry>, Int) {
 // Has each entry ask for the name that it would get if paths could be of any length.
 fn Planner.choose_full_names(edit self) {
   for folder, children in @queued_by_folder() {
-    for (entry, name) in take @name_children(folder, children, @dialect.limits.max_name_length) {
+    for (entry, name) in take @name_children(folder, children, room: Int.max_value()) {
       @queue[entry].name = name
     }
   }
@@ -199,7 +199,7 @@ fn Planner.name_queued(edit self) -> List<Name> {
   new_names
 }
 
-// Returns a name of its own, no longer than `room`, for each child that can have one.
+// Returns a name of its own for each child that can have one, given the room that's left in a path.
 fn Planner.name_children(self, folder: Str, children: [Entry], room: Int) -> List<(Entry, Text)> {
   var siblings = Siblings(@dialect, @issued_in.get(folder) else [])
   var names = List<(Entry, Text)>(), to_alter = List<Entry>()
@@ -207,7 +207,7 @@ fn Planner.name_children(self, folder: Str, children: [Entry], room: Int) -> Lis
   // Those that can have the names they'd like go first, so that no altered name takes one of them.
   for entry in children {
     queued = @queue[entry]
-    if siblings.keep(@dialect, queued.name, min(room, queued.share)) {
+    if siblings.keep(@dialect, queued.name, min(queued.share, @widest(entry, room))) {
       names.push((entry, queued.name))
     } else {
       to_alter.push(entry)
@@ -215,12 +215,22 @@ fn Planner.name_children(self, folder: Str, children: [Entry], room: Int) -> Lis
   }
 
   for entry in to_alter {
-    queued = @queue[entry]
-    name = siblings.add(@dialect, queued.spelling, min(room, queued.share)) else continue
-    names.push((entry, name))
+    (queued, widest) = (@queue[entry], @widest(entry, room))
+
+    // A folder oversteps its share as little as it can, rather than leave all its files unnamed.
+    for length in min(queued.share, widest)..=widest {
+      name = siblings.add(@dialect, queued.spelling, length) else continue
+      names.push((entry, name))
+      break
+    }
   }
 
   names
+}
+
+// The longest name that's any use. A folder's has to leave room for a slash and a one-letter file.
+fn Planner.widest(self, entry: Entry, room: Int) -> Int {
+  min(@dialect.limits.max_name_length, if entry.kind is :folder { room - 2 } else { room })
 }
 
 fn Planner.outcome(self, entry: Entry) -> Outcome {
