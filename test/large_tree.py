@@ -2,20 +2,17 @@
 """Carries a large, awkward tree through the built server, and judges the names with Python's own
 Unicode tables. An argument sets the number of files, which may be up to 98,000."""
 import hashlib
-import http.client
 import json
-import os
 import posixpath
 import re
-import subprocess
 import sys
 import time
 import unicodedata
 from concurrent.futures import ThreadPoolExecutor
-from contextlib import contextmanager
 from urllib.parse import quote
 
-OWNER = "the-owner-token-for-this-script"
+from harness import OWNER, call, server
+
 LIMITS = {
     "ignores_case": True,
     "ignores_normalization": True,
@@ -26,36 +23,6 @@ LIMITS = {
     "reserved_names": ["CON", "NUL"],
 }
 DEEPEST = "d/" * 511 + "ff"
-
-
-def call(token, method, target, body=None):
-    connection = http.client.HTTPConnection("127.0.0.1", int(os.environ["PORT"]), timeout=300)
-    headers = {"authorization": f"Bearer {token}", "content-type": "application/json"}
-    connection.request(method, target, body, headers)
-    response = connection.getresponse()
-    data = response.read()
-    connection.close()
-    assert response.status < 300, (method, target, response.status, data)
-    return data
-
-
-@contextmanager
-def server():
-    """Runs the server, and ends it without warning."""
-    settings = {**os.environ, "OWNER_TOKEN": OWNER, "DATA": "data"}
-    with open("server.log", "a") as log:
-        process = subprocess.Popen([os.environ["PROGRAM"]], env=settings, stderr=log)
-    try:
-        for _ in range(600):
-            try:
-                call(OWNER, "GET", "/healthz")
-                break
-            except ConnectionError:
-                time.sleep(0.1)
-        yield
-    finally:
-        process.kill()
-        process.wait()
 
 
 def awkward_path(number):
