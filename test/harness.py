@@ -8,21 +8,27 @@ from contextlib import contextmanager
 OWNER = "the-owner-token-for-this-script"
 
 
-def call(token, method, target, body=None):
+def send(token, method, target, body=None):
+    """Returns the reply's status and body."""
     connection = http.client.HTTPConnection("127.0.0.1", int(os.environ["PORT"]), timeout=300)
     headers = {"authorization": f"Bearer {token}", "content-type": "application/json"}
     connection.request(method, target, body, headers)
     response = connection.getresponse()
     data = response.read()
     connection.close()
-    assert response.status < 300, (method, target, response.status, data)
+    return response.status, data
+
+
+def call(token, method, target, body=None):
+    status, data = send(token, method, target, body)
+    assert status < 300, (method, target, status, data)
     return data
 
 
 @contextmanager
-def server():
+def server(**more_settings):
     """Runs the server, and ends it without warning."""
-    settings = {**os.environ, "OWNER_TOKEN": OWNER, "DATA": "data"}
+    settings = {**os.environ, "OWNER_TOKEN": OWNER, "DATA": "data", **more_settings}
     with open("server.log", "a") as log:
         process = subprocess.Popen([os.environ["PROGRAM"]], env=settings, stderr=log)
     try:

@@ -1,0 +1,69 @@
+#!/usr/bin/env python3
+"""Fills the built server's memory, and checks that the owner can make room again."""
+import itertools
+import json
+import time
+from concurrent.futures import ThreadPoolExecutor
+from urllib.parse import quote
+
+from harness import OWNER, call, send, server
+
+LIMITS = {
+    "ignores_case": True,
+    "ignores_normalization": True,
+    "max_name_length": 1024,
+    "max_path_length": 1024,
+}
+
+# Each makes a path of up to 1,024 bytes from one of 6.
+SHAPES = {
+    "longest": lambda start: start + "ΐ" * 509,  # Folding makes this three times as long.
+}
+
+
+def register():
+    machine = {"label": "Laptop", "limits": LIMITS, "folders": ["/"]}
+    return json.loads(call(OWNER, "POST", "/machines", json.dumps(machine)))
+
+
+def fill(machine, paths):
+    """Uploads files until a whole round is refused, and returns the paths that were saved."""
+
+    def is_saved(path):
+        status, data = send(machine["token"], "PUT", f"/local?path={quote(path)}", b"")
+        assert status in (201, 507), (status, data)
+        return status == 201
+
+    saved = []
+    with ThreadPoolExecutor(4) as pool:
+        while True:
+            batch = list(itertools.islice(paths, 16))
+            added = list(itertools.compress(batch, pool.map(is_saved, batch)))
+            if not added:
+                return saved
+            saved += added
+
+
+def expect_room(machine, paths, count):
+    deadline = time.monotonic() + 30
+    while (count := count - len(fill(machine, paths))) > 0:
+        assert time.monotonic() < deadline, f"there's still no room for {count} files"
+        time.sleep(0.2)
+
+
+def retire(machine, _saved):
+    call(OWNER, "DELETE", f"/machines/{machine['id']}")
+
+
+def main():
+    for (name, shape), make_room in itertools.product(SHAPES.items(), [retire]):
+        print(name, make_room.__name__, flush=True)
+        with server(STET_MEMORY="64M", DATA=f"{name}-{make_room.__name__}"):
+            paths = (shape(f"{number:06}") for number in itertools.count())
+            first, second = register(), register()
+            saved = fill(first, paths)
+            make_room(first, saved)
+            expect_room(second, paths, len(saved) // 8)
+
+
+main()
