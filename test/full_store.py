@@ -18,6 +18,8 @@ LIMITS = {
 # Each makes a path of up to 1,024 bytes from one of 6.
 SHAPES = {
     "longest": lambda start: start + "ΐ" * 509,  # Folding makes this three times as long.
+    "deepest": lambda start: start + "/d" * 509,
+    "ordinary": lambda start: start + "/Quarterly reports" * 10,
 }
 
 
@@ -31,7 +33,8 @@ def fill(machine, paths):
 
     def is_saved(path):
         status, data = send(machine["token"], "PUT", f"/local?path={quote(path)}", b"")
-        assert status in (201, 507), (status, data)
+        # A full store gives 507, and a request that's stopped for its own memory gets 503 or 500.
+        assert status == 201 or (status in (507, 503, 500) and b"memory" in data), (status, data)
         return status == 201
 
     saved = []
@@ -55,13 +58,23 @@ def retire(machine, _saved):
     call(OWNER, "DELETE", f"/machines/{machine['id']}")
 
 
+def shut_out_and_clear(machine, saved):
+    call(OWNER, "PUT", f"/machines/{machine['id']}/folders", '{"folders": []}')
+    call(OWNER, "POST", f"/machines/{machine['id']}/token")
+    for path in saved[:20]:
+        call(OWNER, "DELETE", f"/file?path={quote(path)}")
+    retire(machine, saved)
+
+
 def main():
-    for (name, shape), make_room in itertools.product(SHAPES.items(), [retire]):
+    for (name, shape), make_room in itertools.product(SHAPES.items(), [retire, shut_out_and_clear]):
         print(name, make_room.__name__, flush=True)
         with server(STET_MEMORY="64M", DATA=f"{name}-{make_room.__name__}"):
-            paths = (shape(f"{number:06}") for number in itertools.count())
+            starts = (f"{number:06}" for number in itertools.count())
+            paths = map(shape, starts)
             first, second = register(), register()
             saved = fill(first, paths)
+            fill(first, starts)  # Short paths go on fitting for a while.
             make_room(first, saved)
             expect_room(second, paths, len(saved) // 8)
 
