@@ -29,4 +29,5 @@
 - Only the owner removes files. A removed file's name stays taken, and an upload under it brings the file back.
 - Names survive a folder being taken from a machine and given back.
 - The store holds 100,000 files and folders, and 100 machines. A file may have 4 GiB, an original path 1,024 bytes, and the owner's or one machine's uploads 256 GiB in all.
+- When the server's memory is full, the owner can still remove files, shut a machine out, and retire it, which frees its names. With under 128 MB, removing a file that's hundreds of folders deep may get 507 until some room has been made.
 - A machine may have a label of 200 bytes, 256 folders, 256 reserved names of 255 bytes, and 1,024 bytes in each list of characters.

@@ -13,7 +13,9 @@ import ./reach { Folders }
 import ./state { Label, Machine, Retired, State, database }
 
 const max_machines = 100
-const names_per_sweep = 1000
+
+// When memory is full, a change may use only about 1% of it, and a name can take 10 KB to remove.
+const names_per_sweep = 20
 
 pub fn add_routes(edit router: http.Router<Text>) {
   router.read("GET /machines", list)

@@ -49,7 +49,7 @@ def fill(machine, paths):
 
 def expect_room(machine, paths, count):
     deadline = time.monotonic() + 30
-    while (count := count - len(fill(machine, paths))) > 0:
+    while (count := count - len(fill(machine, itertools.islice(paths, count)))) > 0:
         assert time.monotonic() < deadline, f"there's still no room for {count} files"
         time.sleep(0.2)
 
@@ -69,12 +69,14 @@ def shut_out_and_clear(machine, saved):
 def main():
     for (name, shape), make_room in itertools.product(SHAPES.items(), [retire, shut_out_and_clear]):
         print(name, make_room.__name__, flush=True)
-        with server(STET_MEMORY="64M", DATA=f"{name}-{make_room.__name__}"):
+        # A full server with under 128 MB can't remove 500 folders in one change, as NOTES.md says.
+        memory = "128M" if (name, make_room) == ("deepest", shut_out_and_clear) else "64M"
+        with server(STET_MEMORY=memory, DATA=f"{name}-{make_room.__name__}"):
             starts = (f"{number:06}" for number in itertools.count())
             paths = map(shape, starts)
             first, second = register(), register()
             saved = fill(first, paths)
-            fill(first, starts)  # Short paths go on fitting for a while.
+            fill(first, map(SHAPES["ordinary"], starts))  # These go on fitting for a while.
             make_room(first, saved)
             expect_room(second, paths, len(saved) // 8)
 
