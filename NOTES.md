@@ -1,6 +1,10 @@
 # Notes
 
 ## Open questions
+- **An upload can replace a file that its machine never saw.** If the reply to a manifest is lost, its names are still issued. A new file that the machine then uploads under one of them replaces that original, and gets 200. An edit of a stale copy does the same. A machine can't guard against either, since `If-None-Match` and `If-Match` are ignored on an upload. Should they be honored, or even required?
+- **Windows may take a numbered name for another file's short name.** Where 8.3 names are on, `report final.txt` can also answer to `REPORT~2.TXT`, and the service may issue `report~2.txt` beside it. No limit describes such aliases. Forbidding `~` on that machine avoids them, but also refuses its own files that have one. Should the number follow some other character?
+- **One machine can fill the store for everyone.** About 200 uploads of very deep paths use up the 100,000 files and folders, and then nobody can add a file until the owner removes some. Should each machine have a share?
+- **A name's length is measured as it's issued.** A disk that stores names decomposed, as HFS+ does, counts `é` as two, so it may refuse a long name that met the limit. The owner can set lower limits. Should a machine be able to ask for the decomposed length?
 - **A new file may not fit under folder names that were already issued.** Shortening the folder would change issued names, and giving it a second local name would split it in two on the machine. So the file is reported as impossible. Would the owner rather have the split?
 - **May a machine's limits change?** Issued names could become illegal, so they can't. The owner registers the machine again, and it gets a new token and new names.
 - **Two refusals tell a machine a little about what's outside its folders.** `not_a_folder` shows that a file has the path of one of its folders, or of one above it, and `over_quota` shows that the store is full. Hiding those would take a quota for each machine, and refusing the owner such a file. Is that wanted?
@@ -18,11 +22,11 @@
 - A local path keeps the whole hierarchy, including the folders above those that the token reaches.
 - Among names issued together, one that's already legal is kept in preference to one that has to be altered.
 - A shortened folder leaves up to 12 units to spare for later files. One that fits isn't shortened in advance.
-- Folders are shortened by length alone. With room for only a character or two, `no_free_name` can be reported though some other choice of names would have fitted.
+- A colliding name's number counts toward its path's length, so it's the longest names that make room for it.
+- `no_free_name` takes a crowded folder: at least 9 names where there's room for one character, 99 for two, and so on. Other letters aren't tried, and the folders above aren't cut further. A folder that took a longer name to avoid this may leave its deepest files no room.
 - A shortened name keeps an extension of up to 10 bytes if there's room. In very little room, a name may be just a number.
 - No local name has an ASCII control character. A machine can't forbid digits. If it forbids `_`, then `-` or `0` is used, and if it forbids `~`, then `_`, `-` or nothing.
 - A reserved name that has a dot in it is reserved only as a whole, so `desktop.ini` doesn't rule out `desktop.ini.bak`.
-- A name's length is measured as it's issued, even on a machine that ignores normalization.
 - Names that only some file systems confuse, such as `ß` and `ss`, are kept apart, and using one for the other gets 409. A plain difference of case or normalization is accepted if the machine ignores it.
 - A file or folder that a machine makes keeps its local name in the original tree. If there's already a file there that the name wasn't issued for, the upload gets 409.
 - The last upload to an original wins, and earlier contents aren't kept.

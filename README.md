@@ -92,16 +92,17 @@ These are proved of the functions behind the routes. That a route passes them th
 - A download is the file that its name was issued for, and is in the machine's folders. It's found under its exact name whenever it exists and is in reach.
 - An upload under an issued name, in any spelling that's accepted, is saved to that name's original. It adds, changes or removes no other file, and an upload under a new name replaces none. A file's exact name is always traced while it's in reach, though saving can still be refused.
 - Adding, changing or removing a file outside a machine's folders makes no difference to its manifest, its downloads, or the tracing of its uploads, including their refusals. This stops short of saving an upload, where `not_a_folder` and `over_quota` do give a little away (see NOTES.md). Nor does it cover timing, and a manifest takes longer in a larger store.
-- Sharing out a path's length leaves room for a file, cuts no folder if the path fits, and gives up only if one-letter names wouldn't fit.
+- Sharing out a path's length leaves room for a file, cuts no folder if the path fits, and gives up only if one-letter names wouldn't fit. The lengths that it's given, and the use of its answer, are only tested.
 
 These are only tested.
 - That the definitions of legal and equal suit real machines. The code is compared with a model and with Python's Unicode tables, and not with a real Windows or Mac.
-- The choice of names: that the store accepts them, that a file gets one if it can, and the reason given if it can't.
+- The choice of names: that the store accepts them, that short names aren't cut for long ones, that a file gets one unless the room or the numbers have run out, and the reason given if it doesn't.
 - That a manifest has each file just once, lists the token's folders, and is sent only after all of its names are saved.
 - Where a machine's new file goes, and that a valid upload is saved.
 - That whole replies, through every route, are the same with and without files out of reach.
 - Generated histories of manifests, uploads, removals, changes of folders and tokens, and power losses, on three machines, against a model.
 - Sign-in, revoked tokens, races, and recovery from crashes and disk faults.
+- That the owner can make room when the server's memory is full.
 - The limits on sizes and counts in NOTES.md, except that no test fills the quota of 256 GiB or sends a whole 4 GiB.
 
 That an original has just one local name on each machine is checked at run time, by a unique index.
