@@ -3,23 +3,21 @@
 ## Open questions
 - **An upload can replace a file that its machine never saw.** If the reply to a manifest is lost, its names are still issued. A new file that the machine then uploads under one of them replaces that original, and gets 200. An edit of a stale copy does the same. A machine can't guard against either, since `If-None-Match` and `If-Match` are ignored on an upload. Should they be honored, or even required?
 - **Windows may take a numbered name for another file's short name.** Where 8.3 names are on, `report final.txt` can also answer to `REPORT~2.TXT`, and the service may issue `report~2.txt` beside it. No limit describes such aliases. Forbidding `~` on that machine avoids them, but also refuses its own files that have one. Should the number follow some other character?
-- **One machine can fill the store for everyone.** About 200 uploads of very deep paths use up the 100,000 files and folders, and then nobody can add a file until the owner removes some. Should each machine have a share?
-- **A name's length is measured as it's issued.** A disk that stores names decomposed, as HFS+ does, counts `é` as two, so it may refuse a long name that met the limit. The owner can set lower limits. Should a machine be able to ask for the decomposed length?
-- **A new file may not fit under folder names that were already issued.** Shortening the folder would change issued names, and giving it a second local name would split it in two on the machine. So the file is reported as impossible. Would the owner rather have the split?
-- **May a machine's limits change?** Issued names could become illegal, so they can't. The owner registers the machine again, and it gets a new token and new names.
-- **Two refusals tell a machine a little about what's outside its folders.** `not_a_folder` shows that a file has the path of one of its folders, or of one above it, and `over_quota` shows that the store is full. Hiding those would take a quota for each machine, and refusing the owner such a file. Is that wanted?
 
 ## Rules that must always hold
 1. No two of my files or folders get names that the machine would treat as equal.
 2. Every path that a machine is given meets its limits. A file that can't have one is reported as impossible, and never just left out.
 3. A local name leads back to exactly one original, and an upload under it changes no other file.
 4. A name that a machine has been given never changes, and never comes to mean another file.
-5. A machine's token reads and writes only in the folders that I gave it. Its replies tell it nothing about other files, apart from the two refusals above.
+5. A machine's token reads and writes only in the folders that I gave it. Its replies tell it nothing about other files, apart from two refusals: `not_a_folder` shows that a file has the path of one of its folders, or of one above it, and `over_quota` shows that the store is full.
 6. An upload that was acknowledged, and a name that was sent, survive a crash.
 
 ## Other rules
 - Originals are compared byte for byte. A name in one can be any UTF-8 without `/` or NUL, except `.` and `..`.
 - A local path keeps the whole hierarchy, including the folders above those that the token reaches.
+- A machine's limits stay fixed, since issued names could become illegal. For other limits, the owner registers it again, and it gets a new token and new names.
+- A name's length is measured as it's issued, and not as a disk might decompose it.
+- A file that doesn't fit under folder names that were already issued stays impossible. No folder is split by giving it a second local name.
 - Among names issued together, one that's already legal is kept in preference to one that has to be altered.
 - A shortened folder leaves up to 12 units to spare for later files. One that fits isn't shortened in advance.
 - A colliding name's number counts toward its path's length, so it's the longest names that make room for it.
@@ -33,5 +31,6 @@
 - Only the owner removes files. A removed file's name stays taken, and an upload under it brings the file back.
 - Names survive a folder being taken from a machine and given back.
 - The store holds 100,000 files and folders, and 100 machines. A file may have 4 GiB, an original path 1,024 bytes, and the owner's or one machine's uploads 256 GiB in all.
+- Machines share the store's capacity. One can use up the files and folders for everyone, with about 200 very deep paths, and the owner then shuts it out and removes some.
 - When the server's memory is full, the owner can still remove files, shut a machine out, and retire it, which frees its names. With under 128 MB, removing a file that's hundreds of folders deep may get 507 until some room has been made.
 - A machine may have a label of 200 bytes, 256 folders, 256 reserved names of 255 bytes, and 1,024 bytes in each list of characters.

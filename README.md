@@ -75,6 +75,8 @@ The first four limits in the example are required.
 | `forbidden_characters`, `forbidden_last_characters` | Anywhere in a name, and at its end. These become `_` |
 | `reserved_names` | With or without an extension. These get a `_` in front |
 
+Lengths are measured on names as they're issued. A disk that stores names decomposed, as HFS+ does, counts `é` as two characters and `한` as three, so give it lower limits than its own. A machine's limits can't be changed once it's registered.
+
 Colliding names get `~2`, `~3` and so on. If a path is too long, its longest names are cut first, apart from those already issued. A file is impossible if it's `too_deep` even for one-letter names, if issued folder names leave `no_room` for it, or if its folder has `no_free_name` that's short enough.
 
 ## What's proved, and what's tested
