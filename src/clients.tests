@@ -1,5 +1,7 @@
 // Starts the real server on a simulated network, disk and clock, and calls its routes.
+import codec
 import json
+import sha256
 import server/scenarios { Reply, TestClient, as_user }
 import ./limits { Limits }
 import ./main
@@ -16,8 +18,21 @@ pub fn bearer(name: Str, token: Str) -> TestClient {
 
 pub fn owner() -> TestClient { bearer("owner", owner_token) }
 
-pub fn store(path: Str, contents: Str) -> Reply {
-  owner().put("/file?path={path.percent_encode()}", contents, :text)
+pub type Headers = List<(Text, Text)>
+
+fn with_headers(client: TestClient, more: Headers) -> TestClient {
+  TestClient { ..client, headers: client.headers + more }
+}
+
+// How a condition names the version that has these contents.
+pub fn tag(contents: Str) -> Text { "\"{codec.hex(sha256.sha256(contents))}\"" }
+
+pub fn if_match(value: Str) -> Headers { [("if-match", value)] }
+
+pub fn if_none_match(value: Str) -> Headers { [("if-none-match", value)] }
+
+pub fn store(path: Str, contents: Str, headers: Headers = []) -> Reply {
+  with_headers(owner(), headers).put("/file?path={path.percent_encode()}", contents, :text)
 }
 
 // Each file holds its own path.
@@ -27,7 +42,9 @@ pub fn store_all(files: [Str]) {
 
 pub fn fetch(path: Str) -> Reply { owner().get("/file?path={path.percent_encode()}") }
 
-pub fn remove(path: Str) -> Reply { owner().delete("/file?path={path.percent_encode()}") }
+pub fn remove(path: Str, headers: Headers = []) -> Reply {
+  with_headers(owner(), headers).delete("/file?path={path.percent_encode()}")
+}
 
 pub data Registered { id: Text, client: TestClient }
 
@@ -55,6 +72,11 @@ pub fn Registered.download(self, local: Str) -> Reply {
   @client.get("/local?path={local.percent_encode()}")
 }
 
-pub fn Registered.upload(self, local: Str, contents: Str = "uploaded") -> Reply {
-  @client.put("/local?path={local.percent_encode()}", contents, :text)
+pub fn Registered.upload(
+  self,
+  local: Str,
+  contents: Str = "uploaded",
+  headers: Headers = [],
+) -> Reply {
+  with_headers(@client, headers).put("/local?path={local.percent_encode()}", contents, :text)
 }

@@ -5,8 +5,8 @@ import server/scenarios {
   Reply, TestClient, anonymous, as_user, power_loss, set_disk_fault, start, stored_rows, wait,
 }
 import ./clients {
-  Registered, bearer, fetch, owner, register, registered_by, remove, store, store_all,
-  try_to_register, with_server,
+  Registered, bearer, fetch, if_match, if_none_match, owner, register, registered_by, remove, store,
+  store_all, tag, try_to_register, with_server,
 }
 import ./samples { linux, mac, windows }
 
@@ -440,6 +440,88 @@ test "a retired machine's names are swept away, even after a power loss" {
     start([])
     wait(1m)
     expect stored_rows("names").size == 1 and desktop.download("b").body == "uploaded"
+  })
+}
+
+// ## Conditions
+
+test "a stale copy doesn't replace a later edit" {
+  with_server(() => {
+    laptop = register(windows(230), ["Acme"])
+    expect store("Acme/Plan?.txt", "v1").status() == 201
+    expect lines_of(laptop.manifest()) == ["Acme/Plan?.txt => Acme/Plan_.txt"]
+    expect store("Acme/Plan?.txt", "v2", if_match(tag("v1"))).status() == 200
+
+    stale = laptop.upload("Acme/Plan_.txt", "v3", if_match(tag("v1")))
+    expect stale.status() == 412 and stale.text_at("error") == "bad_condition"
+    expect fetch("Acme/Plan?.txt").body == "v2"
+
+    either = if_match("{tag("v1")}, {tag("v2")}")
+    expect laptop.upload("acme/PLAN_.TXT", "v3", either).status() == 200
+    expect fetch("Acme/Plan?.txt").body == "v3"
+  })
+}
+
+test "a new file doesn't replace an original whose manifest was lost" {
+  with_server(() => {
+    laptop = register(windows(230), ["Acme"])
+    expect store("Acme/notes:1.txt", "mine").status() == 201
+    _ = laptop.manifest()
+    expect laptop.upload("Acme/notes_1.txt", "new", if_none_match("*")).status() == 412
+    expect fetch("Acme/notes:1.txt").body == "mine"
+    for status in [201, 412] {
+      expect laptop.upload("Acme/new.txt", "new", if_none_match("*")).status() == status
+    }
+  })
+}
+
+test "a removal has a condition too, and an edit doesn't undo one" {
+  with_server(() => {
+    laptop = register(windows(230), ["Acme"])
+    expect store("Acme/a.txt", "v1").status() == 201
+    _ = laptop.manifest()
+    expect remove("Acme/a.txt", if_match(tag("v2"))).status() == 412
+    expect remove("Acme/a.txt", if_match(tag("v1"))).status() == 204
+    expect laptop.upload("Acme/a.txt", "v2", if_match(tag("v1"))).status() == 412
+    expect fetch("Acme/a.txt").status() == 404
+    expect laptop.upload("Acme/a.txt").status() == 201
+  })
+}
+
+test "a condition tells nothing of a file out of reach, and a false one issues no name" {
+  with_server(() => {
+    laptop = register(windows(230), ["Acme"])
+    expect store("Other/a.txt", "secret").status() == 201
+    plain = laptop.upload("Other/a.txt")
+    for condition in [
+      if_match(tag("secret")),
+      if_match(tag("v1")),
+      if_none_match("*"),
+      if_match("?"),
+    ] {
+      refusal = laptop.upload("Other/a.txt", "v2", condition)
+      expect refusal.status() == 403 and refusal.body == plain.body
+    }
+
+    expect laptop.upload("Acme/NEW.txt", "v1", if_match("*")).status() == 412
+    expect stored_rows("names").is_empty()
+    store_all(["Acme/new.txt"])
+    expect lines_of(laptop.manifest()) == ["Acme/new.txt => Acme/new.txt"]
+  })
+}
+
+test "a condition is judged when the upload is saved, and not when it begins" {
+  with_server(() => {
+    laptop = register(windows(230), ["Acme"])
+    expect store("Acme/a", "v1").status() == 201
+    _ = laptop.manifest()
+    (expected, status, kept) = each(("v1", 412, "v2"), ("v2", 200, "v3"))
+    head = "PUT /local?path=Acme/a HTTP/1.1\r\nhost: 127.0.0.1\r\nif-match: {tag(expected)}\r\n"
+      + "authorization: {laptop.client.headers[0].1}\r\ncontent-length: 2\r\n\r\n"
+    expect scenarios.write("upload", "{head}v", 2s)[0].end is :gave_up
+    expect store("Acme/a", "v2").status() == 200
+    expect scenarios.write("upload", "3", 2s)[0].status() == status
+    expect fetch("Acme/a").body == kept
   })
 }
 
