@@ -3,7 +3,9 @@
 import json
 import random
 import server/scenarios { power_loss, start }
-import ./clients { Registered, fetch, owner, register, registered_by, remove, store, with_server }
+import ./clients {
+  Headers, Registered, fetch, owner, register, registered_by, remove, store, tag, with_server,
+}
 import ./models { Model }
 
 with scenarios
@@ -58,6 +60,9 @@ fn Laptop.follow(self, local: Str) -> List<Known> {
   trail
 }
 
+// A request's conditions, and the status that they call for if they forbid the change.
+data Condition { headers: Headers = [], refusal: Int? = none }
+
 type World {
   laptops: List<Laptop>,
   files: Map<Text, Text> = Map(),
@@ -79,7 +84,7 @@ fn World.new_contents(edit self) -> Text {
 }
 
 // Every reason to refuse an upload. README.md doesn't say which of several is given.
-fn World.refusals(self, laptop: Laptop, trail: [Known]) -> List<Str> {
+fn World.refusals(self, laptop: Laptop, trail: [Known], condition: Condition) -> List<Str> {
   target = trail[trail.size - 1]
   new_names = trail.filter(name => not laptop.known.has(name))
   is_folder = @has_folder(target.original)
@@ -91,15 +96,19 @@ fn World.refusals(self, laptop: Laptop, trail: [Known]) -> List<Str> {
     ("not_in_manifest", not new_names.is_empty() and (@files.has(target.original) or is_folder)),
     ("is_a_folder", new_names.is_empty() and is_folder),
     ("not_a_folder", @is_below_file(target.original)),
+    ("bad_condition", condition.refusal == 412 and laptop.reaches(target.original)),
+    ("malformed_condition", condition.refusal == 400 and laptop.reaches(target.original)),
   ].filter_map(((code, applies)) => if applies { some(code) } else { none })
 }
 
 // ## Steps
 
-fn World.store(edit self, path: Str) {
+fn World.store(edit self, path: Str, condition: Condition = Condition {}) {
   contents = @new_contents()
-  status = store(path, contents).status()
-  if @has_folder(path) or @is_below_file(path) {
+  status = store(path, contents, condition.headers).status()
+  if condition.refusal is some(refusal) {
+    expect status == refusal
+  } else if @has_folder(path) or @is_below_file(path) {
     expect status == 409
   } else {
     expect status == if @files.has(path) { 200 } else { 201 }
@@ -107,8 +116,13 @@ fn World.store(edit self, path: Str) {
   }
 }
 
-fn World.remove(edit self, path: Str) {
-  expect remove(path).status() == if @files.swap_remove(path) is none { 404 } else { 204 }
+fn World.remove(edit self, path: Str, condition: Condition = Condition {}) {
+  status = remove(path, condition.headers).status()
+  if condition.refusal is some(refusal) {
+    expect status == refusal
+  } else {
+    expect status == if @files.swap_remove(path) is none { 404 } else { 204 }
+  }
 }
 
 // Puts a folder where a file was, or a file where a folder was.
@@ -150,11 +164,11 @@ fn World.ask_for_manifest(edit self, who: Int) {
   expect listed.sorted() == (files + folders).sorted()
 }
 
-fn World.upload(edit self, who: Int, local: Str) {
+fn World.upload(edit self, who: Int, local: Str, condition: Condition = Condition {}) {
   contents = @new_contents()
-  reply = @laptops[who].remote.upload(local, contents)
+  reply = @laptops[who].remote.upload(local, contents, condition.headers)
   trail = @laptops[who].follow(local)
-  refusals = @refusals(@laptops[who], trail)
+  refusals = @refusals(@laptops[who], trail, condition)
   if refusals.is_empty() {
     target = trail[trail.size - 1]
     expect reply.status() == if @files.has(target.original) { 200 } else { 201 }
@@ -225,12 +239,40 @@ fn path_near(edit rng: random.Rng, used: [Text]) -> Text {
   }
 }
 
+// Returns a header's value, and whether it names what the file holds now.
+fn World.draw_versions(self, edit rng: random.Rng, original: Str) -> (Text, Bool) {
+  if rng.below(3) == 0 { return ("*", @files.has(original)) }
+  listed = List.filled_by(1 + rng.below(3), _ => {
+    if rng.below(3) == 0 and @files.get(original) is some(current) { return copy current }
+    "version {rng.below(@versions + 2)}"  // any that has been sent, or the one that's about to be
+  })
+
+  (listed.map(contents => tag(contents)).join(", "), listed.any(it => @files.get(original) == it))
+}
+
+fn World.draw_condition(self, edit rng: random.Rng, original: Str) -> Condition {
+  var condition = Condition {}
+  for (header, has_to_match) in [("if-match", true), ("if-none-match", false)] {
+    if rng.below(3) == 0 { continue }
+    (value, matches) = @draw_versions(edit rng, original)
+    if rng.below(10) == 0 {
+      condition.headers.push((header, value[1..]))
+      return Condition { ..condition, refusal: 400 }
+    }
+
+    condition.headers.push((header, value))
+    if matches != has_to_match { condition.refusal = 412 }
+  }
+
+  condition
+}
+
 fn World.take_step(edit self, edit rng: random.Rng) {
   who = rng.below(@laptops.size)
   originals = @files.keys() + @laptops[who].known.map(name => copy name.original)
   original = path_near(edit rng, originals)
   local = path_near(edit rng, @laptops[who].known.map(name => copy name.local) + [original])
-  match rng.below(24) {
+  match rng.below(30) {
     0..=5 => @store(original)
     6 | 7 => @remove(original)
     8 | 9 => @swap_kind(original)
@@ -245,6 +287,12 @@ fn World.take_step(edit self, edit rng: random.Rng) {
       @laptops[who].folders = folders
     }
     22 => @end_token(who, retires: rng.below(2) == 0)
+    23 | 24 => @store(original, @draw_condition(edit rng, original))
+    25 => @remove(original, @draw_condition(edit rng, original))
+    26..=28 => {
+      target = @laptops[who].follow(local)[local.count("/")]
+      @upload(who, local, @draw_condition(edit rng, target.original))
+    }
     else => {
       power_loss()
       start([])
@@ -272,7 +320,7 @@ const roomy = Model {
 
 test "the server agrees with the model through any history" (one: Model, other: Model, seed: Int) {
   set_time_limit(120s)
-  with_server(() => { _ = play([roomy, one, other], seed, steps: 80) })
+  with_server(() => { _ = play([roomy, one, other], seed, steps: 100) })
 }
 
 test "a long history meets each way that an upload can end, and a file can be impossible" {
@@ -280,10 +328,11 @@ test "a long history meets each way that an upload can end, and a file can be im
   with_server(() => {
     shallow = Model { ..roomy, ignores_case: false, max_path: 5 }
     cramped = Model { ..roomy, max_name: 1 }
-    endings = play([roomy, shallow, cramped], seed: 1, steps: 1200).endings
+    endings = play([roomy, shallow, cramped], seed: 1, steps: 1500).endings
     expect endings.keys().sorted() == [
-      "200", "201", "illegal_name", "is_a_folder", "name_conflict", "no_free_name", "no_room",
-      "not_a_folder", "not_in_manifest", "out_of_reach", "too_deep",
+      "200", "201", "bad_condition", "illegal_name", "is_a_folder", "malformed_condition",
+      "name_conflict", "no_free_name", "no_room", "not_a_folder", "not_in_manifest", "out_of_reach",
+      "too_deep",
     ]
   })
 }

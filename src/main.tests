@@ -615,6 +615,41 @@ test "of two machines that make the same file at once, one is refused" {
   })
 }
 
+test "of changes that race from one version, just one is made" {
+  with_server(() => {
+    store_all(["a"])
+    laptops = [register(windows()), register(mac())]
+    for laptop in laptops { _ = laptop.manifest() }
+    replies = simulate(only: [], () => tasks.map_index(4, index => match index {
+      0 | 1 => laptops[index].upload("a", "from {index}", if_match(tag("a")))
+      2 => store("a", "from 2", if_match(tag("a")))
+      else => remove("a", if_match(tag("a")))
+    }))
+
+    expect replies.count(reply => reply.status() == 412) == 3
+    match replies.find_where(reply => reply.status() == 200) {
+      some(winner) => expect fetch("a").body == "from {winner}"
+      none => expect replies[3].status() == 204 and fetch("a").status() == 404
+    }
+  })
+}
+
+test "of uploads that race to make a file or to replace one version, just one is saved" {
+  with_server(() => {
+    laptops = [register(windows()), register(mac())]
+    (condition, status) = each((if_none_match("*"), 201), (if_match(tag("a")), 200))
+    if status == 200 { store_all(["a"]) }
+    for laptop in laptops { _ = laptop.manifest() }
+    statuses = simulate(only: [], () => tasks.map_index(3, index => match index {
+      0 | 1 => laptops[index].upload("a", "from {index}", condition).status()
+      else => store("a", "from 2", condition).status()
+    }))
+
+    expect statuses.sorted() == [status, 412, 412]
+    expect statuses.find(status) is some(winner) and fetch("a").body == "from {winner}"
+  })
+}
+
 // Starts a slow upload, and does something else while its body is on the way.
 fn Registered.upload_during(self, local: Str, interruption: concurrent fn() -> Reply) -> Reply {
   slow = Registered { ..self, client: @client.with_slow_body(10s) }
