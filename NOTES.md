@@ -1,7 +1,6 @@
 # Notes
 
 ## Open questions
-- **An upload can replace a file that its machine never saw.** If the reply to a manifest is lost, its names are still issued. A new file that the machine then uploads under one of them replaces that original, and gets 200. An edit of a stale copy does the same. A machine can't guard against either, since `If-None-Match` and `If-Match` are ignored on an upload. Should they be honored, or even required?
 - **Windows may take a numbered name for another file's short name.** Where 8.3 names are on, `report final.txt` can also answer to `REPORT~2.TXT`, and the service may issue `report~2.txt` beside it. No limit describes such aliases. Forbidding `~` on that machine avoids them, but also refuses its own files that have one. Should the number follow some other character?
 
 ## Rules that must always hold
@@ -11,6 +10,7 @@
 4. A name that a machine has been given never changes, and never comes to mean another file.
 5. A machine's token reads and writes only in the folders that I gave it. Its replies tell it nothing about other files, apart from two refusals: `not_a_folder` shows that a file has the path of one of its folders, or of one above it, and `over_quota` shows that the store is full.
 6. An upload that was acknowledged, and a name that was sent, survive a crash.
+7. A change whose condition is false changes nothing and issues no name, even when requests race.
 
 ## Other rules
 - Originals are compared byte for byte. A name in one can be any UTF-8 without `/` or NUL, except `.` and `..`.
@@ -27,7 +27,10 @@
 - A reserved name that has a dot in it is reserved only as a whole, so `desktop.ini` doesn't rule out `desktop.ini.bak`.
 - Names that only some file systems confuse, such as `ß` and `ss`, are kept apart, and using one for the other gets 409. A plain difference of case or normalization is accepted if the machine ignores it.
 - A file or folder that a machine makes keeps its local name in the original tree. If there's already a file there that the name wasn't issued for, the upload gets 409.
-- The last upload to an original wins, and earlier contents aren't kept.
+- Without a condition, the last upload to an original wins. Earlier contents aren't kept.
+- A condition is judged as the change is saved, so an upload is usually sent whole before it gets 412.
+- A false or malformed condition is reported in place of `not_in_manifest`, `is_a_folder`, `not_a_folder` or a removal's 404. A path's other refusals come first.
+- A quoted tag that isn't a hash matches nothing. An empty condition, a weak tag (`W/"…"`) and a list with an empty item or a `*` are malformed.
 - Only the owner removes files. A removed file's name stays taken, and an upload under it brings the file back.
 - Names survive a folder being taken from a machine and given back.
 - The store holds 100,000 files and folders, and 100 machines. A file may have 4 GiB, an original path 1,024 bytes, and the owner's or one machine's uploads 256 GiB in all.

@@ -36,10 +36,13 @@ On that machine, get the manifest, and use its local names to download a file an
 
     laptop() { curl -s -H "authorization: Bearer $token" "$@"; }
     laptop -X POST $url/manifest
-    laptop $url/local --url-query 'path=Acme/Q1_ review/plan~2.txt'
-    echo edited | laptop -T - $url/local --url-query 'path=Acme/Q1_ review/plan~2.txt'
+    path='path=Acme/Q1_ review/plan~2.txt'
+    laptop $url/local --url-query "$path" -o plan.txt
+    seen=$(sha256sum plan.txt | cut -c 1-64)
+    echo edited >> plan.txt
+    laptop -T plan.txt $url/local --url-query "$path" -H "if-match: \"$seen\""
 
-The last reply shows that the upload went to `Acme/Q1: review/plan.txt`.
+The last reply shows that the upload went to `Acme/Q1: review/plan.txt`. Had anyone changed that file since the download, it would have got 412.
 
 ## Routes
 A path is relative, has `/` between its names, and is encoded as any query value is, so a `+` is `%2B`. An error is `{"error": code, "message": …}`. `GET /healthz` needs no token.
@@ -61,6 +64,18 @@ A path is relative, has `/` between its names, and is encoded as any query value
 | `PUT /local?path=` | Replaces an original (200) or adds one (201) |
 
 An upload is refused if it's `out_of_reach` (403), has an `illegal_name` or would make an `original_too_long` (422), or might land on the wrong file (409: `name_conflict`, `ambiguous_name` or `not_in_manifest`). A manifest gets `name_conflict` if it races with another request from the same machine, and should be asked for again.
+
+### Conditions
+`PUT /local`, `PUT /file` and `DELETE /file` take either of these headers, or both. Without one, the last upload wins.
+
+| Header | Holds if |
+|-|-|
+| `If-Match: "H"` | The original exists, and H is its `sha256`. In a list, any one may match, and `*` matches any file |
+| `If-None-Match: *` | The original doesn't exist. With hashes, it holds if none matches |
+
+Send an edit with `If-Match`, and a new file with `If-None-Match: *`. If a condition is false at the moment the change would be saved, the answer is `bad_condition` (412), nothing changes, and no name is issued. One that can't be read gets `malformed_condition` (400).
+
+**A download's `ETag` doesn't serve as H.** Use the manifest's `sha256` or an upload's, or hash the downloaded bytes.
 
 ## Limits and names
 The first four limits in the example are required.

@@ -256,7 +256,7 @@ fn World.draw_condition(self, edit rng: random.Rng, original: Str) -> Condition 
     if rng.below(3) == 0 { continue }
     (value, matches) = @draw_versions(edit rng, original)
     if rng.below(10) == 0 {
-      condition.headers.push((header, value[1..]))
+      condition.headers.push((header, " {value[1..]}"))  // The client would omit an empty one.
       return Condition { ..condition, refusal: 400 }
     }
 

@@ -6,6 +6,7 @@ import server/http { Request, SignedIn }
 import server/rules
 import server/verbs { Verbs }
 import ./access
+import ./conditions { Condition }
 import ./meaning
 import ./names
 import ./paths { Local, Original }
@@ -96,7 +97,8 @@ spec fn is_spelling_of(state: State, machine_id: Str, local: Str, name: Name) ->
 data Receipt is Json { original: Text, size: Int, sha256: Text }
 
 fn upload(caller: SignedIn<Text>, edit out: http.Stream, request: Request, at: AtPath) {
-  intended = database.read(request, state => destination(state, caller.id, at.path).0)
+  condition = Condition(request)
+  intended = database.read(request, state => destination(state, caller.id, at.path, condition).0)
   attachments.receive(
     request,
     rules.caller(caller),
@@ -107,7 +109,7 @@ fn upload(caller: SignedIn<Text>, edit out: http.Stream, request: Request, at: A
     (_, tx) => tx.user_id,
     (state, tx, file) => {
       is_new = not state.tree.has(intended)
-      save(edit state, tx.user_id, at.path, intended, file)
+      save(edit state, tx.user_id, at.path, intended, file, condition)
       receipt = Receipt { original: intended, size: file.blob.size, sha256: file.sha256 }
       http.json_of(if is_new { 201 } else { 200 }, receipt)
     },
@@ -115,7 +117,12 @@ fn upload(caller: SignedIn<Text>, edit out: http.Stream, request: Request, at: A
 }
 
 // Returns the original that an upload may be saved as, and the names that it needs.
-pub fn destination(state: State, machine_id: Str, local: Local) -> (Original, List<Name>) {
+pub fn destination(
+  state: State,
+  machine_id: Str,
+  local: Local,
+  condition: Condition,
+) -> (Original, List<Name>) {
   // A file's name is never refused while the file is in reach.
   claim every name: Name {
     if is_usable(state, machine_id, name) and name.local == local {
@@ -137,6 +144,7 @@ pub fn destination(state: State, machine_id: Str, local: Local) -> (Original, Li
 
   // The machine has never been told of that original, so this can't be a new version of it.
   if not new_names.is_empty() and state.tree.has(original) {
+    condition.confirm(tree.file_at(state, original))  // A false one gets 412 here too.
     fail error.conflict("That path is in use. Ask for a new manifest.", code: "not_in_manifest")
   }
 
@@ -145,8 +153,16 @@ pub fn destination(state: State, machine_id: Str, local: Local) -> (Original, Li
 
 // `intended` is where the local path led when the upload began. If it was a new name then, a
 // manifest may since have issued it for another file.
-fn save(edit state: State, machine_id: Str, local: Local, intended: Original, file: File) {
+fn save(
+  edit state: State,
+  machine_id: Str,
+  local: Local,
+  intended: Original,
+  file: File,
+  condition: Condition,
+) {
   claim if succeeds { identical(state.tree.row(intended), some(:file(file))) }
+  claim if succeeds { condition.holds(tree.file_at(old state, intended)) }
 
   // An upload under an issued name, however it's spelled, goes to that name's original.
   claim every name: Name {
@@ -169,8 +185,8 @@ fn save(edit state: State, machine_id: Str, local: Local, intended: Original, fi
     }
   }
 
-  (original, new_names) = destination(state, machine_id, local)
+  (original, new_names) = destination(state, machine_id, local, condition)
   if original != intended { fail names.name_conflict() }
   names.issue_all(edit state, machine_id, new_names)
-  tree.put(edit state, original, file)
+  tree.put(edit state, original, file, condition)
 }

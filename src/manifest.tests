@@ -1,4 +1,5 @@
 import error
+import ./conditions { unconditional }
 import ./limits { Dialect }
 import ./samples { file_name, windows }
 import ./state { Machine }
@@ -7,7 +8,7 @@ test "a draft whose name has since been taken isn't saved, and the next one avoi
   var state = State {}
   laptop = Machine { label: "Laptop", dialect: Dialect(windows()), folders: ["/"], token_hash: "" }
   state.machines.insert("laptop", laptop)
-  tree.put(edit state, "a:", attachments.fake_file())
+  tree.put(edit state, "a:", attachments.fake_file(), unconditional)
   stale = draft(state, "laptop")
 
   names.issue_all(edit state, "laptop", [file_name("a_", "a_")])

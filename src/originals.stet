@@ -6,6 +6,7 @@ import server/http { Request }
 import server/rules
 import server/verbs { Verbs }
 import ./access { Owner }
+import ./conditions { Condition }
 import ./paths { Original }
 import ./state { database }
 import ./tree
@@ -29,6 +30,7 @@ fn view(path: Str, file: attachments.File) -> FileView {
 data AtPath is http.Query { path: Original }
 
 fn upload(owner: Owner, edit out: http.Stream, request: Request, at: AtPath) {
+  condition = Condition(request)
   attachments.receive(
     request,
     rules.staff(owner),
@@ -40,7 +42,7 @@ fn upload(owner: Owner, edit out: http.Stream, request: Request, at: AtPath) {
     (state, tx, file) => {
       access.confirm_owner(tx)
       is_new = not state.tree.has(at.path)
-      tree.put(edit state, at.path, file)
+      tree.put(edit state, at.path, file, condition)
       http.json_of(if is_new { 201 } else { 200 }, view(at.path, file))
     },
   )
@@ -60,9 +62,10 @@ fn download(_: Owner, edit out: http.Stream, request: Request, at: AtPath) {
 }
 
 fn remove(owner: Owner, request: Request, at: AtPath) -> http.Response {
+  condition = Condition(request)
   database.write(request, owner, (state, tx) => {
     access.confirm_owner(tx)
-    tree.remove(edit state, at.path)
+    tree.remove(edit state, at.path, condition)
     http.empty(204)
   })
 }

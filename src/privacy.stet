@@ -1,5 +1,6 @@
 // Proves that what a machine is told doesn't depend on what's outside its folders. Nothing calls
 // this code.
+import ./conditions { Condition }
 import ./locals
 import ./manifest
 import ./names
@@ -48,13 +49,14 @@ pub fn destination_keeps_secrets(
   edit state: State,
   machine_id: Str,
   local: Local,
+  condition: Condition,
   change: Change,
 ) -> ProofOnly<Bool> fails nothing {
   claim result
 
-  before = outcome(() => locals.destination(state, machine_id, local))
+  before = outcome(() => locals.destination(state, machine_id, local, condition))
   make_if_hidden(edit state, machine_id, change)
-  after = outcome(() => locals.destination(state, machine_id, local))
+  after = outcome(() => locals.destination(state, machine_id, local, condition))
   proof_only(identical(before, after))
 }
 

@@ -1,6 +1,8 @@
-// Edits to the original tree.
+// Edits to the original tree. Each takes its request's condition, so that it's judged in the very
+// change that it guards.
 import error
 import server/attachments { File }
+import ./conditions { Condition }
 import ./paths { Original }
 import ./reach
 import ./state { Node, State }
@@ -11,7 +13,16 @@ pub const max_file_bytes = 4 << 30
 const max_nodes = 100_000
 
 // Adds or replaces a file, and makes the folders above it.
-pub fn put(edit state: State, path: Original, file: File, quota: Int = max_nodes) {
+pub fn put(
+  edit state: State,
+  path: Original,
+  file: File,
+  condition: Condition,
+  quota: Int = max_nodes,
+) {
+  claim if not condition.holds(file_at(old state, path)) { fails and identical(state, old state) }
+
+  condition.confirm(file_at(state, path))
   if state.tree.get(path) is some(:folder) {
     fail error.conflict("A folder has that path.", code: "is_a_folder")
   }
@@ -44,7 +55,10 @@ pub fn rows_in(state: State, folders: reach.Folders) -> List<(Text, Node)> {
 }
 
 // Removes a file, and the folders that this leaves empty.
-pub fn remove(edit state: State, path: Str) {
+pub fn remove(edit state: State, path: Str, condition: Condition) {
+  claim if not condition.holds(file_at(old state, path)) { fails and identical(state, old state) }
+
+  condition.confirm(file_at(state, path))
   if file_at(state, path) is none { fail error.not_found() }
   state.tree.remove(path)
   for folder in paths.ancestors(path) {

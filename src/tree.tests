@@ -1,19 +1,22 @@
+import ./conditions { unconditional }
+
 test "a path is a file or a folder, and never both" {
   var state = State {}
-  put(edit state, "a/b/c", attachments.fake_file())
+  put(edit state, "a/b/c", attachments.fake_file(), unconditional)
   expect state.tree.all().keys() == ["a", "a/b", "a/b/c"]
   expect put(
     edit state,
     each("a", "a/b", "a/b/c/d", "a/b/c/d/e"),
     attachments.fake_file(),
+    unconditional,
   ) fails error.Error { status: 409, .. }
 }
 
 test "folders count toward the quota, and a full tree still takes a replacement" {
   var state = State {}
-  put(edit state, "a/b/c", attachments.fake_file("one"), quota: 3)
-  put(edit state, "a/b/c", attachments.fake_file("two"), quota: 3)
-  expect put(edit state, "d", attachments.fake_file(), quota: 3) fails error.Error {
+  put(edit state, "a/b/c", attachments.fake_file("one"), unconditional, quota: 3)
+  put(edit state, "a/b/c", attachments.fake_file("two"), unconditional, quota: 3)
+  expect put(edit state, "d", attachments.fake_file(), unconditional, quota: 3) fails error.Error {
     status: 403,
     ..,
   }
@@ -22,16 +25,22 @@ test "folders count toward the quota, and a full tree still takes a replacement"
 test "the store holds 100,000 files and folders" {
   var state = State {}
   for n in 1..100_000 { state.tree.insert("{n}", :folder) }
-  expect put(edit state, "last", attachments.fake_file()) succeeds
-  expect put(edit state, "extra", attachments.fake_file()) fails error.Error { status: 403, .. }
+  expect put(edit state, "last", attachments.fake_file(), unconditional) succeeds
+  expect put(edit state, "extra", attachments.fake_file(), unconditional) fails error.Error {
+    status: 403,
+    ..,
+  }
 }
 
 test "a folder goes with its last file" {
   var state = State {}
-  for path in ["a/b/c", "a/bb"] { put(edit state, path, attachments.fake_file()) }
-  expect remove(edit state, "a/b") fails error.Error { status: 404, .. }
-  remove(edit state, "a/b/c")
+  for path in ["a/b/c", "a/bb"] {
+    put(edit state, path, attachments.fake_file(), unconditional)
+  }
+
+  expect remove(edit state, "a/b", unconditional) fails error.Error { status: 404, .. }
+  remove(edit state, "a/b/c", unconditional)
   expect state.tree.all().keys() == ["a", "a/bb"]
-  remove(edit state, "a/bb")
+  remove(edit state, "a/bb", unconditional)
   expect state.tree.size() == 0
 }

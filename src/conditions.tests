@@ -1,0 +1,81 @@
+import server/scenarios
+import ./clients {
+  Headers, fetch, if_match, if_none_match, register, remove, store, store_all, tag, with_server,
+}
+import ./samples { windows }
+
+with scenarios
+
+test "a malformed condition is refused on each route" {
+  with_server(() => {
+    store_all(["a"])
+    laptop = register(windows())
+    _ = laptop.manifest()
+    a = tag("a")
+
+    // The client would omit an empty header, and a space arrives as one.
+    values: List<Text> = [
+      " ",
+      ",",
+      `"`,
+      "**",
+      "*, {a}",
+      "{a},",
+      "{a} {a}",
+      "{a}{a}",
+      "W/{a}",
+      "{a[1..]}",
+      "{a[..65]}",
+      "{a[1..65]}",
+    ]
+    for header in ["if-match", "if-none-match"] {
+      for value in values {
+        condition: Headers = [(header, value)]
+        for reply in [
+          store("a", "b", condition),
+          laptop.upload("a", "b", condition),
+          remove("a", condition),
+        ] {
+          expect reply.status() == 400 and reply.text_at("error") == "malformed_condition"
+        }
+      }
+    }
+
+    expect fetch("a").body == "a"
+  })
+}
+
+test "a list of hashes may be long, or be sent on several lines" {
+  with_server(() => {
+    store_all(["a"])
+    others = List.filled_by(400, n => tag("{n}")).join(",")
+    expect store("a", "b", if_none_match(others) + if_none_match(tag("a"))).status() == 412
+    expect store("a", "b", if_match(others) + if_match(tag("a"))).status() == 200
+    expect store("a", "c", if_none_match(others)).status() == 200
+  })
+}
+
+test "a download's ETag matches no version" {
+  with_server(() => {
+    store_all(["a"])
+    expect store("a", "b", if_match(fetch("a").header("etag"))).status() == 412
+  })
+}
+
+test "a true condition doesn't let a machine replace a file that it has no name for" {
+  with_server(() => {
+    store_all(["a"])
+    laptop = register(windows())
+    expect laptop.upload("a", "b", if_none_match("*")).text_at("error") == "bad_condition"
+    expect laptop.upload("a", "b", if_match(tag("a"))).text_at("error") == "not_in_manifest"
+    expect fetch("a").body == "a"
+  })
+}
+
+test "a repeat under an idempotency key gets the first reply, though its condition is now false" {
+  with_server(() => {
+    laptop = register(windows())
+    headers: Headers = [("if-none-match", "*"), ("idempotency-key", "the-first-upload-of-a")]
+    for _ in 0..2 { expect laptop.upload("a", "a", headers).status() == 201 }
+  })
+}
