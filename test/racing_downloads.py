@@ -1,0 +1,58 @@
+#!/usr/bin/env python3
+"""Downloads a file from the built server while it's being replaced."""
+import itertools
+import json
+import threading
+from concurrent.futures import ThreadPoolExecutor
+
+from harness import OWNER, call, server
+
+LIMITS = {
+    "ignores_case": True,
+    "ignores_normalization": False,
+    "max_name_length": 255,
+    "max_path_length": 230,
+}
+VERSIONS = [bytes([letter]) * 100 for letter in b"abc"]  # so few that the same bytes often come back
+
+
+def register():
+    machine = {"label": "Laptop", "limits": LIMITS, "folders": ["/"]}
+    return json.loads(call(OWNER, "POST", "/machines", json.dumps(machine)))["token"]
+
+
+def race(routes):
+    is_over = threading.Event()
+
+    def replace(token, target):
+        for version in itertools.cycle(VERSIONS):
+            if is_over.is_set():
+                return
+            call(token, "PUT", target, version)
+
+    def download(token, target):
+        for _ in range(5000):
+            assert call(token, "GET", target) in VERSIONS
+
+    with ThreadPoolExecutor(8) as pool:
+        writers = [pool.submit(replace, *route) for route in routes * 2]
+        readers = [pool.submit(download, *route) for route in routes * 2]
+        try:
+            for reader in readers:
+                reader.result()
+        finally:
+            is_over.set()
+        for writer in writers:
+            writer.result()
+
+
+def main():
+    with server():
+        call(OWNER, "PUT", "/file?path=a", VERSIONS[0])
+        laptop = register()
+        call(laptop, "POST", "/manifest")
+        routes = [(OWNER, "/file?path=a"), (laptop, "/local?path=a")]
+        race(routes)
+
+
+main()
