@@ -3,20 +3,25 @@ import http.client
 import os
 import subprocess
 import time
-from contextlib import contextmanager
+from contextlib import closing, contextmanager
 
 OWNER = "the-owner-token-for-this-script"
 
 
-def send(token, method, target, body=None):
-    """Returns the reply's status and body."""
+@contextmanager
+def exchange(token, method, target, body=None):
+    """Gives the reply before its body has been read."""
     connection = http.client.HTTPConnection("127.0.0.1", int(os.environ["PORT"]), timeout=300)
     headers = {"authorization": f"Bearer {token}", "content-type": "application/json"}
     connection.request(method, target, body, headers)
-    response = connection.getresponse()
-    data = response.read()
-    connection.close()
-    return response.status, data
+    with closing(connection):
+        yield connection.getresponse()
+
+
+def send(token, method, target, body=None):
+    """Returns the reply's status and body."""
+    with exchange(token, method, target, body) as response:
+        return response.status, response.read()
 
 
 def call(token, method, target, body=None):

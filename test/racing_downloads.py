@@ -3,9 +3,10 @@
 import itertools
 import json
 import threading
+import time
 from concurrent.futures import ThreadPoolExecutor
 
-from harness import OWNER, call, server
+from harness import OWNER, call, exchange, server
 
 LIMITS = {
     "ignores_case": True,
@@ -46,6 +47,17 @@ def race(routes):
             writer.result()
 
 
+def interrupt(token, target, method, body):
+    """Changes a file when a download of it has begun, and is too large to have been buffered."""
+    contents = bytes(range(251)) * 250_000
+    call(OWNER, "PUT", "/file?path=a", contents)
+    with exchange(token, "GET", target) as response:
+        start = response.read(1000)
+        call(OWNER, method, "/file?path=a", body)
+        time.sleep(1)  # for the old version to be freed
+        assert response.status == 200 and start + response.read() == contents
+
+
 def main():
     with server():
         call(OWNER, "PUT", "/file?path=a", VERSIONS[0])
@@ -53,6 +65,8 @@ def main():
         call(laptop, "POST", "/manifest")
         routes = [(OWNER, "/file?path=a"), (laptop, "/local?path=a")]
         race(routes)
+        for route, change in itertools.product(routes, [("PUT", b"new"), ("DELETE", None)]):
+            interrupt(*route, *change)
 
 
 main()
