@@ -11,6 +11,7 @@
 5. A machine's token reads and writes only in the folders that I gave it. Its replies tell it nothing about other files, apart from two refusals: `not_a_folder` shows that a file has the path of one of its folders, or of one above it, and `over_quota` shows that the store is full.
 6. An upload that was acknowledged, and a name that was sent, survive a crash.
 7. A change whose condition is false changes nothing and issues no name, even when requests race.
+8. A download of a file that exists throughout gives one whole version of it.
 
 ## Other rules
 - Originals are compared byte for byte. A name in one can be any UTF-8 without `/` or NUL, except `.` and `..`.
@@ -31,6 +32,7 @@
 - A condition is judged as the change is saved, so an upload is usually sent whole before it gets 412.
 - A false or malformed condition is reported in place of `not_in_manifest`, `is_a_folder`, `not_a_folder` or a removal's 404. A path's other refusals come first.
 - A quoted tag that isn't a hash matches nothing. An empty condition, a weak tag (`W/"…"`) and a list with an empty item or a `*` are malformed.
+- A download whose file is removed meanwhile may get 404. A stored file that's damaged or lost gets 503. The log may call a file missing when it was only replaced, though that download succeeds.
 - Only the owner removes files. A removed file's name stays taken, and an upload under it brings the file back.
 - Names survive a folder being taken from a machine and given back.
 - The store holds 100,000 files and folders, and 100 machines. A file may have 4 GiB, an original path 1,024 bytes, and the owner's or one machine's uploads 256 GiB in all.

@@ -7,6 +7,7 @@ import server/rules
 import server/verbs { Verbs }
 import ./access
 import ./conditions { Condition }
+import ./downloads
 import ./meaning
 import ./names
 import ./paths { Local, Original }
@@ -25,16 +26,8 @@ pub fn add_routes(edit router: http.Router<Text>) {
 data AtPath is http.Query { path: Local }
 
 fn download(caller: SignedIn<Text>, edit out: http.Stream, request: Request, at: AtPath) {
-  file = database.read(request, state => file_named(state, caller.id, at.path))
   name = paths.last_name(at.path)
-  attachments.send(
-    request,
-    database.upload_folder(),
-    file,
-    "application/octet-stream",
-    name,
-    edit out,
-  )
+  downloads.send(request, edit out, name, state => file_named(state, caller.id, at.path))
 }
 
 pub fn file_named(state: State, machine_id: Str, local: Local) -> File {

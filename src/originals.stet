@@ -7,6 +7,7 @@ import server/rules
 import server/verbs { Verbs }
 import ./access { Owner }
 import ./conditions { Condition }
+import ./downloads
 import ./paths { Original }
 import ./state { database }
 import ./tree
@@ -49,16 +50,8 @@ fn upload(owner: Owner, edit out: http.Stream, request: Request, at: AtPath) {
 }
 
 fn download(_: Owner, edit out: http.Stream, request: Request, at: AtPath) {
-  file = error.found(database.read(request, state => tree.file_at(state, at.path)))
   name = paths.last_name(at.path)
-  attachments.send(
-    request,
-    database.upload_folder(),
-    file,
-    "application/octet-stream",
-    name,
-    edit out,
-  )
+  downloads.send(request, edit out, name, state => error.found(tree.file_at(state, at.path)))
 }
 
 fn remove(owner: Owner, request: Request, at: AtPath) -> http.Response {
