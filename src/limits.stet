@@ -28,6 +28,7 @@ pub data Limits is Json {
   forbidden_characters: Characters = "",
   forbidden_last_characters: Characters = "",
   reserved_names: ReservedNames = [],
+  has_short_names: Bool = false,  // whether a file may also answer to a name such as REPORT~2.TXT
 }
 
 pub fn Limits.length(self, text: Str) -> Int {

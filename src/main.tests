@@ -8,7 +8,8 @@ import ./clients {
   Registered, bearer, fetch, if_match, if_none_match, owner, register, registered_by, remove, store,
   store_all, tag, try_to_register, with_server,
 }
-import ./samples { linux, mac, windows }
+import ./limits { Limits }
+import ./samples { linux, mac, windows, windows_with_short_names }
 
 with scenarios
 
@@ -440,6 +441,45 @@ test "a retired machine's names are swept away, even after a power loss" {
     start([])
     wait(1m)
     expect stored_rows("names").size == 1 and desktop.download("b").body == "uploaded"
+  })
+}
+
+// ## Short names
+
+test "a machine with short names neither gets nor makes a name that could be one" {
+  with_server(() => {
+    (guarded, plain) =
+      (register(windows_with_short_names(), ["Acme"]), register(windows(), ["Acme"]))
+    rows = [
+      ("BUDGET~1.XLS", "BUDGET_1.XLS", "BUDGET~1.XLS"),
+      ("PROGRA~1/a.txt", "PROGRA_1/a.txt", "PROGRA~1/a.txt"),
+      ("Report.txt", "Report.txt", "Report.txt"),
+      ("budgets~1.xls", "budgets~1.xls", "budgets~1.xls"),
+      ("budget~1.xlsx", "budget~1.xlsx", "budget~1.xlsx"),
+      ("notes~", "notes~", "notes~"),
+      ("report.txt", "report_2.txt", "report~2.txt"),
+      ("~$Plan.docx", "~$Plan.docx", "~$Plan.docx"),
+    ]
+
+    for row in rows { store_all(["Acme/{row.0}"]) }
+    expect lines_of(guarded.manifest()) == rows.map(row => "Acme/{row.0} => Acme/{row.1}")
+    expect lines_of(plain.manifest()) == rows.map(row => "Acme/{row.0} => Acme/{row.2}")
+    for local in ["x~12.c", "OLD~1/b.txt", "BUDGET~1.XLS", "PROGRA~1/a.txt", "PROGRA~1/b.txt"] {
+      refusal = guarded.upload("Acme/{local}")
+      expect refusal.status() == 422 and refusal.text_at("error") == "illegal_name"
+    }
+
+    expect guarded.upload("Acme/~$New.docx").status() == 201
+  })
+}
+
+test "a name isn't cut down to one that could be a short name" {
+  with_server(() => {
+    store_all(["Acme/report~2 final.txt"])
+    laptop = register(Limits { ..windows_with_short_names(), max_name_length: 12 }, ["Acme"])
+    expect lines_of(laptop.manifest()) == ["Acme/report~2 final.txt => Acme/report_2.txt"]
+    expect laptop.upload("Acme/report_2.txt").status() == 200
+    expect fetch("Acme/report~2 final.txt").body == "uploaded"
   })
 }
 

@@ -28,6 +28,8 @@ pub fn windows(max_path_length: limits.Length = 259) -> Limits {
   }
 }
 
+pub fn windows_with_short_names() -> Limits { Limits { ..windows(), has_short_names: true } }
+
 pub fn file_name(path: Str, local: Str) -> Name {
   Name { entry: Entry { path, kind: :file }, local }
 }
