@@ -316,6 +316,7 @@ const roomy = Model {
   unit: :utf16,
   max_name: 8,
   max_path: 40,
+  has_short_names: false,
 }
 
 test "the server agrees with the model through any history" (one: Model, other: Model, seed: Int) {
@@ -326,7 +327,7 @@ test "the server agrees with the model through any history" (one: Model, other: 
 test "a long history meets each way that an upload can end, and a file can be impossible" {
   set_time_limit(120s)
   with_server(() => {
-    shallow = Model { ..roomy, ignores_case: false, max_path: 5 }
+    shallow = Model { ..roomy, ignores_case: false, max_path: 5, has_short_names: true }
     cramped = Model { ..roomy, max_name: 1 }
     endings = play([roomy, shallow, cramped], seed: 1, steps: 1500).endings
     expect endings.keys().sorted() == [

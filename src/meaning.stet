@@ -39,6 +39,18 @@ pub spec fn is_reserved(limits: Limits, name: [u8]) -> Bool {
   }
 }
 
+// Whether it could be the 8.3 name that Windows makes up for some other file.
+pub spec fn has_short_shape(name: [u8]) -> Bool {
+  (stem, after_dot) = name.cut('.')
+  extension = after_dot else ""
+  not extension.has('.')
+    and extension.char_count() <= 3
+    and stem.char_count() <= 8
+    and any tilde in 0..stem.size - 1 {
+      stem[tilde] == '~' and every i in tilde + 1..stem.size { stem[i] is '0'..='9' }
+    }
+}
+
 pub spec fn is_legal_name(limits: Limits, name: [u8]) -> Bool {
   codes = utf8_chars(name)
   name != ""
@@ -48,6 +60,7 @@ pub spec fn is_legal_name(limits: Limits, name: [u8]) -> Bool {
     and not name.has(0)
     and length(limits, name) <= limits.max_name_length
     and not is_reserved(limits, name)
+    and not (limits.has_short_names and has_short_shape(name))
     and every code in codes {
       code >= 32 and code != 127 and not is_among(code, limits.forbidden_characters)
     }
