@@ -1,7 +1,7 @@
 # Notes
 
 ## Open questions
-- **Windows may take a numbered name for another file's short name.** Where 8.3 names are on, `report final.txt` can also answer to `REPORT~2.TXT`, and the service may issue `report~2.txt` beside it. No limit describes such aliases. Forbidding `~` on that machine avoids them, but also refuses its own files that have one. Should the number follow some other character?
+None.
 
 ## Rules that must always hold
 1. No two of my files or folders get names that the machine would treat as equal.
@@ -12,6 +12,7 @@
 6. An upload that was acknowledged, and a name that was sent, survive a crash.
 7. A change whose condition is false changes nothing and issues no name, even when requests race.
 8. A download of a file that exists throughout gives one whole version of it.
+9. A machine with short names is never given a name of their shape.
 
 ## Other rules
 - Originals are compared byte for byte. A name in one can be any UTF-8 without `/` or NUL, except `.` and `..`.
@@ -25,6 +26,7 @@
 - `no_free_name` takes a crowded folder: at least 9 names where there's room for one character, 99 for two, and so on. Other letters aren't tried, and the folders above aren't cut further. A folder that took a longer name to avoid this may leave its deepest files no room.
 - A shortened name keeps an extension of up to 10 bytes if there's room. In very little room, a name may be just a number.
 - No local name has an ASCII control character. A machine can't forbid digits. If it forbids `_`, then `-` or `0` is used, and if it forbids `~`, then `_`, `-` or nothing.
+- A short name's shape is counted in Unicode characters, whatever the `length_unit`. A name that would get that shape by being cut or altered has each `~` replaced too. An upload under one gets 422 even if an original has that very path.
 - A reserved name that has a dot in it is reserved only as a whole, so `desktop.ini` doesn't rule out `desktop.ini.bak`.
 - Names that only some file systems confuse, such as `ß` and `ss`, are kept apart, and using one for the other gets 409. A plain difference of case or normalization is accepted if the machine ignores it.
 - A file or folder that a machine makes keeps its local name in the original tree. If there's already a file there that the name wasn't issued for, the upload gets 409.

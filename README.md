@@ -26,6 +26,7 @@ As the owner, store two files that Windows couldn't hold, and register a Windows
         "length_unit": "utf16",
         "forbidden_characters": "<>:\"\\|?*",
         "forbidden_last_characters": ". ",
+        "has_short_names": true,
         "reserved_names": ["CON", "PRN", "AUX", "NUL", "CONIN$", "CONOUT$",
           "COM1", "COM2", "COM3", "COM4", "COM5", "COM6", "COM7", "COM8", "COM9", "COM¹", "COM²", "COM³",
           "LPT1", "LPT2", "LPT3", "LPT4", "LPT5", "LPT6", "LPT7", "LPT8", "LPT9", "LPT¹", "LPT²", "LPT³"]
@@ -36,7 +37,7 @@ On that machine, get the manifest, and use its local names to download a file an
 
     laptop() { curl -s -H "authorization: Bearer $token" "$@"; }
     laptop -X POST $url/manifest
-    path='path=Acme/Q1_ review/plan~2.txt'
+    path='path=Acme/Q1_ review/plan_2.txt'
     laptop $url/local --url-query "$path" -o plan.txt
     seen=$(sha256sum plan.txt | cut -c 1-64)
     echo edited >> plan.txt
@@ -89,10 +90,13 @@ The first four limits in the example are required.
 | `length_unit` | `bytes` of UTF-8 (the default), `utf16` or `characters` |
 | `forbidden_characters`, `forbidden_last_characters` | Anywhere in a name, and at its end. These become `_` |
 | `reserved_names` | With or without an extension. These get a `_` in front |
+| `has_short_names` | Whether a file may also answer to an 8.3 name such as `REPORT~2.TXT`, as on Windows. False by default |
+
+With `has_short_names`, a name is illegal if it has at most one dot, up to three characters after it, and up to eight before it (or in all) that end in `~` and digits. Each `~` in such a name becomes `_`, so `BUDGET~1.XLS` is `BUDGET_1.XLS`, while `~$Plan.docx` stays as it is.
 
 Lengths are measured on names as they're issued. A disk that stores names decomposed, as HFS+ does, counts `é` as two characters and `한` as three, so give it lower limits than its own. A machine's limits can't be changed once it's registered.
 
-Colliding names get `~2`, `~3` and so on. If a path is too long, its longest names are cut first, apart from those already issued. A file is impossible if it's `too_deep` even for one-letter names, if issued folder names leave `no_room` for it, or if its folder has `no_free_name` that's short enough.
+Colliding names get `~2`, `~3` and so on, or `_2` and `_3` with `has_short_names`. If a path is too long, its longest names are cut first, apart from those already issued. A file is impossible if it's `too_deep` even for one-letter names, if issued folder names leave `no_room` for it, or if its folder has `no_free_name` that's short enough.
 
 ## What's proved, and what's tested
 The proofs assume that the store works as documented, and cover calls that don't panic. src/meaning.stet defines a legal path and equal names from the limits as the owner gave them, apart from the code.

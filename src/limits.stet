@@ -127,6 +127,21 @@ pub fn Dialect.reserves(self, name: Str) -> Bool {
   @reserved_keys.has(key) or @reserved_keys.has(key.cut('.').0.trim_end_chars(" "))
 }
 
+// Whether the machine might take this for another file's 8.3 short name.
+pub fn Dialect.may_be_alias(self, name: Str) -> Bool {
+  claim result == (@limits.has_short_names and meaning.has_short_shape(name))
+
+  if not @limits.has_short_names { return false }
+  (stem, after_dot) = name.cut('.')
+  extension = after_dot else ""
+  number = stem.cut_last('~').1 else return false
+  not extension.has('.')
+    and extension.char_count() <= 3
+    and stem.char_count() <= 8
+    and number != ""
+    and number.bytes.all(byte => byte.is_digit())
+}
+
 // Whether one file or folder may have this name.
 pub fn Dialect.allows(self, name: Str) -> Bool {
   claim if @matches_limits() { result == meaning.is_legal_name(@limits, name) }
@@ -142,6 +157,7 @@ pub fn Dialect.allows(self, name: Str) -> Bool {
     and not characters.any(character => @forbids(character))
     and not (characters.last() is some(last) and @forbids_last(last))
     and not @reserves(name)
+    and not @may_be_alias(name)
 }
 
 // Whether a path is legal, given that its folder's is.

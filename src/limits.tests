@@ -1,4 +1,4 @@
-import ./samples { linux, mac, windows }
+import ./samples { linux, mac, windows, windows_with_short_names }
 
 fn confuses(limits: Limits, a: Str, b: Str) -> Bool { limits.key(a) == limits.key(b) }
 
@@ -84,6 +84,20 @@ test "a reserved name may have a dot in it" {
   dialect = Dialect(Limits { ..mac(), reserved_names: [".git", "desktop.ini"] })
   expect not dialect.allows(each(".GIT", "Desktop.ini"))
   expect dialect.allows(each(".gitignore", "desktop.txt", "desktop.ini.bak"))
+}
+
+test "short names rule out just the names of their shape" {
+  (guarded, plain) = (Dialect(windows_with_short_names()), Dialect(windows()))
+  for name in ["~1", "a~0", "PROGRA~1", "budget~1.xls", "~1234567.c", "a~b~1.~", "éééééé~1.ééé"] {
+    expect plain.allows(name) and not guarded.allows(name)
+  }
+
+  for name in [
+    "~$Plan.docx", "notes~", "a1", "budget~1.xlsx", "budgets~1.xls", "a~1.b.c", "a~1b", ".a~1",
+    "a~¹", "a~1 .c",
+  ] {
+    expect guarded.allows(name)
+  }
 }
 
 test "a name is measured in the machine's own unit" {

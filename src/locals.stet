@@ -135,6 +135,11 @@ pub fn destination(
     fail error.new(403, "That's outside this machine's folders.", code: "out_of_reach")
   }
 
+  // Saving would refuse such a name too, but it has to get 422 even if an original has that path.
+  if new_names.any(name => machine.dialect.may_be_alias(paths.last_name(name.local))) {
+    fail names.illegal_name()
+  }
+
   // The machine has never been told of that original, so this can't be a new version of it.
   if not new_names.is_empty() and state.tree.has(original) {
     condition.confirm(tree.file_at(state, original))  // A false one gets 412 here too.

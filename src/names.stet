@@ -45,9 +45,7 @@ spec fn adds_sound_names(before: State, after: State) -> Bool {
 fn issue(edit state: State, machine_id: Str, dialect: Dialect, name: Name) {
   claim if succeeds { is_issued(state, machine_id, name) }
 
-  if not dialect.allows_in_folder(name.local) {
-    fail error.new(422, "The path breaks this machine's limits.", code: "illegal_name")
-  }
+  if not dialect.allows_in_folder(name.local) { fail illegal_name() }
 
   key = (copy machine_id, dialect.limits.key(name.local))
   if state.names.get(key) == name { return }
@@ -116,6 +114,10 @@ pub fn trace_back(
   }
 
   (at.entry.path, new_names)
+}
+
+pub fn illegal_name() -> error.Error {
+  error.new(422, "The path breaks this machine's limits.", code: "illegal_name")
 }
 
 pub fn name_conflict() -> error.Error {

@@ -9,7 +9,7 @@ const max_extension_bytes = 10
 pub type Spelling { stem: Text, extension: Text }
 
 pub fn Spelling.new(dialect: Dialect, original: Str) -> Spelling {
-  name = cleaned(dialect, original)
+  name = cleaned(dialect, without_alias(dialect, original))
   if name.cut_last('.') is (stem, some(ending)) and stem != "" and is_extension(ending) {
     Spelling { stem, extension: ".{ending}" }
   } else {
@@ -21,8 +21,16 @@ fn is_extension(ending: Str) -> Bool {
   1 <= ending.size <= max_extension_bytes and not ending.has(' ')
 }
 
+fn filler_for(dialect: Dialect) -> Char {
+  "_-".chars.first_where(character => not dialect.forbids_last(character)) else '0'
+}
+
+fn without_alias(dialect: Dialect, take name: Text) -> Text {
+  if dialect.may_be_alias(name) { name.replace("~", "{filler_for(dialect)}") } else { name }
+}
+
 fn cleaned(dialect: Dialect, original: Str) -> Text {
-  filler = "_-".chars.first_where(character => not dialect.forbids_last(character)) else '0'
+  filler = filler_for(dialect)
   var name = ""
   for character in original.chars {
     name.push_char(if dialect.forbids(character) { filler } else { character })
@@ -52,14 +60,16 @@ pub fn Spelling.numbered(self, dialect: Dialect, number: Int, room: Int) -> Text
 }
 
 fn separator(dialect: Dialect) -> Text {
-  if "~_-".chars.first_where(character => not dialect.forbids(character)) is some(found) {
+  choices = if dialect.limits.has_short_names { "_-" } else { "~_-" }
+  if choices.chars.first_where(character => not dialect.forbids(character)) is some(found) {
     "{found}"
   } else {
     ""
   }
 }
 
-fn fitting(dialect: Dialect, take name: Text, room: Int) -> Text? {
+fn fitting(dialect: Dialect, take candidate: Text, room: Int) -> Text? {
+  name = without_alias(dialect, candidate)  // Cutting "report~2 final.txt" can make an alias.
   if dialect.limits.length(name) <= room and dialect.allows(name) { name } else { none }
 }
 

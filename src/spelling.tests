@@ -1,4 +1,4 @@
-import ./samples { linux, windows }
+import ./samples { linux, windows, windows_with_short_names }
 
 fn spelled(limits: Limits, original: Str, number: Int = 1, room: Size = 255) -> Text? {
   dialect = Dialect(limits)
@@ -42,4 +42,21 @@ test "a machine may rule out the usual replacements" {
   expect spelled(Limits { ..linux(), forbidden_characters: ":_~" }, "a:b", 2) == "a-b-2"
   expect spelled(Limits { ..linux(), forbidden_characters: ":_~-" }, "a:b", 2) == "a0b2"
   expect spelled(Limits { ..linux(), reserved_names: ["con", "_con"] }, "con.tar.gz") == "1.gz"
+}
+
+test "a name of a short name's shape has each ~ replaced, however it came by that shape" {
+  limits = windows_with_short_names()
+  expect spelled(limits, "~a~1.t~") == "_a_1.t_"
+  expect spelled(limits, "a~1.") == "a_1_"
+  expect spelled(limits, "a~1", 2) == "a_1_2"
+  expect spelled(limits, "a~1.b.") == "a_1.b_"
+  expect spelled(limits, "a~12345678", room: 4) == "a_12"
+  expect spelled(Limits { ..limits, forbidden_characters: ":_-" }, "a~:") == "a00"
+}
+
+test "with short names, a number follows whatever it would if ~ were forbidden" {
+  (forbidden_characters, name) =
+    each(("", "a long name_2"), ("_", "a long name-2"), ("_-", "a long name2"))
+  expect spelled(Limits { ..windows_with_short_names(), forbidden_characters }, "a long name", 2)
+    == name
 }

@@ -22,6 +22,7 @@ LIMITS = {
     "forbidden_last_characters": ". ",
     "reserved_names": ["CON", "NUL"],
 }
+WITH_SHORT_NAMES = [230]  # Machines are told apart by their limits on paths.
 DEEPEST = "d/" * 511 + "ff"
 
 
@@ -39,7 +40,8 @@ def store(paths):
 
 
 def register(max_path):
-    machine = {"label": "Laptop", "limits": {**LIMITS, "max_path_length": max_path}, "folders": ["/"]}
+    limits = {**LIMITS, "max_path_length": max_path, "has_short_names": max_path in WITH_SHORT_NAMES}
+    machine = {"label": "Laptop", "limits": limits, "folders": ["/"]}
     return json.loads(call(OWNER, "POST", "/machines", json.dumps(machine)))["token"]
 
 
@@ -68,6 +70,8 @@ def checked_names(token, max_path, paths):
             (local, name), original = posixpath.split(local), posixpath.dirname(original)
             assert 1 <= utf16_length(name) <= 255
             assert not re.search(r'[<>:"\\|?*]|[. ]$|^(con|nul) *(\.|$)', name, re.IGNORECASE), name
+            if max_path in WITH_SHORT_NAMES:
+                assert not re.fullmatch(r"(?![^.]{9})[^.]*~[0-9]+(\.[^.]{0,3})?", name), name
 
     return {file["original"]: file["local"] for file in manifest["files"]}
 
@@ -78,7 +82,7 @@ def main():
     early, late = paths[: count // 2], paths[count // 2 :]
     with server():
         store(early)
-        tokens = {max_path: register(max_path) for max_path in [24, 259, 32767]}
+        tokens = {max_path: register(max_path) for max_path in [24, 230, 259, 32767]}
         first = {max_path: checked_names(token, max_path, early) for max_path, token in tokens.items()}
 
     with server():
