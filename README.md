@@ -103,25 +103,28 @@ The proofs assume that the store works as documented, and cover calls that don't
 
 These are proved for every route. Most hold because the code checks each name or file as it's written, and refuses otherwise.
 - An issued name is never changed or removed while its machine is registered, and a machine's limits never change.
-- Every saved path meets its machine's limits, as a whole and in each of its names, and no two are equal to that machine. This is proved of a new store and kept by each change. Rows on disk aren't checked again at startup.
+- Every saved path meets its machine's limits, as a whole and in each of its names, and no two are equal to that machine. So a machine with short names has no name of their shape. This is proved of a new store and kept by each change. Rows on disk aren't checked again at startup.
 - A new name sits in the local folder that was issued for its original's folder.
 - A machine adds or replaces files only in its folders, and removes none.
 
-These are proved of the functions behind the routes. That a route passes them the real caller and path, and sends what they return, is only tested.
+These are proved of the functions behind the routes. That a route passes them the real caller, path and condition, and sends what they return, is only tested.
 - The test of legality accepts exactly the names that the limits allow.
 - A manifest lists every file in reach or reports it as impossible, and has no other file. A listed file has its own size and hash, and a name that was issued for it or is among those to be saved. A file that has a name is never reported as impossible.
 - A download is the file that its name was issued for, and is in the machine's folders. It's found under its exact name whenever it exists and is in reach.
 - An upload under an issued name, in any spelling that's accepted, is saved to that name's original. It adds, changes or removes no other file, and an upload under a new name replaces none. A file's exact name is always traced while it's in reach, though saving can still be refused.
+- Storing, uploading or removing a file fails if the condition is false of the original in that same change. No condition is true of a file whose hash its `If-Match` list lacks, or of any file if it has `If-None-Match: *`. It's the store that discards a failed upload's names.
 - Adding, changing or removing a file outside a machine's folders makes no difference to its manifest, its downloads, or the tracing of its uploads, including their refusals. This stops short of saving an upload, where `not_a_folder` and `over_quota` do give a little away (see NOTES.md). Nor does it cover timing, and a manifest takes longer in a larger store.
 - Sharing out a path's length leaves room for a file, cuts no folder if the path fits, and gives up only if one-letter names wouldn't fit. The lengths that it's given, and the use of its answer, are only tested.
 
 These are only tested.
 - That the definitions of legal and equal suit real machines. The code is compared with a model and with Python's Unicode tables, and not with a real Windows or Mac.
-- The choice of names: that the store accepts them, that short names aren't cut for long ones, that a file gets one unless the room or the numbers have run out, and the reason given if it doesn't.
+- The choice of names: that the store accepts them, that the longest names are cut first, that a file gets one unless the room or the numbers have run out, and the reason given if it doesn't.
 - That a manifest has each file just once, lists the token's folders, and is sent only after all of its names are saved.
+- Reading a condition from its headers, the rest of what it means, and the status of each refusal.
+- That a download gives one whole version while its file is replaced or removed, and that a damaged file gets 503.
 - Where a machine's new file goes, and that a valid upload is saved.
 - That whole replies, through every route, are the same with and without files out of reach.
-- Generated histories of manifests, uploads, removals, changes of folders and tokens, and power losses, on three machines, against a model.
+- Generated histories of manifests, uploads and removals with and without conditions, changes of folders and tokens, and power losses, on three machines, against a model.
 - Sign-in, revoked tokens, races, and recovery from crashes and disk faults.
 - That the owner can make room when the server's memory is full.
 - The limits on sizes and counts in NOTES.md, except that no test fills the quota of 256 GiB or sends a whole 4 GiB.
