@@ -7,6 +7,7 @@ import server/auth
 import server/http
 import server/saved_state { Tx }
 import ./state { Machine, State, database, machine_role, owner_role }
+import ./versions { Stamp }
 
 pub type Owner = http.Staff<Text>
 
@@ -36,6 +37,10 @@ pub fn sign_in(owner_key: keys.Key, request: http.SignInRequest) -> auth.SignIn<
 // An `Owner` route has already checked this, but the store's rules go by the change's own role.
 pub fn confirm_owner(tx: Tx) {
   if tx.role != owner_role { fail error.forbidden() }
+}
+
+pub fn stamp(tx: Tx) -> Stamp {
+  Stamp { at: tx.now, by: if tx.role == owner_role { "owner" } else { tx.user_id } }
 }
 
 // The machine that's calling. The owner isn't one, and has no local names.

@@ -24,8 +24,10 @@ fn with_headers(client: TestClient, more: Headers) -> TestClient {
   TestClient { ..client, headers: client.headers + more }
 }
 
+pub fn hash(contents: Str) -> Text { codec.hex(sha256.sha256(contents)) }
+
 // How a condition names the version that has these contents.
-pub fn tag(contents: Str) -> Text { "\"{codec.hex(sha256.sha256(contents))}\"" }
+pub fn tag(contents: Str) -> Text { "\"{hash(contents)}\"" }
 
 pub fn if_match(value: Str) -> Headers { [("if-match", value)] }
 
@@ -44,6 +46,19 @@ pub fn fetch(path: Str) -> Reply { owner().get("/file?path={path.percent_encode(
 
 pub fn remove(path: Str, headers: Headers = []) -> Reply {
   with_headers(owner(), headers).delete("/file?path={path.percent_encode()}")
+}
+
+// Returns each of an original's earlier versions as `version_line` would.
+pub fn versions_of(path: Str) -> List<Text> {
+  reply = owner().get("/versions?path={path.percent_encode()}")
+  List.filled_by(reply.int_at("versions.size"), index => {
+    at = "versions.{index}"
+    "{reply.text_at("{at}.sha256")} of {reply.int_at("{at}.size")} by {reply.text_at("{at}.by")}"
+  })
+}
+
+pub fn version_line(contents: Str, by: Str = "owner") -> Text {
+  "{hash(contents)} of {contents.size} by {by}"
 }
 
 pub data Registered { id: Text, client: TestClient }

@@ -15,6 +15,7 @@ import ./planner { Name }
 import ./reach
 import ./state { Machine, State, database }
 import ./tree
+import ./versions { Stamp }
 
 pub fn add_routes(edit router: http.Router<Text>) {
   router.stream("GET /local", download)
@@ -102,7 +103,7 @@ fn upload(caller: SignedIn<Text>, edit out: http.Stream, request: Request, at: A
     (_, tx) => tx.user_id,
     (state, tx, file) => {
       is_new = not state.tree.has(intended)
-      save(edit state, tx.user_id, at.path, intended, file, condition)
+      save(edit state, tx.user_id, at.path, intended, file, condition, access.stamp(tx))
       receipt = Receipt { original: intended, size: file.blob.size, sha256: file.sha256 }
       http.json_of(if is_new { 201 } else { 200 }, receipt)
     },
@@ -158,6 +159,7 @@ fn save(
   intended: Original,
   file: File,
   condition: Condition,
+  stamp: Stamp,
 ) {
   claim if succeeds { identical(state.tree.row(intended), some(:file(file))) }
   claim if succeeds { condition.holds(tree.file_at(old state, intended)) }
@@ -186,5 +188,5 @@ fn save(
   (original, new_names) = destination(state, machine_id, local, condition)
   if original != intended { fail names.name_conflict() }
   names.issue_all(edit state, machine_id, new_names)
-  tree.put(edit state, original, file, condition)
+  tree.put(edit state, original, file, condition, stamp)
 }

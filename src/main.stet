@@ -17,8 +17,12 @@ import ./privacy
 import ./state { database, owner_role }
 
 // The owner and each machine have a quota of their own, which counts the files that they uploaded.
+// The tree already limits how many those are. The library's limit would count each version as one.
 const store_options: saved_state.Options = saved_state.Options {
-  files: attachments.Options { max_bytes_per_owner: 256 << 30 },
+  files: attachments.Options {
+    max_bytes_per_owner: 256 << 30,
+    max_files_per_owner: system.no_limit,
+  },
 }
 
 fn add_routes(edit router: http.Router<Text>) {

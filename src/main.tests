@@ -149,6 +149,7 @@ test "a machine can't use the owner's routes" {
       ("GET", "/file?path=a"),
       ("PUT", "/file?path=a"),
       ("DELETE", "/file?path=a"),
+      ("GET", "/versions?path=a"),
       ("GET", "/machines"),
       ("POST", "/machines"),
       ("PUT", "/machines/{laptop.id}/folders"),
@@ -630,6 +631,7 @@ test "that race can end in four ways, and each leaves the name one meaning" {
     for step in -8..16 {
       store_all(["a:"])
       laptop = register(windows())
+      wait(1m)  // Freeing the last round's files on a disk this slow can make an upload get 503.
       set_disk_fault(:slow(1s))
       replies = laptop.race_for_name(250ms + 500ms * step)
       set_disk_fault(:ok)

@@ -16,6 +16,7 @@ pub fn add_routes(edit router: http.Router<Text>) {
   router.read("GET /files", list)
   router.stream("GET /file", download)
   router.write("DELETE /file", remove)
+  router.read("GET /versions", list_versions)
   router.with(http.Options { max_body: tree.max_file_bytes, stream_body: true }, group => {
     group.write_stream("PUT /file", upload)
   })
@@ -43,7 +44,7 @@ fn upload(owner: Owner, edit out: http.Stream, request: Request, at: AtPath) {
     (state, tx, file) => {
       access.confirm_owner(tx)
       is_new = not state.tree.has(at.path)
-      tree.put(edit state, at.path, file, condition)
+      tree.put(edit state, at.path, file, condition, access.stamp(tx))
       http.json_of(if is_new { 201 } else { 200 }, view(at.path, file))
     },
   )
@@ -58,7 +59,7 @@ fn remove(owner: Owner, request: Request, at: AtPath) -> http.Response {
   condition = Condition(request)
   database.write(request, owner, (state, tx) => {
     access.confirm_owner(tx)
-    tree.remove(edit state, at.path, condition)
+    tree.remove(edit state, at.path, condition, access.stamp(tx))
     http.empty(204)
   })
 }
@@ -76,5 +77,19 @@ fn list(_: Owner, request: Request, wanted: Wanted) -> Listing {
     })
 
     Listing { files: page.items, next: page.next }
+  })
+}
+
+data VersionView { sha256: Text, size: Int, until: Moment, by: Text }
+data VersionListing is Json { versions: List<VersionView> }
+
+fn list_versions(_: Owner, request: Request, at: AtPath) -> VersionListing {
+  database.read(request, state => VersionListing {
+    versions: tree.versions_at(state, at.path).map(version => VersionView {
+      sha256: version.file.sha256,
+      size: version.file.blob.size,
+      until: version.displaced.at,
+      by: version.displaced.by,
+    }),
   })
 }

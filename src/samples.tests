@@ -1,6 +1,7 @@
 // The limits of some real machines, and other values that tests share.
 import ./limits { Limits }
 import ./planner { Entry, Name }
+import ./versions { Stamp }
 
 pub fn linux() -> Limits {
   Limits {
@@ -37,3 +38,5 @@ pub fn file_name(path: Str, local: Str) -> Name {
 pub fn folder_name(path: Str, local: Str) -> Name {
   Name { entry: Entry { path, kind: :folder }, local }
 }
+
+pub const stamp: Stamp = Stamp { at: Moment.epoch(), by: "owner" }

@@ -8,11 +8,14 @@ import ./meaning
 import ./paths
 import ./planner { Name }
 import ./reach
+import ./versions { Version, max_versions }
 
 pub const owner_role = 1
 pub const machine_role = 0
 
 pub type Node = folder | file(attachments.File)
+
+pub data Archived { versions: List<Version> } where 1 <= versions.size <= max_versions
 
 pub type Label = Text where 1 <= it.size <= 200
 
@@ -46,6 +49,8 @@ pub RetiredIndexes is store.Indexes<Text, Retired> {
 pub type State {
   // The original tree, by path. A folder is here for as long as it holds a file.
   pub tree: store.Table<Text, Node> = store.Table(),
+  // The earlier versions of each original that has any, by path.
+  pub archive: store.Table<Text, Archived> = store.Table(),
   pub machines: store.Table<Text, Machine, store.InMemory, MachineIndexes> = store.Table(),
   // A name outlives its file, since the machine may still have a copy to upload.
   pub names: store.Table<NameKey, Name, store.InMemory, NameIndexes> = store.Table(),
@@ -66,7 +71,7 @@ pub State is saved_state.Stored {
   }
 
   fn rules(before: State, after: State, edit tx: Tx) {
-    State { tree, machines, names, retired: _ } = after
+    State { tree, archive: _, machines, names, retired: _ } = after
 
     same_limits = machines.all_changes(before.machines, (_, was, now) => match (was, now) {
       (some(earlier), some(later)) => earlier.dialect == later.dialect

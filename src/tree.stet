@@ -5,7 +5,8 @@ import server/attachments { File }
 import ./conditions { Condition }
 import ./paths { Original }
 import ./reach
-import ./state { Node, State }
+import ./state { Archived, Node, State }
+import ./versions { Stamp, Version }
 
 pub const max_file_bytes = 4 << 30
 
@@ -18,6 +19,7 @@ pub fn put(
   path: Original,
   file: File,
   condition: Condition,
+  stamp: Stamp,
   quota: Int = max_nodes,
 ) {
   claim if not condition.holds(file_at(old state, path)) { fails and identical(state, old state) }
@@ -35,10 +37,26 @@ pub fn put(
     }
   }
 
-  state.tree.put(path, :file(file))
+  set_file(edit state, path, file, stamp)
   if state.tree.size() > quota {
     fail error.new(403, "The store has too many files and folders.", code: "over_quota")
   }
+}
+
+// Gives an original new contents, or none, and keeps what it held as an earlier version.
+fn set_file(edit state: State, path: Str, now: File?, stamp: Stamp) {
+  kept = versions.after_change(versions_at(state, path), file_at(state, path), now, stamp)
+  if kept.is_empty() {
+    state.archive.remove(path)
+  } else {
+    state.archive.put(path, Archived { versions: kept })
+  }
+
+  if now is some(file) { state.tree.put(path, :file(file)) } else { state.tree.remove(path) }
+}
+
+pub fn versions_at(state: State, path: Str) -> List<Version> {
+  state.archive.get(path)?.versions else []
 }
 
 pub fn file_at(state: State, path: Str) -> File? {
@@ -55,12 +73,12 @@ pub fn rows_in(state: State, folders: reach.Folders) -> List<(Text, Node)> {
 }
 
 // Removes a file, and the folders that this leaves empty.
-pub fn remove(edit state: State, path: Str, condition: Condition) {
+pub fn remove(edit state: State, path: Str, condition: Condition, stamp: Stamp) {
   claim if not condition.holds(file_at(old state, path)) { fails and identical(state, old state) }
 
   condition.confirm(file_at(state, path))
   if file_at(state, path) is none { fail error.not_found() }
-  state.tree.remove(path)
+  set_file(edit state, path, none, stamp)
   for folder in paths.ancestors(path) {
     if state.tree.count_prefix("{folder}/") > 0 { break }
     state.tree.remove(folder)
