@@ -5,6 +5,7 @@ import sha256
 import server/scenarios { Reply, TestClient, as_user }
 import ./limits { Limits }
 import ./main
+import ./samples
 
 const owner_token = "the-owner-token-for-tests"
 
@@ -48,6 +49,15 @@ pub fn remove(path: Str, headers: Headers = []) -> Reply {
   with_headers(owner(), headers).delete("/file?path={path.percent_encode()}")
 }
 
+pub fn fetch_version(path: Str, contents: Str) -> Reply {
+  owner().get("/file?path={path.percent_encode()}&sha256={hash(contents)}")
+}
+
+pub fn restore(path: Str, contents: Str, headers: Headers = []) -> Reply {
+  target = "/restore?path={path.percent_encode()}&sha256={hash(contents)}"
+  with_headers(owner(), headers).post(target, "")
+}
+
 // Returns each of an original's earlier versions as `version_line` would.
 pub fn versions_of(path: Str) -> List<Text> {
   reply = owner().get("/versions?path={path.percent_encode()}")
@@ -74,6 +84,14 @@ pub fn registered_by(reply: Reply) -> Registered {
 
 pub fn register(limits: Limits, folders: List<Text> = ["/"]) -> Registered {
   registered_by(try_to_register(limits, folders))
+}
+
+// A Windows laptop like README.md's, and a Mac. Each reaches "Acme", and has asked for a manifest.
+pub fn laptop_and_mac() -> (Registered, Registered) {
+  laptop = register(Limits { ..samples.windows_with_short_names(), max_path_length: 230 }, ["Acme"])
+  mac = register(samples.mac(), ["Acme"])
+  expect laptop.manifest().status() == 200 and mac.manifest().status() == 200
+  (laptop, mac)
 }
 
 pub fn Registered.grant(self, folders: List<Text>) {

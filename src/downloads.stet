@@ -6,8 +6,9 @@ import ./state { State, database }
 
 const media_type = "application/octet-stream"
 
-// A version's bytes are freed once it's replaced or removed. That does no harm once they're open,
-// but it can come between finding and opening them, and then `find` is asked again.
+// A version's bytes are freed once it's dropped, discarded or uploaded again. That does no harm
+// once they're open, but it can come between finding and opening them, and then `find` is asked
+// again.
 pub fn send(
   request: Request,
   edit out: http.Stream,
@@ -22,7 +23,7 @@ pub fn send(
       if has_begun or failure.status != 503 { fail failure }
       current = database.read(request, state => find(state))
 
-      // If this very upload is still the current one, it's damaged. Hashes wouldn't tell, since the
+      // If this very upload is still the one found, it's damaged. Hashes wouldn't tell, since the
       // same bytes may have been uploaded again.
       if current == file { fail failure }
       file = current

@@ -1,6 +1,6 @@
 import tasks
 import server/scenarios { main_host, remove_file, write_file }
-import ./clients { Registered, fetch, register, remove, store, with_server }
+import ./clients { Registered, fetch, fetch_version, register, remove, restore, store, with_server }
 import ./samples { windows }
 
 with scenarios
@@ -27,6 +27,20 @@ test "a download that races with any change gets a whole version, or 404 if it w
       if reply.status() == 404 and replacement is none { continue }
       expect reply.status() == 200 and (reply.body == "old" or replacement == reply.body)
     }
+  })
+}
+
+test "a version can be downloaded while it's displaced, restored or uploaded again" {
+  with_server(() => {
+    expect store("a", "old").status() == 201 and store("a", "new").status() == 200
+    restores = each(true, false)
+    replies = simulate(only: [], () => tasks.map_index(3, index => match index {
+      0 => if restores { restore("a", "old") } else { store("a", "old") }
+      1 => fetch_version("a", "old")
+      else => fetch_version("a", "new")
+    }))
+
+    expect replies[0].status() == 200 and replies[1].body == "old" and replies[2].body == "new"
   })
 }
 

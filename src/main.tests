@@ -150,6 +150,8 @@ test "a machine can't use the owner's routes" {
       ("PUT", "/file?path=a"),
       ("DELETE", "/file?path=a"),
       ("GET", "/versions?path=a"),
+      ("GET", "/file?path=a&sha256=0"),
+      ("POST", "/restore?path=a&sha256=0"),
       ("GET", "/machines"),
       ("POST", "/machines"),
       ("PUT", "/machines/{laptop.id}/folders"),

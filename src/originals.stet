@@ -17,6 +17,7 @@ pub fn add_routes(edit router: http.Router<Text>) {
   router.stream("GET /file", download)
   router.write("DELETE /file", remove)
   router.read("GET /versions", list_versions)
+  router.write("POST /restore", restore)
   router.with(http.Options { max_body: tree.max_file_bytes, stream_body: true }, group => {
     group.write_stream("PUT /file", upload)
   })
@@ -50,9 +51,27 @@ fn upload(owner: Owner, edit out: http.Stream, request: Request, at: AtPath) {
   )
 }
 
-fn download(_: Owner, edit out: http.Stream, request: Request, at: AtPath) {
-  name = paths.last_name(at.path)
-  downloads.send(request, edit out, name, state => error.found(tree.file_at(state, at.path)))
+data AtVersion is http.Query { path: Original, sha256: Text }
+
+fn restore(owner: Owner, request: Request, at: AtVersion) -> http.Response {
+  condition = Condition(request)
+  database.write(request, owner, (state, tx) => {
+    access.confirm_owner(tx)
+    is_new = not state.tree.has(at.path)
+    file = tree.restore(edit state, at.path, at.sha256, condition, access.stamp(tx))
+    http.json_of(if is_new { 201 } else { 200 }, view(at.path, file))
+  })
+}
+
+// An empty `sha256` names no version, and mustn't be taken for the current one.
+data Download { path: Original, sha256: Text? }
+Download is http.Query { null_is_none = false }
+
+fn download(_: Owner, edit out: http.Stream, request: Request, at: Download) {
+  downloads.send(request, edit out, paths.last_name(at.path), state => match at.sha256 {
+    some(sha256) => error.found(tree.find_version(state, at.path, sha256))
+    none => error.found(tree.file_at(state, at.path))
+  })
 }
 
 fn remove(owner: Owner, request: Request, at: AtPath) -> http.Response {

@@ -43,6 +43,19 @@ pub fn put(
   }
 }
 
+// Makes one of an original's versions current, and returns it.
+pub fn restore(
+  edit state: State,
+  path: Original,
+  sha256: Str,
+  condition: Condition,
+  stamp: Stamp,
+) -> File {
+  file = error.found(find_version(state, path, sha256))
+  put(edit state, path, file, condition, stamp)
+  file
+}
+
 // Gives an original new contents, or none, and keeps what it held as an earlier version.
 fn set_file(edit state: State, path: Str, now: File?, stamp: Stamp) {
   kept = versions.after_change(versions_at(state, path), file_at(state, path), now, stamp)
@@ -57,6 +70,12 @@ fn set_file(edit state: State, path: Str, now: File?, stamp: Stamp) {
 
 pub fn versions_at(state: State, path: Str) -> List<Version> {
   state.archive.get(path)?.versions else []
+}
+
+// Finds an original's current contents, or an earlier version, by its hash.
+pub fn find_version(state: State, path: Str, sha256: Str) -> File? {
+  if file_at(state, path) is some(file) and file.sha256 == sha256 { return file }
+  versions_at(state, path).first_where(version => version.file.sha256 == sha256)?.file
 }
 
 pub fn file_at(state: State, path: Str) -> File? {

@@ -1,7 +1,9 @@
+import tasks
 import time
-import server/scenarios { power_loss, start, wait }
+import server/scenarios { kill, power_loss, start, wait }
 import ./clients {
-  fetch, hash, owner, register, remove, store, version_line, versions_of, with_server,
+  fetch, fetch_version, hash, if_match, laptop_and_mac, owner, register, remove, restore, store,
+  tag, version_line, versions_of, with_server,
 }
 import ./samples { windows }
 
@@ -65,5 +67,110 @@ test "a 21st version drops the oldest, and contents that come back drop none" {
     expect versions_of("g") == [version_line("22")] + counted_down(20, 2)
     expect remove("g").status() == 204
     expect versions_of("g") == [version_line("21"), version_line("22")] + counted_down(20, 3)
+  })
+}
+
+test "uploads that race lose no version" {
+  set_time_limit(120s)
+  with_server(() => {
+    store_in_turn("Acme/a", ["first"])
+    (laptop, _) = laptop_and_mac()
+    sent = simulate(only: [], () => tasks.map_index(4, client => List.filled_by(5, turn => {
+      contents = "{turn} from {client}"
+      reply = if client < 2 { store("Acme/a", contents) } else { laptop.upload("Acme/a", contents) }
+      expect reply.status() == 200
+      contents
+    })))
+
+    (current, earlier) = (fetch("Acme/a").body, versions_of("Acme/a"))
+    expect earlier.size == 20
+    for contents in sent.flat_map(turns => copy turns) + ["first"] {
+      expect (contents == current) != earlier.any(line => line.starts_with(hash(contents)))
+      expect fetch_version("Acme/a", contents).body == contents
+    }
+  })
+}
+
+test "whatever fails, a change loses no version" {
+  with_server(() => {
+    store_in_turn("a", ["v1", "v2"])
+    change = each(0..3)
+    reply = simulate(() => match change {
+      0 => store("a", "v3")
+      1 => restore("a", "v1")
+      else => remove("a")
+    })
+
+    for contents in ["v1", "v2"] { expect fetch_version("a", contents).body == contents }
+    if reply.end is :status(200 | 204) { expect versions_of("a")[0] == version_line("v2") }
+  })
+}
+
+// ## Restoring
+
+test "an edit that a stale upload replaced is brought back" {
+  with_server(() => {
+    plan = "Acme/Plan?.txt"
+    store_in_turn(plan, ["v1"])
+    (laptop, mac) = laptop_and_mac()
+    expect mac.upload(plan, "work").status() == 200
+    expect laptop.upload("Acme/Plan_.txt", "stale").status() == 200
+    displaced = [version_line("work", laptop.id), version_line("v1", mac.id)]
+    expect versions_of(plan) == displaced and fetch_version(plan, "work").body == "work"
+
+    expect restore(plan, "work", if_match(tag("v1"))).status() == 412
+    expect versions_of(plan) == displaced and fetch(plan).body == "stale"
+    receipt = restore(plan, "work", if_match(tag("stale")))
+    expect receipt.status() == 200 and receipt.text_at("path") == plan
+    expect receipt.int_at("size") == 4 and receipt.text_at("sha256") == hash("work")
+    restored = owner().get("/versions?path={plan.percent_encode()}").body
+
+    expect owner().delete("/machines/{mac.id}").status() == 204
+    wait(1m)
+    kill()
+    start([])
+    expect owner().get("/versions?path={plan.percent_encode()}").body == restored
+    expect versions_of(plan) == [version_line("stale"), version_line("v1", mac.id)]
+    expect laptop.download("Acme/Plan_.txt").body == "work"
+  })
+}
+
+test "only an original's own versions are downloaded or restored, whatever the condition" {
+  with_server(() => {
+    store_in_turn("f", ["a", "b"])
+    count_up("g", 22)
+    for contents in ["1", "a"] {
+      expect fetch_version("g", contents).status() == 404 and restore("g", contents).status() == 404
+      for value in [tag("22"), tag("21"), "?"] {
+        expect restore("g", contents, if_match(value)).status() == 404
+      }
+    }
+
+    for sha256 in [hash("2").upper_ascii(), "2", ""] {
+      expect owner().get("/file?path=g&sha256={sha256}").status() == 404
+      expect owner().post("/restore?path=g&sha256={sha256}", "").status() == 404
+    }
+  })
+}
+
+test "restoring the current version changes nothing, and restoring the oldest drops none" {
+  with_server(() => {
+    count_up("g", 22)
+    expect restore("g", "22").status() == 200 and fetch_version("g", "22").body == "22"
+    expect versions_of("g") == counted_down(21, 2)
+    expect restore("g", "2").status() == 200 and fetch("g").body == "2"
+    expect versions_of("g") == counted_down(22, 3)
+  })
+}
+
+test "a restore is refused while a folder or a file is in the way, and the version stays" {
+  with_server(() => {
+    store_in_turn("d/a", ["old"])
+    expect remove("d/a").status() == 204
+    (obstacle, code) = each(("d/a/b", "is_a_folder"), ("d", "not_a_folder"))
+    store_in_turn(obstacle, ["x"])
+    expect restore("d/a", "old").text_at("error") == code
+    expect remove(obstacle).status() == 204
+    expect restore("d/a", "old").status() == 201 and fetch("d/a").body == "old"
   })
 }
