@@ -49,6 +49,14 @@ pub fn remove(path: Str, headers: Headers = []) -> Reply {
   with_headers(owner(), headers).delete("/file?path={path.percent_encode()}")
 }
 
+pub fn purge(path: Str, headers: Headers = []) -> Reply {
+  with_headers(owner(), headers).delete("/file?path={path.percent_encode()}&purge=true")
+}
+
+pub fn discard_versions(path: Str) -> Reply {
+  owner().delete("/versions?path={path.percent_encode()}")
+}
+
 pub fn fetch_version(path: Str, contents: Str) -> Reply {
   owner().get("/file?path={path.percent_encode()}&sha256={hash(contents)}")
 }

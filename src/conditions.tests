@@ -1,6 +1,6 @@
 import server/scenarios
 import ./clients {
-  Headers, fetch, if_match, if_none_match, register, remove, restore, store, store_all, tag,
+  Headers, fetch, if_match, if_none_match, purge, register, remove, restore, store, store_all, tag,
   with_server,
 }
 import ./samples { windows }
@@ -36,6 +36,7 @@ test "a malformed condition is refused on each route" {
           store("a", "b", condition),
           laptop.upload("a", "b", condition),
           remove("a", condition),
+          purge("a", condition),
           restore("a", "a", condition),
         ] {
           expect reply.status() == 400 and reply.text_at("error") == "malformed_condition"

@@ -1,6 +1,8 @@
 import tasks
 import server/scenarios { main_host, remove_file, write_file }
-import ./clients { Registered, fetch, fetch_version, register, remove, restore, store, with_server }
+import ./clients {
+  Registered, fetch, fetch_version, purge, register, remove, restore, store, with_server,
+}
 import ./samples { windows }
 
 with scenarios
@@ -17,8 +19,15 @@ test "a download that races with any change gets a whole version, or 404 if it w
   with_server(() => {
     laptop = laptop_with_file()
     replacement: Str? = each(some("new"), some("old"), none)
+    purges = replacement is none and each(true, false)
     replies = simulate(only: [], () => tasks.map_index(3, index => match index {
-      0 => if replacement is some(contents) { store("a", contents) } else { remove("a") }
+      0 => if replacement is some(contents) {
+        store("a", contents)
+      } else if purges {
+        purge("a")
+      } else {
+        remove("a")
+      }
       1 => fetch("a")
       else => laptop.download("a")
     }))

@@ -17,6 +17,7 @@ pub fn add_routes(edit router: http.Router<Text>) {
   router.stream("GET /file", download)
   router.write("DELETE /file", remove)
   router.read("GET /versions", list_versions)
+  router.write("DELETE /versions", discard_versions)
   router.write("POST /restore", restore)
   router.with(http.Options { max_body: tree.max_file_bytes, stream_body: true }, group => {
     group.write_stream("PUT /file", upload)
@@ -74,11 +75,14 @@ fn download(_: Owner, edit out: http.Stream, request: Request, at: Download) {
   })
 }
 
-fn remove(owner: Owner, request: Request, at: AtPath) -> http.Response {
+data Removal is http.Query { path: Original, purge: Bool = false }
+
+fn remove(owner: Owner, request: Request, at: Removal) -> http.Response {
   condition = Condition(request)
   database.write(request, owner, (state, tx) => {
     access.confirm_owner(tx)
     tree.remove(edit state, at.path, condition, access.stamp(tx))
+    if at.purge { tree.discard_versions(edit state, at.path) }
     http.empty(204)
   })
 }
@@ -110,5 +114,13 @@ fn list_versions(_: Owner, request: Request, at: AtPath) -> VersionListing {
       until: version.displaced.at,
       by: version.displaced.by,
     }),
+  })
+}
+
+fn discard_versions(owner: Owner, request: Request, at: AtPath) -> http.Response {
+  database.write(request, owner, (state, tx) => {
+    access.confirm_owner(tx)
+    tree.discard_versions(edit state, at.path)
+    http.empty(204)
   })
 }

@@ -103,3 +103,5 @@ pub fn remove(edit state: State, path: Str, condition: Condition, stamp: Stamp) 
     state.tree.remove(folder)
   }
 }
+
+pub fn discard_versions(edit state: State, path: Str) { state.archive.remove(path) }

@@ -1,9 +1,9 @@
 import tasks
 import time
-import server/scenarios { kill, power_loss, start, wait }
+import server/scenarios { kill, main_host, power_loss, start, wait }
 import ./clients {
-  fetch, fetch_version, hash, if_match, laptop_and_mac, owner, register, remove, restore, store,
-  tag, version_line, versions_of, with_server,
+  discard_versions, fetch, fetch_version, hash, if_match, laptop_and_mac, owner, purge, register,
+  remove, restore, store, tag, version_line, versions_of, with_server,
 }
 import ./samples { windows }
 
@@ -172,5 +172,52 @@ test "a restore is refused while a folder or a file is in the way, and the versi
     expect restore("d/a", "old").text_at("error") == code
     expect remove(obstacle).status() == 204
     expect restore("d/a", "old").status() == 201 and fetch("d/a").body == "old"
+  })
+}
+
+// ## Discarding
+
+test "a purge keeps nothing, and discarding versions leaves the file" {
+  with_server(() => {
+    for path in ["a", "b"] { store_in_turn(path, ["v1", "v2"]) }
+    expect purge("a", if_match(tag("v1"))).status() == 412
+    expect versions_of("a") == [version_line("v1")]
+    expect purge("a").status() == 204
+    expect versions_of("a").is_empty() and fetch_version("a", "v2").status() == 404
+
+    expect fetch_version("b", "v1").body == "v1"
+    for path in ["b", "b", "none"] { expect discard_versions(path).status() == 204 }
+    expect fetch_version("b", "v1").status() == 404 and fetch("b").body == "v2"
+  })
+}
+
+test "a removal discards nothing unless it's a purge of a file that's there" {
+  with_server(() => {
+    store_in_turn("a", ["v1"])
+    for value in ["", "maybe"] {
+      expect owner().delete("/file?path=a&purge={value}").status() == 400
+    }
+
+    expect owner().delete("/file?path=a&purge=false").status() == 204
+    expect purge("a").status() == 404 and fetch_version("a", "v1").body == "v1"
+  })
+}
+
+// How many uploads that begin with "kept " are on the disk, once it has had time to free them.
+fn count_on_disk() -> Int {
+  wait(1m)
+  main_host().edit_disk(disk => disk.files.count((path, bytes) => {
+    path.starts_with("data/blobs/") and bytes.starts_with("kept ")
+  }))
+}
+
+test "a version's disk space is freed when it's dropped, uploaded again, discarded or purged" {
+  with_server(() => {
+    for n in 1..=25 { store_in_turn("a", ["kept {n}"]) }
+    store_in_turn("a", ["kept 25", "kept 10"])
+    expect count_on_disk() == 21
+    expect discard_versions("a").status() == 204 and count_on_disk() == 1
+    store_in_turn("a", ["kept 1"])
+    expect purge("a").status() == 204 and count_on_disk() == 0
   })
 }

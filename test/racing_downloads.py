@@ -47,13 +47,14 @@ def race(routes):
             writer.result()
 
 
-def interrupt(token, target, method, body):
+def interrupt(token, target, method, query, body):
     """Changes a file when a download of it has begun, and is too large to have been buffered."""
     contents = bytes(range(251)) * 250_000
     call(OWNER, "PUT", "/file?path=a", contents)
     with exchange(token, "GET", target) as response:
         start = response.read(1000)
-        call(OWNER, method, "/file?path=a", body)
+        call(OWNER, method, f"/file?path=a{query}", body)
+        call(OWNER, "DELETE", "/versions?path=a")
         time.sleep(1)  # for the old version to be freed
         assert response.status == 200 and start + response.read() == contents
 
@@ -65,7 +66,8 @@ def main():
         call(laptop, "POST", "/manifest")
         routes = [(OWNER, "/file?path=a"), (laptop, "/local?path=a")]
         race(routes)
-        for route, change in itertools.product(routes, [("PUT", b"new"), ("DELETE", None)]):
+        changes = [("PUT", "", b"new"), ("DELETE", "", None), ("DELETE", "&purge=true", None)]
+        for route, change in itertools.product(routes, changes):
             interrupt(*route, *change)
 
 
