@@ -66,6 +66,11 @@ pub fn restore(path: Str, contents: Str, headers: Headers = []) -> Reply {
   with_headers(owner(), headers).post(target, "")
 }
 
+pub fn removed_originals() -> List<Text> {
+  listing = owner().get("/files?removed=true")
+  List.filled_by(listing.int_at("files.size"), index => listing.text_at("files.{index}.path"))
+}
+
 // Returns each of an original's earlier versions as `version_line` would.
 pub fn versions_of(path: Str) -> List<Text> {
   reply = owner().get("/versions?path={path.percent_encode()}")

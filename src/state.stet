@@ -15,7 +15,17 @@ pub const machine_role = 0
 
 pub type Node = folder | file(attachments.File)
 
-pub data Archived { versions: List<Version> } where 1 <= versions.size <= max_versions
+// `is_removed` repeats what the tree shows, so that removed originals can be counted and listed.
+pub data Archived { versions: List<Version>, is_removed: Bool }
+  where 1 <= versions.size <= max_versions
+
+pub data ArchiveIndexes { is_removed: store.Index<Bool> }
+
+pub ArchiveIndexes is store.Indexes<Text, Archived> {
+  fn add_keys(edit self, _path: Text, archived: Archived) {
+    if archived.is_removed { @is_removed.add(true) }
+  }
+}
 
 pub type Label = Text where 1 <= it.size <= 200
 
@@ -50,7 +60,7 @@ pub type State {
   // The original tree, by path. A folder is here for as long as it holds a file.
   pub tree: store.Table<Text, Node> = store.Table(),
   // The earlier versions of each original that has any, by path.
-  pub archive: store.Table<Text, Archived> = store.Table(),
+  pub archive: store.Table<Text, Archived, store.InMemory, ArchiveIndexes> = store.Table(),
   pub machines: store.Table<Text, Machine, store.InMemory, MachineIndexes> = store.Table(),
   // A name outlives its file, since the machine may still have a copy to upload.
   pub names: store.Table<NameKey, Name, store.InMemory, NameIndexes> = store.Table(),

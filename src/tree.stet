@@ -10,7 +10,8 @@ import ./versions { Stamp, Version }
 
 pub const max_file_bytes = 4 << 30
 
-// Files and folders together. This is what keeps a manifest to a size that can be sent whole.
+// Files, folders and removed originals that have versions, together. This is what keeps a manifest
+// to a size that can be sent whole.
 const max_nodes = 100_000
 
 // Adds or replaces a file, and makes the folders above it.
@@ -38,7 +39,7 @@ pub fn put(
   }
 
   set_file(edit state, path, file, stamp)
-  if state.tree.size() > quota {
+  if state.tree.size() + state.archive.count_by(it => it.is_removed, true) > quota {
     fail error.new(403, "The store has too many files and folders.", code: "over_quota")
   }
 }
@@ -62,7 +63,7 @@ fn set_file(edit state: State, path: Str, now: File?, stamp: Stamp) {
   if kept.is_empty() {
     state.archive.remove(path)
   } else {
-    state.archive.put(path, Archived { versions: kept })
+    state.archive.put(path, Archived { versions: kept, is_removed: now is none })
   }
 
   if now is some(file) { state.tree.put(path, :file(file)) } else { state.tree.remove(path) }

@@ -38,6 +38,40 @@ test "the store holds 100,000 files and folders" {
   }
 }
 
+// Tries a change on a copy, since it's the store that undoes one that fails.
+fn has_room_for(state: State, path: Original) -> Bool {
+  var trial = copy state
+  put(edit trial, path, attachments.fake_file("new"), unconditional, stamp, quota: 3) catch e {
+    expect e.status == 403
+    return false
+  }
+
+  true
+}
+
+test "a removed original takes one place for as long as it has versions" {
+  var state = State {}
+  for path in ["a", "b", "c"] {
+    for n in 0..30 {
+      put(edit state, path, attachments.fake_file("{n}"), unconditional, stamp, quota: 3)
+    }
+  }
+
+  remove(edit state, "a", unconditional, stamp)
+  expect has_room_for(state, "a") and has_room_for(state, "b") and not has_room_for(state, "d")
+  discard_versions(edit state, "a")
+  expect has_room_for(state, "d")
+}
+
+test "a removed original's folders give up their places, and one that takes its path needs its own" {
+  var state = State {}
+  put(edit state, "a/b", attachments.fake_file(), unconditional, stamp)
+  remove(edit state, "a/b", unconditional, stamp)
+  expect has_room_for(state, "c/d") and not has_room_for(state, "a/b/c")
+  put(edit state, "c/d", attachments.fake_file(), unconditional, stamp)
+  expect not has_room_for(state, "a/b")
+}
+
 test "a folder goes with its last file" {
   var state = State {}
   for path in ["a/b/c", "a/bb"] {

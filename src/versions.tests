@@ -3,7 +3,7 @@ import time
 import server/scenarios { kill, main_host, power_loss, start, wait }
 import ./clients {
   discard_versions, fetch, fetch_version, hash, if_match, laptop_and_mac, owner, purge, register,
-  remove, restore, store, tag, version_line, versions_of, with_server,
+  remove, removed_originals, restore, store, tag, version_line, versions_of, with_server,
 }
 import ./samples { windows }
 
@@ -106,6 +106,22 @@ test "whatever fails, a change loses no version" {
   })
 }
 
+test "removed originals are listed in pages, with their last contents, while they have versions" {
+  with_server(() => {
+    for path in ["d/é", "back", "d/Z", "discarded", "there"] { store_in_turn(path, ["old", path]) }
+    for path in ["d/é", "back", "d/Z", "discarded"] { expect remove(path).status() == 204 }
+    expect store("back", "new").status() == 201 and discard_versions("discarded").status() == 204
+    expect store("d/Z/a", "in a folder that took its path").status() == 201
+    expect removed_originals() == ["d/Z", "d/é"]
+
+    first = owner().get("/files?removed=true&limit=1")
+    second = owner().get("/files?removed=true&from={first.text_at("next").percent_encode()}")
+    expect first.int_at("files.size") == 1 and first.int_at("files.0.size") == 3
+    expect second.text_at("files.0.sha256") == hash("d/é") and second.json_at("next") == "null"
+    expect owner().get("/files?removed=false").body == owner().get("/files").body
+  })
+}
+
 // ## Restoring
 
 test "an edit that a stale upload replaced is brought back" {
@@ -184,6 +200,7 @@ test "a purge keeps nothing, and discarding versions leaves the file" {
     expect versions_of("a") == [version_line("v1")]
     expect purge("a").status() == 204
     expect versions_of("a").is_empty() and fetch_version("a", "v2").status() == 404
+    expect removed_originals().is_empty()
 
     expect fetch_version("b", "v1").body == "v1"
     for path in ["b", "b", "none"] { expect discard_versions(path).status() == 204 }
