@@ -126,3 +126,7 @@ pub fn Registered.upload(
 ) -> Reply {
   with_headers(@client, headers).put("/local?path={local.percent_encode()}", contents, :text)
 }
+
+pub fn Registered.remove(self, local: Str, headers: Headers = []) -> Reply {
+  with_headers(@client, headers).delete("/local?path={local.percent_encode()}")
+}

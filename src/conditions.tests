@@ -36,6 +36,7 @@ test "a malformed condition is refused on each route" {
           store("a", "b", condition),
           laptop.upload("a", "b", condition),
           remove("a", condition),
+          laptop.remove("a", condition),
           purge("a", condition),
           restore("a", "a", condition),
         ] {

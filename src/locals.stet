@@ -19,6 +19,7 @@ import ./versions { Stamp }
 
 pub fn add_routes(edit router: http.Router<Text>) {
   router.stream("GET /local", download)
+  router.write("DELETE /local", remove)
   router.with(http.Options { max_body: tree.max_file_bytes, stream_body: true }, group => {
     group.write_stream("PUT /local", upload)
   })
@@ -45,7 +46,7 @@ pub fn file_named(state: State, machine_id: Str, local: Local) -> File {
   error.found(tree.file_at(state, source(state, machine_id, local)))
 }
 
-// Returns the original that a download comes from.
+// Returns the original that a download or a removal is of.
 fn source(state: State, machine_id: Str, local: Local) -> Text {
   claim if succeeds {
     state.machines.row(machine_id) is some(caller)
@@ -86,6 +87,28 @@ spec fn is_spelling_of(state: State, machine_id: Str, local: Str, name: Name) ->
   state.is_valid()
     and names.is_issued(state, machine_id, name)
     and meaning.seen_as(limits, local) == meaning.seen_as(limits, name.local)
+}
+
+type NoPurge = Bool where not it, "is only for the owner"
+data Removal is http.Query { path: Local, purge: NoPurge = false }
+
+fn remove(caller: SignedIn<Text>, request: Request, at: Removal) -> http.Response {
+  condition = Condition(request)
+  database.write(request, caller, (state, tx) => {
+    remove_named(edit state, tx.user_id, at.path, condition, access.stamp(tx))
+    http.empty(204)
+  })
+}
+
+pub fn remove_named(
+  edit state: State,
+  machine_id: Str,
+  local: Local,
+  condition: Condition,
+  stamp: Stamp,
+) {
+  original = source(state, machine_id, local)
+  tree.remove(edit state, original, condition, stamp)
 }
 
 data Receipt is Json { original: Text, size: Int, sha256: Text }

@@ -22,6 +22,7 @@ test "no route tells a machine that there are files outside its folders" {
     expect laptop.download("clients/acme/b").body == "uploaded"
     for local in ["secret", "secret/a", "clients/a", "clients/acme2/a"] {
       expect laptop.download(local).status() == 404 and laptop.upload(local).status() == 403
+      expect laptop.remove(local).status() == 404
     }
   })
 }

@@ -81,7 +81,7 @@ pub State is saved_state.Stored {
   }
 
   fn rules(before: State, after: State, edit tx: Tx) {
-    State { tree, archive: _, machines, names, retired: _ } = after
+    State { tree, archive, machines, names, retired: _ } = after
 
     same_limits = machines.all_changes(before.machines, (_, was, now) => match (was, now) {
       (some(earlier), some(later)) => earlier.dialect == later.dialect
@@ -103,12 +103,13 @@ pub State is saved_state.Stored {
     kept_sound = tx.keeps_rule("a name is legal, distinct and in its folder", are_sound)
     proved require kept_sound
 
-    is_in_reach = tree.all_changes(before.tree, (path, was, now) => match now {
-      some(:file(_)) =>
-        before.machines.get(tx.user_id) is some(caller) and reach.covers(caller.folders, path)
-      some(:folder) => was is none  // An upload may have to make the folders above a machine's own.
-      none => false
-    })
+    is_in_reach = tree.all_changes(before.tree, (path, was, now) => match (was, now) {
+      (some(:file(_)), some(:folder)) => false
+      (some(:file(_)), _) | (_, some(:file(_))) => before.reaches(tx.user_id, path)
+      // The folders above a machine's own come and go with its files.
+      (_, some(:folder)) => was is none
+      (_, none) => after.is_vacant(path)
+    }) and archive.all_changes(before.archive, (path, _, _) => before.reaches(tx.user_id, path))
 
     kept_reach =
       tx.keeps_rule("a machine writes only in its folders", tx.role == owner_role or is_in_reach)
@@ -146,6 +147,12 @@ pub proof fn no_two_names_are_seen_alike(state: State, one: NameKey, other: Name
       != meaning.seen_as(machine.dialect.limits, b.local)
   }
 }
+
+fn State.reaches(self, machine_id: Str, path: Str) -> Bool {
+  @machines.get(machine_id) is some(machine) and reach.covers(machine.folders, path)
+}
+
+pub fn State.is_vacant(self, folder: Str) -> Bool { @tree.count_prefix("{folder}/") == 0 }
 
 pub fn State.is_sound(self, key: NameKey, name: Name) -> Bool {
   machine = @machines.get(key.0) else return false

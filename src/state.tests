@@ -1,7 +1,7 @@
 // These tests break each rule in `State.rules` on purpose. The routes never do, so nothing else
 // would notice if one were weakened.
 import ./limits { Limits }
-import ./samples { file_name, folder_name, linux, windows }
+import ./samples { file_name, folder_name, linux, stamp, windows }
 
 fn machine_with(limits: Limits) -> Machine {
   Machine { label: "Laptop", dialect: Dialect(limits), folders: ["work"], token_hash: "hash" }
@@ -13,7 +13,19 @@ fn sample_state() -> State {
   sample.names.insert(("laptop", "w"), folder_name("work", "w"))
   sample.names.insert(("laptop", "w/a"), file_name("work/a", "w/a"))
   for path in ["work/a", "secret"] { sample.tree.insert(path, :file(attachments.fake_file(path))) }
+  sample.tree.insert("work", :folder)
   sample
+}
+
+fn archived(all_contents: [Str], is_removed: Bool = false) -> Archived {
+  versions = all_contents.map(it => Version { file: attachments.fake_file(it), displaced: stamp })
+  Archived { versions, is_removed }
+}
+
+// Removes one of the sample's files, and keeps its version.
+fn State.archive_file(edit self, path: Str) {
+  @tree.remove(path)
+  @archive.put(path, archived([path], is_removed: true))
 }
 
 fn is_allowed(user_id: Str, make_edit: fn(edit State)) -> Bool {
@@ -64,7 +76,7 @@ test "a name is inside its folder's name" {
   expect not may_save(local.lower_ascii(), file_name(path, local))
 }
 
-test "a machine changes files only in its folders, and removes none" {
+test "a machine changes and removes files only in its folders" {
   file = Node.file(attachments.fake_file("new"))
   expect is_allowed("laptop", state => state.tree.put("work/a", file))
   expect is_allowed("owner", state => state.tree.put("secret", file))
@@ -72,5 +84,15 @@ test "a machine changes files only in its folders, and removes none" {
   path = each("secret", "work2/a")
   expect not is_allowed("laptop", state => state.tree.put(path, file))
   expect not is_allowed("laptop", state => state.tree.put("secret", :folder))
-  expect not is_allowed("laptop", state => state.tree.remove("work/a"))
+  expect is_allowed("laptop", state => state.archive_file("work/a"))
+  expect not is_allowed("laptop", state => state.archive_file("secret"))
+  expect not is_allowed("laptop", state => state.archive.put("secret", archived(["old"])))
+}
+
+test "a machine removes a folder only once it's empty" {
+  expect not is_allowed("laptop", state => state.tree.remove("work"))
+  expect is_allowed("laptop", state => {
+    state.archive_file("work/a")
+    state.tree.remove("work")
+  })
 }

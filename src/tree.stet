@@ -100,7 +100,7 @@ pub fn remove(edit state: State, path: Str, condition: Condition, stamp: Stamp) 
   if file_at(state, path) is none { fail error.not_found() }
   set_file(edit state, path, none, stamp)
   for folder in paths.ancestors(path) {
-    if state.tree.count_prefix("{folder}/") > 0 { break }
+    if not state.is_vacant(folder) { break }
     state.tree.remove(folder)
   }
 }

@@ -1,0 +1,85 @@
+import tasks
+import server/scenarios { anonymous }
+import ./clients {
+  Headers, fetch, if_match, laptop_and_mac, owner, purge, register, removed_originals, restore,
+  store, store_all, tag, version_line, versions_of, with_server,
+}
+import ./samples { windows_with_short_names }
+
+with scenarios
+
+test "a machine removes just the original that its name leads to" {
+  with_server(() => {
+    expect store("Acme/Plan.txt", "one").status() == 201
+    expect store("Acme/plan.txt", "two").status() == 201
+    (laptop, mac) = laptop_and_mac()
+    for (contents, status) in [("one", 412), ("two", 204), ("two", 412)] {
+      expect laptop.remove("ACME/PLAN_2.TXT", if_match(tag(contents))).status() == status
+    }
+
+    expect laptop.remove("ACME/PLAN_2.TXT").status() == 404
+    expect fetch("Acme/Plan.txt").body == "one" and removed_originals() == ["Acme/plan.txt"]
+    expect versions_of("Acme/plan.txt") == [version_line("two", laptop.id)]
+
+    expect restore("Acme/plan.txt", "two").status() == 201 and removed_originals().is_empty()
+    expect laptop.download("Acme/plan_2.txt").body == "two"
+    expect mac.download("Acme/plan~2.txt").body == "two"
+  })
+}
+
+test "a machine can't purge, or remove what it couldn't download" {
+  with_server(() => {
+    store_all(["Acme/a.txt", "Acme/straße", "Other/b.txt"])
+    laptop = register(windows_with_short_names(), ["Acme", "Other"])
+    _ = laptop.manifest()
+    laptop.grant(["Acme"])
+    store_all(["Acme/new.txt"])
+
+    missing = laptop.download("none").body
+    conditions: List<Headers> = [[], if_match(tag("y")), if_match("?")]
+    for condition in conditions {
+      for local in ["Other/b.txt", "Other/none.txt", "Acme/new.txt", "Acme"] {
+        refusal = laptop.remove(local, condition)
+        expect refusal.status() == 404 and refusal.body == missing
+      }
+
+      expect laptop.remove("Acme/strasse", condition).text_at("error") == "ambiguous_name"
+    }
+
+    expect laptop.client.delete("/local?path=Acme/a.txt&purge=true").status() == 400
+    expect owner().delete("/local?path=Acme/a.txt").status() == 403
+    expect anonymous().delete("/local?path=Acme/a.txt").status() == 401
+    expect owner().get("/files").int_at("files.size") == 4
+  })
+}
+
+test "a machine's removal takes the emptied folders, and its upload brings the file back" {
+  with_server(() => {
+    laptop = register(windows_with_short_names(), ["clients/a:"])
+    store_all(["clients/a:/b"])
+    _ = laptop.manifest()
+    expect laptop.remove("clients/a_/b").status() == 204
+    expect store("clients", "x").status() == 201 and purge("clients").status() == 204
+    expect laptop.upload("clients/a_/b").status() == 201
+      and fetch("clients/a:/b").body == "uploaded"
+  })
+}
+
+test "of removals, a restore and an upload that race from one version, just one is made" {
+  with_server(() => {
+    expect store("Acme/a", "v1").status() == 201 and store("Acme/a", "v2").status() == 200
+    (laptop, mac) = laptop_and_mac()
+    seen = if_match(tag("v2"))
+    statuses = simulate(only: [], () => tasks.map_index(4, index => match index {
+      0 => laptop.remove("Acme/a", seen).status()
+      1 => mac.remove("Acme/a", seen).status()
+      2 => restore("Acme/a", "v1", seen).status()
+      else => mac.upload("Acme/a", "v3", seen).status()
+    }))
+
+    expect statuses.count(status => status == 412) == 3
+    actors: List<Text> = [laptop.id, mac.id, "owner", mac.id]
+    expect statuses.find_where(status => status < 300) is some(winner)
+      and versions_of("Acme/a")[0] == version_line("v2", actors[winner])
+  })
+}
