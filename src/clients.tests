@@ -114,6 +114,8 @@ pub fn Registered.grant(self, folders: List<Text>) {
 
 pub fn Registered.manifest(self) -> Reply { @client.post("/manifest", "") }
 
+pub fn Registered.removed(self) -> Text { @manifest().json_at("removed") }
+
 pub fn Registered.download(self, local: Str) -> Reply {
   @client.get("/local?path={local.percent_encode()}")
 }

@@ -8,6 +8,12 @@ import ./samples { windows_with_short_names }
 
 with scenarios
 
+// A manifest's `removed`, if it has just this entry.
+fn just(original: Str, local: Str, last_contents: Str?) -> Text {
+  sha256 = if last_contents is some(contents) { tag(contents) } else { "null" }
+  "[\{\"original\":\"{original}\",\"local\":\"{local}\",\"sha256\":{sha256}\}]"
+}
+
 test "a machine removes just the original that its name leads to" {
   with_server(() => {
     expect store("Acme/Plan.txt", "one").status() == 201
@@ -20,8 +26,12 @@ test "a machine removes just the original that its name leads to" {
     expect laptop.remove("ACME/PLAN_2.TXT").status() == 404
     expect fetch("Acme/Plan.txt").body == "one" and removed_originals() == ["Acme/plan.txt"]
     expect versions_of("Acme/plan.txt") == [version_line("two", laptop.id)]
+    expect mac.removed() == just("Acme/plan.txt", "Acme/plan~2.txt", "two")
+    expect laptop.removed() == just("Acme/plan.txt", "Acme/plan_2.txt", "two")
+    expect register(windows_with_short_names(), ["Acme"]).removed() == "[]"
 
     expect restore("Acme/plan.txt", "two").status() == 201 and removed_originals().is_empty()
+    expect laptop.removed() == "[]" and mac.removed() == "[]"
     expect laptop.download("Acme/plan_2.txt").body == "two"
     expect mac.download("Acme/plan~2.txt").body == "two"
   })
@@ -62,6 +72,43 @@ test "a machine's removal takes the emptied folders, and its upload brings the f
     expect store("clients", "x").status() == 201 and purge("clients").status() == 204
     expect laptop.upload("clients/a_/b").status() == 201
       and fetch("clients/a:/b").body == "uploaded"
+  })
+}
+
+test "a machine is told of a removal only while it reaches the original" {
+  with_server(() => {
+    store_all(["Other/b.txt"])
+    laptop = register(windows_with_short_names(), ["Acme", "Other"])
+    _ = laptop.manifest()
+    laptop.grant(["Acme"])
+    expect clients.remove("Other/b.txt").status() == 204 and laptop.removed() == "[]"
+    laptop.grant(["Acme", "Other"])
+    expect laptop.removed() == just("Other/b.txt", "Other/b.txt", "Other/b.txt")
+  })
+}
+
+test "a file is still reported as removed when a folder has taken its path" {
+  with_server(() => {
+    expect store("Acme/notes", "old").status() == 201
+    (laptop, _) = laptop_and_mac()
+    expect laptop.remove("Acme/notes").status() == 204
+    store_all(["Acme/notes/a.txt"])
+    expect laptop.manifest().text_at("files.0.local") == "Acme/notes_2/a.txt"
+    expect laptop.removed() == just("Acme/notes", "Acme/notes", "old")
+
+    refusal = restore("Acme/notes", "old")
+    expect refusal.status() == 409 and refusal.text_at("error") == "is_a_folder"
+    expect clients.remove("Acme/notes/a.txt").status() == 204
+      and restore("Acme/notes", "old").status() == 201
+  })
+}
+
+test "a purged file is reported as removed, with a null hash" {
+  with_server(() => {
+    expect store("Acme/a.txt", "v1").status() == 201 and store("Acme/a.txt", "v2").status() == 200
+    (laptop, _) = laptop_and_mac()
+    expect purge("Acme/a.txt").status() == 204
+    expect laptop.removed() == just("Acme/a.txt", "Acme/a.txt", none)
   })
 }
 

@@ -1,4 +1,4 @@
-// The route that tells a machine which files to download, and what to call them.
+// The route that tells a machine which files to download, what to call them, and which have gone.
 import json { Json }
 import server/attachments { File }
 import server/http { Request, SignedIn }
@@ -26,10 +26,15 @@ data NamedFile { original: Text, local: Text, size: Int, sha256: Text }
 data NamedFolder { original: Text, local: Text }
 data Impossible { original: Text, kind: Kind, reason: Obstacle }
 
+// `sha256` is that of the last contents, or none if no version is kept.
+data Removed { original: Text, local: Text, sha256: Text? }
+Removed is Json { writes_null = true }
+
 data Manifest is Json {
   files: List<NamedFile>,
   folders: List<NamedFolder>,  // those that the token reaches, so that it can fill an empty one
   impossible: List<Impossible>,
+  removed: List<Removed> = [],
 }
 
 // A manifest that mustn't be sent until `new_names` are saved.
@@ -68,7 +73,24 @@ pub fn draft(state: State, machine_id: Str) -> Draft {
   machine = access.machine(state, machine_id)
   var wanted = files_among(tree.rows_in(state, machine.folders))
   wanted.append(own_folders(machine))
-  compose(machine.dialect, names.issued_to(state, machine_id), wanted)
+  issued = names.issued_to(state, machine_id)
+  var made = compose(machine.dialect, issued, wanted)
+  made.manifest.removed = removed_among(state, machine.folders, issued)
+  made
+}
+
+fn removed_among(state: State, folders: reach.Folders, issued: [Name]) -> List<Removed> {
+  var removed = issued.filter_map(name => removal_of(state, folders, name))
+  removed.sort_by(item => item.original[..])
+  removed
+}
+
+fn removal_of(state: State, folders: reach.Folders, name: Name) -> Removed? {
+  original = name.entry.path
+  if name.entry.kind is :folder or tree.file_at(state, original) is not none { return none }
+  if not reach.covers(folders, original) { return none }
+  sha256 = tree.versions_at(state, original).first()?.file.sha256
+  Removed { original, local: name.local, sha256 }
 }
 
 data Wanted { entry: Entry, contents: File? } where (entry.kind is :file) == (contents is not none)
@@ -87,7 +109,7 @@ fn own_folders(machine: Machine) -> List<Wanted> {
     .map(path => Wanted { entry: Entry { path, kind: :folder }, contents: none })
 }
 
-// This isn't given the State, so that files out of reach can't affect a manifest.
+// This isn't given the State, so that files out of reach can't affect the names.
 fn compose(dialect: Dialect, issued: [Name], wanted: [Wanted]) -> Draft {
   claim result.manifest.answers(wanted, issued, result.new_names)
 

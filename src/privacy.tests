@@ -1,7 +1,10 @@
 // Plays scenes with and without files that a machine can't reach, and compares all that it's sent.
 import server/scenarios { Reply, anonymous }
 import server/two_worlds
-import ./clients { owner, register, remove, store, store_all, with_server }
+import ./clients {
+  discard_versions, if_none_match, owner, purge, register, remove, removed_originals, store,
+  store_all, with_server,
+}
 import ./samples { windows }
 
 with scenarios
@@ -34,7 +37,15 @@ const places: List<Text> = "a|A|b|B|bb|a/a_|a/a:|a/A_|a/x|A/a_/x|a/a:/x|a/a_/x|a
 ).map(path => copy path)
 
 type Place = Int where 0 <= it < 19
-type Step = store(Place) | remove(Place) | upload(Place) | manifest
+
+type Step =
+  | store(Place)
+  | remove(Place)
+  | purge(Place)
+  | upload(Place)
+  | remove_local(Place)
+  | manifest
+
 type Steps = List<Step> where 10 <= it.size <= 30
 type FewPlaces = List<Place> where it.size <= 5
 
@@ -57,13 +68,22 @@ fn transcript(once_seen: [Place], steps: [Step], has_secrets: Bool) -> List<Text
         _ = store(places[place], "late")
       }
       :remove(place) => if owner_touches(places[place], has_secrets) { _ = remove(places[place]) }
+      :purge(place) => if owner_touches(places[place], has_secrets) { _ = purge(places[place]) }
       :upload(place) => replies.push(laptop.upload(places[place]))
+      :remove_local(place) => replies.push(laptop.remove(places[place]))
       :manifest => replies.push(laptop.manifest())
     }
   }
 
   replies.push(laptop.manifest())
-  for path in places { replies.append([laptop.download(path), laptop.upload(path)]) }
+  for path in places {
+    replies.append([
+      laptop.download(path),
+      laptop.remove(path, if_none_match("*")),
+      laptop.upload(path),
+    ])
+  }
+
   replies.map(reply => summary(reply))
 }
 
@@ -84,6 +104,7 @@ test "what the owner does elsewhere changes no reply, even to files that a machi
       expect remove(listing.text_at("files.{index}.path")).status() == 204
     }
 
+    for path in removed_originals() { expect discard_versions(path).status() == 204 }
     expect transcript(once_seen, steps, has_secrets: true) == plain
   })
 }
