@@ -4,7 +4,9 @@ import json
 import random
 import server/scenarios { power_loss, start }
 import ./clients {
-  Headers, Registered, fetch, owner, register, registered_by, remove, store, tag, with_server,
+  Headers, Registered, discard_versions, fetch, fetch_version, hash, owner, purge, register,
+  registered_by, remove, removed_originals, restore, store, tag, version_line, versions_of,
+  with_server,
 }
 import ./models { Model }
 
@@ -63,11 +65,14 @@ fn Laptop.follow(self, local: Str) -> List<Known> {
 // A request's conditions, and the status that they call for if they forbid the change.
 data Condition { headers: Headers = [], refusal: Int? = none }
 
+data Earlier { contents: Text, by: Text }
+
 type World {
   laptops: List<Laptop>,
   files: Map<Text, Text> = Map(),
+  earlier: Map<Text, List<Earlier>> = Map(),  // the most recently displaced first
   versions: Int = 0,
-  endings: Set<Text> = Set(),  // how uploads ended, and why files were impossible
+  endings: Set<Text> = Set(),  // how changes ended, and why files were impossible
 }
 
 fn World.has_folder(self, path: Str) -> Bool {
@@ -78,9 +83,26 @@ fn World.is_below_file(self, path: Str) -> Bool {
   @files.any((file, _) => path.starts_with("{file}/"))
 }
 
+// Every third upload has the same bytes, so that contents come back, and originals share them.
 fn World.new_contents(edit self) -> Text {
   @versions += 1
-  "version {@versions}"
+  if @versions % 3 == 0 { "version 0" } else { "version {@versions}" }
+}
+
+fn World.earlier_of(self, path: Str) -> List<Earlier> { @earlier.get(path) else [] }
+
+// Gives an original these contents, or removes it.
+fn World.change(edit self, path: Str, contents: Text?, by: Str) {
+  if @files.get(path) == contents { return }
+  edit kept = @earlier.get_or_insert(path, [])
+  if kept.find_where(it => contents == it.contents) is some(at) { _ = kept.remove(at) }
+  if @files.swap_remove(path) is some(held) { kept.insert(0, Earlier { contents: held, by }) }
+  if kept.size == 21 {
+    _ = kept.pop()
+    @endings.add("dropped")
+  }
+
+  if contents is some(text) { @files[path] = text }
 }
 
 // Every reason to refuse an upload. README.md doesn't say which of several is given.
@@ -105,23 +127,59 @@ fn World.refusals(self, laptop: Laptop, trail: [Known], condition: Condition) ->
 
 fn World.store(edit self, path: Str, condition: Condition = Condition {}) {
   contents = @new_contents()
-  status = store(path, contents, condition.headers).status()
+  @expect_stored(path, contents, condition, store(path, contents, condition.headers).status())
+}
+
+fn World.restore(edit self, path: Str, contents: Text, condition: Condition) {
+  status = restore(path, contents, condition.headers).status()
+  if @files.get(path) == contents or @earlier_of(path).any(it => it.contents == contents) {
+    @expect_stored(path, contents, condition, status)
+  } else {
+    expect status == 404
+  }
+}
+
+fn World.expect_stored(edit self, path: Str, contents: Text, condition: Condition, status: Int) {
   if condition.refusal is some(refusal) {
     expect status == refusal
   } else if @has_folder(path) or @is_below_file(path) {
     expect status == 409
   } else {
     expect status == if @files.has(path) { 200 } else { 201 }
-    @files[path] = contents
+    @change(path, contents, "owner")
   }
 }
 
 fn World.remove(edit self, path: Str, condition: Condition = Condition {}) {
-  status = remove(path, condition.headers).status()
+  @expect_removed(path, "owner", condition, remove(path, condition.headers).status())
+}
+
+fn World.purge(edit self, path: Str, condition: Condition) {
+  status = purge(path, condition.headers).status()
+  @expect_removed(path, "owner", condition, status)
+  if status == 204 { @earlier[path] = [] }
+}
+
+fn World.discard_versions(edit self, path: Str) {
+  expect discard_versions(path).status() == 204
+  @earlier[path] = []
+}
+
+fn World.remove_local(edit self, laptop: Laptop, local: Str, condition: Condition) {
+  status = laptop.remote.remove(local, condition.headers).status()
+  if laptop.meaning(local) is some(name) and name.is_file and laptop.reaches(name.original) {
+    @expect_removed(name.original, laptop.remote.id, condition, status)
+  } else {
+    expect status == 404
+  }
+}
+
+fn World.expect_removed(edit self, path: Str, by: Str, condition: Condition, status: Int) {
   if condition.refusal is some(refusal) {
     expect status == refusal
   } else {
-    expect status == if @files.swap_remove(path) is none { 404 } else { 204 }
+    expect status == if @files.has(path) { 204 } else { 404 }
+    @change(path, none, by)
   }
 }
 
@@ -162,6 +220,27 @@ fn World.ask_for_manifest(edit self, who: Int) {
   folders =
     Set.of(laptop.folders).keys().filter(path => path != "/").map(path => (copy path, false))
   expect listed.sorted() == (files + folders).sorted()
+
+  var removed = List<(Text, Text, Text?)>()
+  for item in manifest.at("removed").items() {
+    removed.push(
+      (item.at("original").text(), item.at("local").text(), item.at("sha256").opt_text())
+    )
+  }
+
+  expect removed
+    == laptop.known
+      .filter(
+        name => name.is_file and laptop.reaches(name.original) and not @files.has(name.original)
+      )
+      .sorted_by(name => name.original[..])
+      .map(
+        name => (
+          copy name.original,
+          copy name.local,
+          @earlier_of(name.original).first().map(it => hash(it.contents)),
+        )
+      )
 }
 
 fn World.upload(edit self, who: Int, local: Str, condition: Condition = Condition {}) {
@@ -173,7 +252,7 @@ fn World.upload(edit self, who: Int, local: Str, condition: Condition = Conditio
     target = trail[trail.size - 1]
     expect reply.status() == if @files.has(target.original) { 200 } else { 201 }
     expect reply.text_at("original") == target.original
-    @files[target.original] = contents
+    @change(target.original, contents, @laptops[who].remote.id)
     @laptops[who].learn(target)
     @endings.add("{reply.status()}")
   } else {
@@ -208,10 +287,19 @@ fn World.end_token(edit self, who: Int, retires: Bool) {
   expect ended.manifest().status() == 401
 }
 
-// Reads every file, by its original path and by each name that a machine was ever given.
+// Reads every version, and every file by its original path and by each name that it was ever given.
 fn World.audit(edit self) {
   expect owner().get("/files").int_at("files.size") == @files.size
   for path, contents in @files { expect fetch(path).body == contents }
+  for path, kept in @earlier {
+    expect versions_of(path) == kept.map(it => version_line(it.contents, it.by))
+    for version in kept {
+      expect fetch_version(path, version.contents).body == version.contents
+    }
+  }
+
+  removed = @earlier.keys().filter(path => not (@files.has(path) or @earlier[path].is_empty()))
+  expect removed_originals() == removed.sorted()
   for who in 0..@laptops.size {
     @ask_for_manifest(who)
     for name in @laptops[who].known { @download(@laptops[who], name.local) }
@@ -267,12 +355,36 @@ fn World.draw_condition(self, edit rng: random.Rng, original: Str) -> Condition 
   condition
 }
 
+// A step that keeps, restores or discards versions.
+fn World.take_undoing_step(edit self, edit rng: random.Rng, who: Int, local: Str) {
+  if rng.below(3) == 0 {
+    target = @laptops[who].follow(local)[local.count("/")]
+    return @remove_local(@laptops[who], local, @draw_or_omit_condition(edit rng, target.original))
+  }
+
+  original = pick(edit rng, @earlier.keys())
+  condition = @draw_or_omit_condition(edit rng, original)
+  match rng.below(20) {
+    0 => for _ in 0..30 { @store(original) }
+    1 | 2 => @discard_versions(original)
+    3..=6 => @purge(original, condition)
+    else => {
+      choices = @earlier_of(original).map(it => copy it.contents) + ["version 0"]
+      @restore(original, pick(edit rng, choices), condition)
+    }
+  }
+}
+
+fn World.draw_or_omit_condition(self, edit rng: random.Rng, original: Str) -> Condition {
+  if rng.below(3) == 0 { @draw_condition(edit rng, original) } else { Condition {} }
+}
+
 fn World.take_step(edit self, edit rng: random.Rng) {
   who = rng.below(@laptops.size)
   originals = @files.keys() + @laptops[who].known.map(name => copy name.original)
   original = path_near(edit rng, originals)
   local = path_near(edit rng, @laptops[who].known.map(name => copy name.local) + [original])
-  match rng.below(30) {
+  match rng.below(37) {
     0..=5 => @store(original)
     6 | 7 => @remove(original)
     8 | 9 => @swap_kind(original)
@@ -293,6 +405,7 @@ fn World.take_step(edit self, edit rng: random.Rng) {
       target = @laptops[who].follow(local)[local.count("/")]
       @upload(who, local, @draw_condition(edit rng, target.original))
     }
+    29..=35 => @take_undoing_step(edit rng, who, local)
     else => {
       power_loss()
       start([])
@@ -321,7 +434,7 @@ const roomy = Model {
 
 test "the server agrees with the model through any history" (one: Model, other: Model, seed: Int) {
   set_time_limit(120s)
-  with_server(() => { _ = play([roomy, one, other], seed, steps: 100) })
+  with_server(() => { _ = play([roomy, one, other], seed, steps: 125) })
 }
 
 test "a long history meets each way that an upload can end, and a file can be impossible" {
@@ -329,11 +442,11 @@ test "a long history meets each way that an upload can end, and a file can be im
   with_server(() => {
     shallow = Model { ..roomy, ignores_case: false, max_path: 5, has_short_names: true }
     cramped = Model { ..roomy, max_name: 1 }
-    endings = play([roomy, shallow, cramped], seed: 1, steps: 1500).endings
+    endings = play([roomy, shallow, cramped], seed: 1, steps: 1850).endings
     expect endings.keys().sorted() == [
-      "200", "201", "bad_condition", "illegal_name", "is_a_folder", "malformed_condition",
-      "name_conflict", "no_free_name", "no_room", "not_a_folder", "not_in_manifest", "out_of_reach",
-      "too_deep",
+      "200", "201", "bad_condition", "dropped", "illegal_name", "is_a_folder",
+      "malformed_condition", "name_conflict", "no_free_name", "no_room", "not_a_folder",
+      "not_in_manifest", "out_of_reach", "too_deep",
     ]
   })
 }
