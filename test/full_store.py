@@ -63,6 +63,10 @@ def shut_out_and_clear(machine, saved):
     call(OWNER, "POST", f"/machines/{machine['id']}/token")
     for path in saved[:20]:
         call(OWNER, "DELETE", f"/file?path={quote(path)}")
+    for path in saved[20:40]:
+        call(OWNER, "DELETE", f"/file?path={quote(path)}&purge=true")
+    for path in saved[:20]:
+        call(OWNER, "DELETE", f"/versions?path={quote(path)}")
     retire(machine, saved)
 
 
@@ -75,8 +79,14 @@ def main():
             starts = (f"{number:06}" for number in itertools.count())
             paths = map(shape, starts)
             first, second = register(), register()
+            versioned = f"/file?path={quote(next(paths))}"
+            for number in range(21):
+                call(OWNER, "PUT", versioned, str(number))
             saved = fill(first, paths)
             fill(first, map(SHAPES["ordinary"], starts))  # These go on fitting for a while.
+            if make_room is shut_out_and_clear:
+                call(OWNER, "DELETE", f"{versioned}&purge=true")
+                fill(first, map(SHAPES["ordinary"], starts))
             make_room(first, saved)
             expect_room(second, paths, len(saved) // 8)
 
