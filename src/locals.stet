@@ -107,6 +107,13 @@ pub fn remove_named(
   condition: Condition,
   stamp: Stamp,
 ) {
+  claim if succeeds {
+    original = source(old state, machine_id, local)
+    condition.holds(tree.file_at(old state, original))
+      and tree.file_at(state, original) is none
+      and tree.differs_only_at(old state, state, original)
+  }
+
   original = source(state, machine_id, local)
   tree.remove(edit state, original, condition, stamp)
 }

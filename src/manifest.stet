@@ -27,14 +27,14 @@ data NamedFolder { original: Text, local: Text }
 data Impossible { original: Text, kind: Kind, reason: Obstacle }
 
 // `sha256` is that of the last contents, or none if no version is kept.
-data Removed { original: Text, local: Text, sha256: Text? }
+pub data Removed { original: Text, local: Text, sha256: Text? }
 Removed is Json { writes_null = true }
 
 data Manifest is Json {
   files: List<NamedFile>,
   folders: List<NamedFolder>,  // those that the token reaches, so that it can fill an empty one
   impossible: List<Impossible>,
-  removed: List<Removed> = [],
+  removed: List<Removed>,
 }
 
 // A manifest that mustn't be sent until `new_names` are saved.
@@ -70,22 +70,37 @@ pub fn draft(state: State, machine_id: Str) -> Draft {
     }
   }
 
+  // `removed` has just the issued names whose files are in reach and gone.
+  claim if succeeds {
+    every item in result.manifest.removed {
+      names.is_issued(state, machine_id, item.name()) and is_gone(state, machine_id, item.original)
+    }
+  }
+
+  claim if succeeds {
+    every name: Name {
+      if names.is_issued(state, machine_id, name)
+          and name.entry.kind is :file
+          and is_gone(state, machine_id, name.entry.path) {
+        result.manifest.removed.any(item => item.name() == name)
+      }
+    }
+  }
+
   machine = access.machine(state, machine_id)
   var wanted = files_among(tree.rows_in(state, machine.folders))
   wanted.append(own_folders(machine))
   issued = names.issued_to(state, machine_id)
-  var made = compose(machine.dialect, issued, wanted)
-  made.manifest.removed = removed_among(state, machine.folders, issued)
-  made
+  removals = removals_of(state, machine.folders, issued)
+  prove every name in issued { removals.has(removal_of(state, machine.folders, name)) }
+  compose(machine.dialect, issued, wanted, removals)
 }
 
-fn removed_among(state: State, folders: reach.Folders, issued: [Name]) -> List<Removed> {
-  var removed = issued.filter_map(name => removal_of(state, folders, name))
-  removed.sort_by(item => item.original[..])
-  removed
+pub fn removals_of(state: State, folders: reach.Folders, issued: [Name]) -> List<Removed?> {
+  issued.map(name => removal_of(state, folders, name))
 }
 
-fn removal_of(state: State, folders: reach.Folders, name: Name) -> Removed? {
+pub fn removal_of(state: State, folders: reach.Folders, name: Name) -> Removed? {
   original = name.entry.path
   if name.entry.kind is :folder or tree.file_at(state, original) is not none { return none }
   if not reach.covers(folders, original) { return none }
@@ -109,12 +124,15 @@ fn own_folders(machine: Machine) -> List<Wanted> {
     .map(path => Wanted { entry: Entry { path, kind: :folder }, contents: none })
 }
 
-// This isn't given the State, so that files out of reach can't affect the names.
-fn compose(dialect: Dialect, issued: [Name], wanted: [Wanted]) -> Draft {
+// This isn't given the State, so that files out of reach can't affect a manifest.
+fn compose(dialect: Dialect, issued: [Name], wanted: [Wanted], removals: [Removed?]) -> Draft {
   claim result.manifest.answers(wanted, issued, result.new_names)
+  claim every item: Removed {
+    result.manifest.removed.has(item) == removals.has(some(item))
+  }
 
   plan = planner.plan(dialect, issued, wanted.map(item => copy item.entry))
-  var manifest = Manifest { files: [], folders: [], impossible: [] }
+  var manifest = Manifest { files: [], folders: [], impossible: [], removed: [] }
   for index, item in wanted {
     // Each outcome goes in one of the three lists, so no file is dropped.
     invariant manifest.answers(wanted[..index], issued, plan.new_names)
@@ -122,6 +140,8 @@ fn compose(dialect: Dialect, issued: [Name], wanted: [Wanted]) -> Draft {
     manifest.add(item.entry, item.contents, plan.outcomes[index])
   }
 
+  manifest.removed = removals.filter_map(removal => copy removal)
+  manifest.removed.sort_by(item => item.original[..])
   Draft { manifest, new_names: plan.new_names }
 }
 
@@ -164,6 +184,12 @@ spec fn reachable(state: State, machine_id: Str, path: Str) -> File? {
   }
 }
 
+spec fn is_gone(state: State, machine_id: Str, path: Str) -> Bool {
+  state.machines.row(machine_id) is some(machine)
+    and reach.covers(machine.folders, path)
+    and state.tree.row(path) is not some(:file(_))
+}
+
 spec fn Manifest.accounts_for(self, path: Str) -> Bool {
   @files.any(file => file.original == path)
     or @impossible.any(item => item.original == path and item.kind is :file)
@@ -195,3 +221,7 @@ spec fn NamedFile.describes(self, file: File) -> Bool {
 }
 
 spec fn Impossible.entry(self) -> Entry { Entry { path: @original, kind: @kind } }
+
+spec fn Removed.name(self) -> Name {
+  Name { entry: Entry { path: @original, kind: :file }, local: @local }
+}

@@ -5,12 +5,14 @@ import ./locals
 import ./manifest
 import ./names
 import ./paths { Local }
+import ./planner { Name }
 import ./reach
-import ./state { Node, State }
+import ./state { Archived, Node, State }
 import ./tree
+import ./versions { Stamp }
 
-// Adds, replaces or removes one file or folder.
-pub data Change { path: Text, node: Node? }
+// Adds, replaces or removes one file or folder, and its earlier versions.
+pub data Change { path: Text, node: Node?, archived: Archived? }
 
 type Outcome<T, E> = replied(T) | refused(E)
 
@@ -28,6 +30,12 @@ fn make_if_hidden(edit state: State, machine_id: Str, change: Change) {
     state.tree.put(change.path, node)
   } else {
     state.tree.remove(change.path)
+  }
+
+  if change.archived is some(archived) {
+    state.archive.put(change.path, archived)
+  } else {
+    state.archive.remove(change.path)
   }
 }
 
@@ -60,6 +68,33 @@ pub fn destination_keeps_secrets(
   proof_only(identical(before, after))
 }
 
+pub fn removal_keeps_secrets(
+  edit state: State,
+  machine_id: Str,
+  local: Local,
+  condition: Condition,
+  stamp: Stamp,
+  change: Change,
+) -> ProofOnly<Bool> fails nothing {
+  claim result
+
+  var unchanged = copy state
+
+  // allow(lost-edit): only the reply is compared.
+  before = outcome(() => locals.remove_named(edit unchanged, machine_id, local, condition, stamp))
+  make_if_hidden(edit state, machine_id, change)
+  prove if state.machines.row(machine_id) is some(machine) {
+    every path: Text {
+      if reach.covers(machine.folders, path) {
+        identical(tree.file_at(old state, path), tree.file_at(state, path))
+      }
+    }
+  }
+
+  after = outcome(() => locals.remove_named(edit state, machine_id, local, condition, stamp))
+  proof_only(identical(before, after))
+}
+
 pub fn manifest_keeps_secrets(edit state: State, machine_id: Str, change: Change) -> ProofOnly<Bool>
     fails nothing {
   claim result
@@ -72,5 +107,22 @@ pub fn manifest_keeps_secrets(edit state: State, machine_id: Str, change: Change
   }
 
   prove identical(names.issued_to(old state, machine_id), names.issued_to(state, machine_id))
+  prove if state.machines.row(machine_id) is some(machine) {
+    every name: Name {
+      identical(
+        manifest.removal_of(old state, machine.folders, name),
+        manifest.removal_of(state, machine.folders, name),
+      )
+    }
+  }
+
+  prove if state.machines.row(machine_id) is some(machine) {
+    issued = names.issued_to(state, machine_id)
+    identical(
+      manifest.removals_of(old state, machine.folders, issued),
+      manifest.removals_of(state, machine.folders, issued),
+    )
+  }
+
   proof_only(identical(before, after))
 }

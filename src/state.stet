@@ -8,6 +8,7 @@ import ./meaning
 import ./paths
 import ./planner { Name }
 import ./reach
+import ./tree { file_at, versions_at }
 import ./versions { Version, max_versions }
 
 pub const owner_role = 1
@@ -107,13 +108,30 @@ pub State is saved_state.Stored {
       (some(:file(_)), some(:folder)) => false
       (some(:file(_)), _) | (_, some(:file(_))) => before.reaches(tx.user_id, path)
       // The folders above a machine's own come and go with its files.
-      (_, some(:folder)) => was is none
-      (_, none) => after.is_vacant(path)
+      else => true
     }) and archive.all_changes(before.archive, (path, _, _) => before.reaches(tx.user_id, path))
 
     kept_reach =
       tx.keeps_rule("a machine writes only in its folders", tx.role == owner_role or is_in_reach)
     proved require kept_reach
+
+    were_vacant = tree.all_changes(before.tree, (path, was, _) => {
+      was is not some(:folder) or after.is_vacant(path)
+    })
+
+    tx.guard_rule("a folder goes only once it's empty", were_vacant)
+
+    may_discard = tx.role == owner_role
+    are_recoverable = tree.all_changes(
+      before.tree,
+      (path, _, _) => loses_nothing(before, after, path, may_discard),
+    )
+      and archive.all_changes(before.archive, (path, _, _) => {
+        loses_nothing(before, after, path, may_discard)
+      })
+
+    kept_recoverable = tx.keeps_rule("contents stay recoverable", are_recoverable)
+    proved require kept_recoverable
 
     if not tx.skips_proof {
       proved require if before.is_valid() { after.is_valid() }
@@ -146,6 +164,14 @@ pub proof fn no_two_names_are_seen_alike(state: State, one: NameKey, other: Name
     meaning.seen_as(machine.dialect.limits, a.local)
       != meaning.seen_as(machine.dialect.limits, b.local)
   }
+}
+
+// A discard leaves an original no versions, and its file the same or gone.
+fn loses_nothing(before: State, after: State, path: Str, may_discard: Bool) -> Bool {
+  (was, now) = (file_at(before, path), file_at(after, path))
+  kept = versions_at(after, path)
+  (may_discard and kept.is_empty() and (now is none or now == was))
+    or versions.are_all_kept(versions_at(before, path), was, kept, now)
 }
 
 fn State.reaches(self, machine_id: Str, path: Str) -> Bool {

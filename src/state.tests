@@ -4,22 +4,39 @@ import ./limits { Limits }
 import ./samples { file_name, folder_name, linux, stamp, windows }
 
 fn machine_with(limits: Limits) -> Machine {
-  Machine { label: "Laptop", dialect: Dialect(limits), folders: ["work"], token_hash: "hash" }
+  Machine {
+    label: "Laptop",
+    dialect: Dialect(limits),
+    folders: ["work", "drafts"],
+    token_hash: "hash",
+  }
 }
+
+const twenty: List<Text> = List.filled_by(20, n => "{n}")
 
 fn sample_state() -> State {
   var sample = State {}
   sample.machines.insert("laptop", machine_with(windows(12)))
   sample.names.insert(("laptop", "w"), folder_name("work", "w"))
   sample.names.insert(("laptop", "w/a"), file_name("work/a", "w/a"))
-  for path in ["work/a", "secret"] { sample.tree.insert(path, :file(attachments.fake_file(path))) }
+  for path in ["work/a", "drafts/a", "secret"] {
+    sample.tree.insert(path, :file(attachments.fake_file(path)))
+  }
+
   sample.tree.insert("work", :folder)
+  sample.archive.insert("drafts/a", archived(twenty))
   sample
 }
 
-fn archived(all_contents: [Str], is_removed: Bool = false) -> Archived {
+fn archived(all_contents: [Text], is_removed: Bool = false) -> Archived {
   versions = all_contents.map(it => Version { file: attachments.fake_file(it), displaced: stamp })
   Archived { versions, is_removed }
+}
+
+// Gives a path new contents, and keeps any that the sample has there.
+fn State.replace_file(edit self, path: Str) {
+  if @tree.has(path) { @archive.put(path, archived([path])) }
+  @tree.put(path, :file(attachments.fake_file("new")))
 }
 
 // Removes one of the sample's files, and keeps its version.
@@ -77,13 +94,16 @@ test "a name is inside its folder's name" {
 }
 
 test "a machine changes and removes files only in its folders" {
-  file = Node.file(attachments.fake_file("new"))
-  expect is_allowed("laptop", state => state.tree.put("work/a", file))
-  expect is_allowed("owner", state => state.tree.put("secret", file))
-  expect not is_allowed("", state => state.tree.put("work/a", file))
+  expect is_allowed("laptop", state => state.replace_file("work/a"))
+  expect is_allowed("owner", state => state.replace_file("secret"))
+  expect not is_allowed("", state => state.replace_file("work/a"))
   path = each("secret", "work2/a")
-  expect not is_allowed("laptop", state => state.tree.put(path, file))
-  expect not is_allowed("laptop", state => state.tree.put("secret", :folder))
+  expect not is_allowed("laptop", state => state.replace_file(path))
+  expect not is_allowed("laptop", state => {
+    state.archive_file("secret")
+    state.tree.put("secret", :folder)
+  })
+
   expect is_allowed("laptop", state => state.archive_file("work/a"))
   expect not is_allowed("laptop", state => state.archive_file("secret"))
   expect not is_allowed("laptop", state => state.archive.put("secret", archived(["old"])))
@@ -95,4 +115,23 @@ test "a machine removes a folder only once it's empty" {
     state.archive_file("work/a")
     state.tree.remove("work")
   })
+}
+
+test "what's replaced or removed is kept, unless the owner purges it" {
+  file = Node.file(attachments.fake_file("new"))
+  user = each("owner", "laptop")
+  expect not is_allowed(user, state => state.tree.put("work/a", file))
+  expect is_allowed(user, state => state.tree.remove("work/a")) == (user == "owner")
+}
+
+test "only the owner discards versions, and only the oldest of 20 is dropped" {
+  user = each("owner", "laptop")
+  expect is_allowed(user, state => state.archive.remove("drafts/a")) == (user == "owner")
+  dropped = each(0, 18, 19)
+  expect (dropped == 19) == is_allowed(user, state => {
+    state.tree.put("drafts/a", :file(attachments.fake_file("new")))
+    state.archive.put("drafts/a", archived(["drafts/a"] + twenty.filter(it => it != "{dropped}")))
+  })
+
+  expect not is_allowed(user, state => state.archive.put("drafts/a", archived(twenty[..19])))
 }

@@ -24,6 +24,15 @@ pub fn put(
   quota: Int = max_nodes,
 ) {
   claim if not condition.holds(file_at(old state, path)) { fails and identical(state, old state) }
+  claim differs_only_at(old state, state, path)
+  claim if succeeds {
+    versions.are_all_kept(
+      versions_at(old state, path),
+      file_at(old state, path),
+      versions_at(state, path),
+      file_at(state, path),
+    )
+  }
 
   condition.confirm(file_at(state, path))
   if state.tree.get(path) is some(:folder) {
@@ -52,6 +61,15 @@ pub fn restore(
   condition: Condition,
   stamp: Stamp,
 ) -> File {
+  claim if succeeds {
+    condition.holds(file_at(old state, path))
+      and result.sha256 == sha256
+      and find_version(old state, path, sha256) == result
+      and file_at(state, path) == result
+  }
+
+  claim differs_only_at(old state, state, path)
+
   file = error.found(find_version(state, path, sha256))
   put(edit state, path, file, condition, stamp)
   file
@@ -75,6 +93,11 @@ pub fn versions_at(state: State, path: Str) -> List<Version> {
 
 // Finds an original's current contents, or an earlier version, by its hash.
 pub fn find_version(state: State, path: Str, sha256: Str) -> File? {
+  claim if result is some(found) { found.sha256 == sha256 and is_version(state, path, found) }
+  claim every file: File {
+    if is_version(state, path, file) and file.sha256 == sha256 { result is not none }
+  }
+
   if file_at(state, path) is some(file) and file.sha256 == sha256 { return file }
   versions_at(state, path).first_where(version => version.file.sha256 == sha256)?.file
 }
@@ -95,14 +118,35 @@ pub fn rows_in(state: State, folders: reach.Folders) -> List<(Text, Node)> {
 // Removes a file, and the folders that this leaves empty.
 pub fn remove(edit state: State, path: Str, condition: Condition, stamp: Stamp) {
   claim if not condition.holds(file_at(old state, path)) { fails and identical(state, old state) }
+  claim succeeds == (file_at(old state, path) is some(file) and condition.holds(file))
+  claim if succeeds { file_at(state, path) is none }
+  claim differs_only_at(old state, state, path)
 
   condition.confirm(file_at(state, path))
   if file_at(state, path) is none { fail error.not_found() }
   set_file(edit state, path, none, stamp)
   for folder in paths.ancestors(path) {
     if not state.is_vacant(folder) { break }
+    if file_at(state, folder) is not none { panic("nothing is inside a file") }
     state.tree.remove(folder)
   }
 }
 
 pub fn discard_versions(edit state: State, path: Str) { state.archive.remove(path) }
+
+// ## Terms for the claims
+
+spec fn is_version(state: State, path: Str, file: File) -> Bool {
+  state.tree.row(path) == some(:file(file))
+    or (state.archive.row(path) is some(archived) and archived.versions.any(it => it.file == file))
+}
+
+// Whether every other original has the same contents and versions. Folders may come and go.
+pub spec fn differs_only_at(before: State, after: State, changed: Str) -> Bool {
+  every path: Text {
+    if path != changed {
+      identical(file_at(after, path), file_at(before, path))
+        and identical(after.archive.row(path), before.archive.row(path))
+    }
+  }
+}

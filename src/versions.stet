@@ -11,6 +11,18 @@ pub data Version { file: File, displaced: Stamp }
 // Returns an original's earlier versions once its contents have gone from `was` to `now`, where
 // none means no file. The most recently displaced comes first.
 pub fn after_change(earlier: [Version], was: File?, now: File?, stamp: Stamp) -> List<Version> {
+  claim result.size <= 20
+  claim if earlier.size <= 20 { are_all_kept(earlier, was, result, now) }
+
+  // What's displaced comes first, and nothing else is added.
+  claim if was is some(file) and file.sha256 != now?.sha256 {
+    result.first() == Version { file, displaced: stamp }
+  }
+
+  claim every version in result {
+    version.file.sha256 != now?.sha256 and (earlier.has(version) or was == version.file)
+  }
+
   var kept = List<Version>()
   if was is some(file) { kept.push(Version { file, displaced: stamp }) }
   kept.extend(earlier)
@@ -19,4 +31,17 @@ pub fn after_change(earlier: [Version], was: File?, now: File?, stamp: Stamp) ->
   kept.retain(version => version.file.sha256 != now?.sha256)
   kept.truncate(max_versions)
   kept
+}
+
+// Whether an original still has all the contents that it had. The 20th version alone may be gone,
+// if there are now 20 others.
+pub fn are_all_kept(earlier: [Version], was: File?, kept: [Version], now: File?) -> Bool {
+  (if was is some(file) { is_among(file, kept, now) } else { true })
+    and every age in 0..earlier.size {
+      is_among(earlier[age].file, kept, now) or (age == 19 and kept.size == 20)
+    }
+}
+
+fn is_among(file: File, kept: [Version], now: File?) -> Bool {
+  now?.sha256 == file.sha256 or kept.any(version => version.file == file)
 }
