@@ -51,5 +51,6 @@
 - The store holds 100,000 files and folders, and 100 machines. A file may have 4 GiB, an original path 1,024 bytes, and the owner's or one machine's uploads 256 GiB in all.
 - Earlier versions count toward their uploader's 256 GiB, and not toward the 100,000. A removed original counts as one of those while it has versions, besides any folder that takes its path. So a full store refuses a restore only if it has to make folders again.
 - Machines share the store's capacity. One can use up the files and folders for everyone, with about 200 very deep paths, and the owner then shuts it out and purges some.
-- When the server's memory is full, the owner can still purge files, discard versions, shut a machine out, and retire it, which frees its names. With under 128 MB, purging a file that's hundreds of folders deep may get 507 until some room has been made.
+- When the server's memory is full, the owner can still purge files, discard versions, shut a machine out, and retire it, which frees its names. A plain removal adds a version, so it may then get 507. With under 128 MB, purging a file that's hundreds of folders deep may get 507 until some room has been made.
+- Each version takes about 600 bytes of the server's memory, so a full store with 20 of every file needs over 1.2 GB.
 - A machine may have a label of 200 bytes, 256 folders, 256 reserved names of 255 bytes, and 1,024 bytes in each list of characters.

@@ -45,6 +45,18 @@ On that machine, get the manifest, and use its local names to download a file an
 
 The last reply shows that the upload went to `Acme/Q1: review/plan.txt`. Had anyone changed that file since the download, it would have got 412.
 
+Now remove that file on the machine, and undo the removal as the owner:
+
+    laptop -X DELETE $url/local --url-query "$path"
+    laptop -X POST $url/manifest
+    owner "$url/files?removed=true"
+    original='path=Acme/Q1: review/plan.txt'
+    last=$(owner $url/versions --url-query "$original" | grep -Eo '[0-9a-f]{64}' | head -n 1)
+    owner -X POST $url/restore --url-query "$original" --url-query "sha256=$last"
+    laptop $url/local --url-query "$path"
+
+The manifest has the file in `removed`. After the restore it's back under its old name, with the edit.
+
 ## Routes
 A path is relative, has `/` between its names, and is encoded as any query value is, so a `+` is `%2B`. An error is `{"error": code, "message": …}`. `GET /healthz` needs no token.
 
@@ -52,6 +64,12 @@ A path is relative, has `/` between its names, and is encoded as any query value
 |-|-|
 | `PUT`, `GET`, `DELETE /file?path=` | Stores, downloads or removes an original |
 | `GET /files?from=&limit=` | Lists originals. Pass a page's `next` as `from` |
+| `GET /files?removed=true` | The same for removed originals that have versions, each with its last `size` and `sha256` |
+| `GET /versions?path=` | Lists earlier `versions`, most recently displaced first: `sha256`, `size`, `until` when it was current, and `by` whom it was replaced or removed (`owner`, or a machine's `id`) |
+| `GET /file?path=&sha256=` | Downloads that version, earlier or current |
+| `POST /restore?path=&sha256=` | Makes that version current, with the replies of `PUT /file`. It's 404 if there's no such version |
+| `DELETE /versions?path=` | Discards an original's earlier versions for good, and leaves any current file |
+| `DELETE /file?path=&purge=true` | Removes a file and all its versions for good |
 | `POST /machines` | Registers a machine, and shows its `id` and, just once, its `token` |
 | `GET /machines` | Lists machines |
 | `PUT /machines/:id/folders` | Sets `{"folders": […]}`, which are original paths, or `/` for everything |
@@ -60,14 +78,22 @@ A path is relative, has `/` between its names, and is encoded as any query value
 
 | A machine's | |
 |-|-|
-| `POST /manifest` | Issues any names that are missing. Returns `files` (`original`, `local`, `size`, `sha256`), the token's `folders` (`original`, `local`), and what's `impossible` (`original`, `kind`, `reason`) |
+| `POST /manifest` | Issues any names that are missing. Returns `files` (`original`, `local`, `size`, `sha256`), the token's `folders` (`original`, `local`), what's `impossible` (`original`, `kind`, `reason`), and what's been `removed` (`original`, `local`, `sha256`) |
 | `GET /local?path=` | Downloads a file |
 | `PUT /local?path=` | Replaces an original (200) or adds one (201) |
+| `DELETE /local?path=` | Removes the original that a download would give. It can't `purge` |
 
 An upload is refused if it's `out_of_reach` (403), has an `illegal_name` or would make an `original_too_long` (422), or might land on the wrong file (409: `name_conflict`, `ambiguous_name` or `not_in_manifest`). A manifest gets `name_conflict` if it races with another request from the same machine, and should be asked for again.
 
+### Versions and removals
+Whoever replaces or removes an original, what it held is kept as an earlier version. Each original keeps the 20 most recently displaced. They differ from each other and from its current contents, so contents that come back leave the list.
+
+**A removal frees no space.** Versions count toward their uploader's 256 GiB, and a removed original that has any is one of the store's 100,000 files and folders. To make room, purge a file, or use `DELETE /versions` if it's already removed.
+
+A manifest's `removed` has each file name that was issued to the machine whose original is in reach and is no longer a file, in the order of `original`. Its `sha256` is that of the last contents, so a copy with another hash may have unsent edits. It's null if no version is kept.
+
 ### Conditions
-`PUT /local`, `PUT /file` and `DELETE /file` take either of these headers, or both. Without one, the last upload wins.
+`PUT` and `DELETE` on `/local` and `/file`, and `POST /restore`, take either of these headers, or both. Without one, the last upload wins.
 
 | Header | Holds if |
 |-|-|
@@ -105,15 +131,18 @@ These are proved for every route. Most hold because the code checks each name or
 - An issued name is never changed or removed while its machine is registered, and a machine's limits never change.
 - Every saved path meets its machine's limits, as a whole and in each of its names, and no two are equal to that machine. So a machine with short names has no name of their shape. This is proved of a new store and kept by each change. Rows on disk aren't checked again at startup.
 - A new name sits in the local folder that was issued for its original's folder.
-- A machine adds or replaces files only in its folders, and removes none.
+- A machine adds, replaces or removes files, and changes their versions, only in its folders.
+- No change loses an original's current contents or an earlier version, except the last of 20 when the list is full again, or by a change of the owner's that leaves it no versions and no new contents. That the owner does that only by `purge` or `DELETE /versions`, and that the last is the oldest, are only tested.
 
 These are proved of the functions behind the routes. That a route passes them the real caller, path and condition, and sends what they return, is only tested.
 - The test of legality accepts exactly the names that the limits allow.
 - A manifest lists every file in reach or reports it as impossible, and has no other file. A listed file has its own size and hash, and a name that was issued for it or is among those to be saved. A file that has a name is never reported as impossible.
+- A manifest's `removed` has just the file names issued to that machine whose originals are in reach and aren't files. Their hashes and their order are only tested.
+- A version is found by its hash whenever that original has it, and a restore that succeeds makes it current. A removal or a restore changes no other original's contents or versions. A machine's removal is of the original that its download would give. That a purge's or a discard's versions are that one original's is only tested.
 - A download is the file that its name was issued for, and is in the machine's folders. It's found under its exact name whenever it exists and is in reach.
 - An upload under an issued name, in any spelling that's accepted, is saved to that name's original. It adds, changes or removes no other file, and an upload under a new name replaces none. A file's exact name is always traced while it's in reach, though saving can still be refused.
-- Storing, uploading or removing a file fails if the condition is false of the original in that same change. No condition is true of a file whose hash its `If-Match` list lacks, or of any file if it has `If-None-Match: *`. It's the store that discards a failed upload's names.
-- Adding, changing or removing a file outside a machine's folders makes no difference to its manifest, its downloads, or the tracing of its uploads, including their refusals. This stops short of saving an upload, where `not_a_folder` and `over_quota` do give a little away (see NOTES.md). Nor does it cover timing, and a manifest takes longer in a larger store.
+- Storing, uploading, restoring or removing a file fails if the condition is false of the original in that same change. No condition is true of a file whose hash its `If-Match` list lacks, or of any file if it has `If-None-Match: *`. It's the store that discards a failed upload's names.
+- Adding, changing or removing a file or its versions outside a machine's folders makes no difference to its manifest, its downloads, its removals, or the tracing of its uploads, including their refusals. This stops short of saving an upload, where `not_a_folder` and `over_quota` do give a little away (see NOTES.md). Nor does it cover timing, and a manifest takes longer in a larger store.
 - Sharing out a path's length leaves room for a file, cuts no folder if the path fits, and gives up only if one-letter names wouldn't fit. The lengths that it's given, and the use of its answer, are only tested.
 
 These are only tested.
@@ -122,11 +151,12 @@ These are only tested.
 - That a manifest has each file just once, lists the token's folders, and is sent only after all of its names are saved.
 - Reading a condition from its headers, the rest of what it means, and the status of each refusal.
 - That a download gives one whole version while its file is replaced or removed, and that a damaged file gets 503.
+- That versions are distinct and in order, their `until` and `by`, the list of removed originals, and that a version's bytes stay on disk until it goes, and are then freed.
 - Where a machine's new file goes, and that a valid upload is saved.
 - That whole replies, through every route, are the same with and without files out of reach.
-- Generated histories of manifests, uploads and removals with and without conditions, changes of folders and tokens, and power losses, on three machines, against a model.
+- Generated histories of manifests, uploads, removals, restores and purges with and without conditions, discards, changes of folders and tokens, and power losses, on three machines, against a model.
 - Sign-in, revoked tokens, races, and recovery from crashes and disk faults.
-- That the owner can make room when the server's memory is full.
+- That the owner can make room when the server's memory is full. slow/room.py, which the gate doesn't run, also fills it with versions, and fills the store with 100,000 files.
 - The limits on sizes and counts in NOTES.md, except that no test fills the quota of 256 GiB or sends a whole 4 GiB.
 
-That an original has just one local name on each machine is checked at run time, by a unique index.
+That an original has just one local name on each machine is checked at run time, by a unique index. That a folder goes only once it's empty is checked at every change.
