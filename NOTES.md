@@ -1,8 +1,7 @@
 # Notes
 
 ## Open questions
-- Should purging an original that's already removed discard its versions? The ticket calls a purge a removal, so for now it gets a removal's 404 and keeps them. `DELETE /versions` discards them.
-- Should a restored version move to the owner's 256 GiB, as storing its bytes would? For now it stays with its uploader, so a restore copies nothing and is never refused for bytes.
+- Should a machine be told where a file went if that's outside its folders? The ticket says that `moved_to` is the move's `to`, but that would break rule 5. So for now it's null there, and the move looks like a plain removal.
 
 ## Rules that must always hold
 1. No two of my files or folders get names that the machine would treat as equal.
@@ -17,6 +16,8 @@
 10. Contents that were acknowledged stay recoverable, byte for byte, until I discard them or their original has 20 more recent earlier versions.
 11. A removal or restore changes only the one original that it names.
 12. An original's earlier versions differ from each other and from its current contents.
+13. A move happens whole or not at all, even in a race or a crash, and never replaces a file.
+14. A move changes no original but the two that it names.
 
 ## Other rules
 - Originals are compared byte for byte. A name in one can be any UTF-8 without `/` or NUL, except `.` and `..`.
@@ -36,21 +37,25 @@
 - A file or folder that a machine makes keeps its local name in the original tree. If there's already a file there that the name wasn't issued for, the upload gets 409.
 - Without a condition, the last upload to an original wins.
 - A machine's uploads and removals count toward an original's 20 versions as the owner's do, so enough of them drop an older one.
-- Contents that are uploaded again count toward their latest uploader's 256 GiB, and no longer toward the earlier one's.
+- Contents that are uploaded again count toward their latest uploader's 256 GiB, and no longer toward the earlier one's, unless a move has left the earlier upload at another path too.
+- A restored version stays in its uploader's 256 GiB.
 - A `sha256` in a query is compared as it's written, so one that's empty, in capitals or not a hash gets 404.
-- A restore doesn't read the version's bytes. One that's damaged on disk is restored as it is, and its downloads get 503.
+- A restore or a move doesn't read the file's bytes. One that's damaged on disk is restored or moved as it is, and its downloads get 503.
 - Versions are in the order that they were displaced, even if the clock was set back between their `until` times.
 - A condition is judged as the change is saved, so an upload is usually sent whole before it gets 412.
 - A false or malformed condition is reported in place of `not_in_manifest`, `is_a_folder`, `not_a_folder` or a removal's 404. A path's other refusals come first.
 - A quoted tag that isn't a hash matches nothing. An empty condition, a weak tag (`W/"…"`) and a list with an empty item or a `*` are malformed.
 - A download whose file is removed meanwhile may get 404. A stored file that's damaged or lost gets 503. The log may call a file missing when it was only replaced, though that download succeeds.
 - A removed file's name stays taken, and an upload under it brings the file back. Until the file is back, it's in every `removed` that reaches it, even if it was purged or this machine removed it.
-- A machine's removal under the name of a file that's already removed gets 412 if its condition is false, and otherwise 404, as the owner's does.
+- `moved_to` goes by the folders that a machine has when it asks, and not those that it had at the move.
+- A move takes no local name along. An upload under the old name brings the old original back, and leaves the moved file alone.
+- Purging a removed original leaves any folder that has taken its path.
+- A machine's removal under the name of a file that's already removed gets 412 if its condition is false, and otherwise 404, as the owner's plain removal does.
 - `purge=false` is a plain removal, on a machine too. A machine's `purge=true` gets 400 whatever the path.
 - Names survive a folder being taken from a machine and given back.
 - The store holds 100,000 files and folders, and 100 machines. A file may have 4 GiB, an original path 1,024 bytes, and the owner's or one machine's uploads 256 GiB in all.
-- Earlier versions count toward their uploader's 256 GiB, and not toward the 100,000. A removed original counts as one of those while it has versions, besides any folder that takes its path. So a full store refuses a restore only if it has to make folders again.
+- Earlier versions count toward their uploader's 256 GiB, and not toward the 100,000. A removed original counts as one of those while it has versions, besides any folder that takes its path. So a full store refuses a restore only if it has to make folders again, but it refuses any move to a new path.
 - Machines share the store's capacity. One can use up the files and folders for everyone, with about 200 very deep paths, and the owner then shuts it out and purges some.
-- When the server's memory is full, the owner can still purge files, discard versions, shut a machine out, and retire it, which frees its names. A plain removal adds a version, so it may then get 507. With under 128 MB, purging a file that's hundreds of folders deep may get 507 until some room has been made.
+- When the server's memory is full, the owner can still purge files, discard versions, shut a machine out, and retire it, which frees its names. A plain removal or a move adds a version, so it may then get 507. With under 128 MB, purging a file that's hundreds of folders deep may get 507 until some room has been made.
 - Each version takes about 600 bytes of the server's memory, so a full store with 20 of every file needs over 1.2 GB.
 - A machine may have a label of 200 bytes, 256 folders, 256 reserved names of 255 bytes, and 1,024 bytes in each list of characters.
