@@ -156,7 +156,12 @@ fn World.remove(edit self, path: Str, condition: Condition = Condition {}) {
 
 fn World.purge(edit self, path: Str, condition: Condition) {
   status = purge(path, condition.headers).status()
-  @expect_removed(path, "owner", condition, status)
+  if @earlier_of(path).is_empty() or @files.has(path) {
+    @expect_removed(path, "owner", condition, status)
+  } else {
+    expect status == (condition.refusal else 204)
+  }
+
   if status == 204 { @earlier[path] = [] }
 }
 

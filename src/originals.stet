@@ -81,8 +81,12 @@ fn remove(owner: Owner, request: Request, at: Removal) -> http.Response {
   condition = Condition(request)
   database.write(request, owner, (state, tx) => {
     access.confirm_owner(tx)
-    tree.remove(edit state, at.path, condition, access.stamp(tx))
-    if at.purge { tree.discard_versions(edit state, at.path) }
+    if at.purge {
+      tree.purge(edit state, at.path, condition, access.stamp(tx))
+    } else {
+      tree.remove(edit state, at.path, condition, access.stamp(tx))
+    }
+
     http.empty(204)
   })
 }

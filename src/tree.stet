@@ -134,6 +134,17 @@ pub fn remove(edit state: State, path: Str, condition: Condition, stamp: Stamp) 
 
 pub fn discard_versions(edit state: State, path: Str) { state.archive.remove(path) }
 
+// Removes an original and its versions for good, or just the versions if it's already removed.
+pub fn purge(edit state: State, path: Str, condition: Condition, stamp: Stamp) {
+  if file_at(state, path) is none and state.archive.has(path) {
+    condition.confirm(none)
+  } else {
+    remove(edit state, path, condition, stamp)
+  }
+
+  discard_versions(edit state, path)
+}
+
 // ## Terms for the claims
 
 spec fn is_version(state: State, path: Str, file: File) -> Bool {

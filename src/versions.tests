@@ -2,8 +2,9 @@ import tasks
 import time
 import server/scenarios { kill, main_host, power_loss, start, wait }
 import ./clients {
-  discard_versions, fetch, fetch_version, hash, if_match, laptop_and_mac, owner, purge, register,
-  remove, removed_originals, restore, store, tag, version_line, versions_of, with_server,
+  discard_versions, fetch, fetch_version, hash, if_match, if_none_match, laptop_and_mac, owner,
+  purge, register, remove, removed_originals, restore, store, tag, version_line, versions_of,
+  with_server,
 }
 import ./samples { windows }
 
@@ -208,7 +209,7 @@ test "a purge keeps nothing, and discarding versions leaves the file" {
   })
 }
 
-test "a removal discards nothing unless it's a purge of a file that's there" {
+test "a removal discards nothing unless it's a purge" {
   with_server(() => {
     store_in_turn("a", ["v1"])
     for value in ["", "maybe"] {
@@ -216,7 +217,24 @@ test "a removal discards nothing unless it's a purge of a file that's there" {
     }
 
     expect owner().delete("/file?path=a&purge=false").status() == 204
-    expect purge("a").status() == 404 and fetch_version("a", "v1").body == "v1"
+    expect remove("a").status() == 404 and fetch_version("a", "v1").body == "v1"
+  })
+}
+
+test "a removed original is purged as a file that doesn't exist, even if a folder has its path" {
+  with_server(() => {
+    store_in_turn("a", ["v1", "v2"])
+    expect remove("a").status() == 204
+    other = each("b", "a/b")
+    store_in_turn(other, ["v1", "v2"])
+    for (value, status) in [(tag("v2"), 412), ("*", 412), ("?", 400)] {
+      expect purge("a", if_match(value)).status() == status and versions_of("a").size == 2
+    }
+
+    expect purge("a", if_none_match("*")).status() == 204
+    expect versions_of("a").is_empty() and removed_originals().is_empty()
+    expect purge("a").status() == 404
+    expect fetch(other).body == "v2" and versions_of(other) == [version_line("v1")]
   })
 }
 
