@@ -66,6 +66,11 @@ pub fn restore(path: Str, contents: Str, headers: Headers = []) -> Reply {
   with_headers(owner(), headers).post(target, "")
 }
 
+pub fn move(path: Str, to: Str, headers: Headers = []) -> Reply {
+  target = "/move?path={path.percent_encode()}&to={to.percent_encode()}"
+  with_headers(owner(), headers).post(target, "")
+}
+
 pub fn removed_originals() -> List<Text> {
   listing = owner().get("/files?removed=true")
   List.filled_by(listing.int_at("files.size"), index => listing.text_at("files.{index}.path"))

@@ -4,7 +4,7 @@ import json
 import random
 import server/scenarios { power_loss, start }
 import ./clients {
-  Headers, Registered, discard_versions, fetch, fetch_version, hash, owner, purge, register,
+  Headers, Registered, discard_versions, fetch, fetch_version, hash, move, owner, purge, register,
   registered_by, remove, removed_originals, restore, store, tag, version_line, versions_of,
   with_server,
 }
@@ -163,6 +163,29 @@ fn World.purge(edit self, path: Str, condition: Condition) {
   }
 
   if status == 204 { @earlier[path] = [] }
+}
+
+fn World.move(edit self, path: Str, to: Str, condition: Condition) {
+  reply = move(path, to, condition.headers)
+  if condition.refusal is some(refusal) {
+    expect reply.status() == refusal
+  } else if not @files.has(path) {
+    expect reply.status() == 404
+  } else if @obstacle_at(to) is some(code) {
+    expect reply.status() == 409 and reply.text_at("error") == code
+    @endings.add("move: {code}")
+  } else {
+    expect reply.status() == 201
+    @change(to, @files[path], "owner")
+    @change(path, none, "owner")
+    @endings.add("move: 201")
+  }
+}
+
+fn World.obstacle_at(self, path: Str) -> Text? {
+  if @files.has(path) { return "already_exists" }
+  if @has_folder(path) { return "is_a_folder" }
+  if @is_below_file(path) { "not_a_folder" } else { none }
 }
 
 fn World.discard_versions(edit self, path: Str) {
@@ -389,7 +412,7 @@ fn World.take_step(edit self, edit rng: random.Rng) {
   originals = @files.keys() + @laptops[who].known.map(name => copy name.original)
   original = path_near(edit rng, originals)
   local = path_near(edit rng, @laptops[who].known.map(name => copy name.local) + [original])
-  match rng.below(37) {
+  match rng.below(41) {
     0..=5 => @store(original)
     6 | 7 => @remove(original)
     8 | 9 => @swap_kind(original)
@@ -411,6 +434,15 @@ fn World.take_step(edit self, edit rng: random.Rng) {
       @upload(who, local, @draw_condition(edit rng, target.original))
     }
     29..=35 => @take_undoing_step(edit rng, who, local)
+    36..=39 => {
+      path = if rng.below(4) == 0 {
+        path_near(edit rng, originals)
+      } else {
+        pick(edit rng, @files.keys())
+      }
+
+      @move(path, original, @draw_or_omit_condition(edit rng, path))
+    }
     else => {
       power_loss()
       start([])
@@ -439,19 +471,34 @@ const roomy = Model {
 
 test "the server agrees with the model through any history" (one: Model, other: Model, seed: Int) {
   set_time_limit(120s)
-  with_server(() => { _ = play([roomy, one, other], seed, steps: 125) })
+  with_server(() => { _ = play([roomy, one, other], seed, steps: 140) })
 }
 
-test "a long history meets each way that an upload can end, and a file can be impossible" {
+test "a long history meets each way that an upload or a move can end, and a file can be impossible" {
   set_time_limit(120s)
   with_server(() => {
     shallow = Model { ..roomy, ignores_case: false, max_path: 5, has_short_names: true }
     cramped = Model { ..roomy, max_name: 1 }
-    endings = play([roomy, shallow, cramped], seed: 1, steps: 1850).endings
+    endings = play([roomy, shallow, cramped], seed: 1, steps: 2050).endings
     expect endings.keys().sorted() == [
-      "200", "201", "bad_condition", "dropped", "illegal_name", "is_a_folder",
-      "malformed_condition", "name_conflict", "no_free_name", "no_room", "not_a_folder",
-      "not_in_manifest", "out_of_reach", "too_deep",
+      "200",
+      "201",
+      "bad_condition",
+      "dropped",
+      "illegal_name",
+      "is_a_folder",
+      "malformed_condition",
+      "move: 201",
+      "move: already_exists",
+      "move: is_a_folder",
+      "move: not_a_folder",
+      "name_conflict",
+      "no_free_name",
+      "no_room",
+      "not_a_folder",
+      "not_in_manifest",
+      "out_of_reach",
+      "too_deep",
     ]
   })
 }

@@ -152,6 +152,7 @@ test "a machine can't use the owner's routes" {
       ("GET", "/versions?path=a"),
       ("GET", "/file?path=a&sha256=0"),
       ("POST", "/restore?path=a&sha256=0"),
+      ("POST", "/move?path=a&to=b"),
       ("DELETE", "/versions?path=a"),
       ("DELETE", "/file?path=a&purge=true"),
       ("GET", "/machines"),

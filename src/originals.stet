@@ -19,6 +19,7 @@ pub fn add_routes(edit router: http.Router<Text>) {
   router.read("GET /versions", list_versions)
   router.write("DELETE /versions", discard_versions)
   router.write("POST /restore", restore)
+  router.write("POST /move", move)
   router.with(http.Options { max_body: tree.max_file_bytes, stream_body: true }, group => {
     group.write_stream("PUT /file", upload)
   })
@@ -61,6 +62,17 @@ fn restore(owner: Owner, request: Request, at: AtVersion) -> http.Response {
     is_new = not state.tree.has(at.path)
     file = tree.restore(edit state, at.path, at.sha256, condition, access.stamp(tx))
     http.json_of(if is_new { 201 } else { 200 }, view(at.path, file))
+  })
+}
+
+data Move is http.Query { path: Original, to: Original }
+
+fn move(owner: Owner, request: Request, at: Move) -> http.Response {
+  condition = Condition(request)
+  database.write(request, owner, (state, tx) => {
+    access.confirm_owner(tx)
+    file = tree.move(edit state, at.path, at.to, condition, access.stamp(tx))
+    http.json_of(201, view(at.to, file))
   })
 }
 

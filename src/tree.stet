@@ -2,7 +2,7 @@
 // change that it guards.
 import error
 import server/attachments { File }
-import ./conditions { Condition }
+import ./conditions { Condition, unconditional }
 import ./paths { Original }
 import ./reach
 import ./state { Archived, Node, State }
@@ -130,6 +130,27 @@ pub fn remove(edit state: State, path: Str, condition: Condition, stamp: Stamp) 
     if file_at(state, folder) is not none { panic("nothing is inside a file") }
     state.tree.remove(folder)
   }
+}
+
+// Gives a file another path, and returns it. Its versions stay behind, as after a removal.
+pub fn move(
+  edit state: State,
+  path: Original,
+  to: Original,
+  condition: Condition,
+  stamp: Stamp,
+  quota: Int = max_nodes,
+) -> File {
+  condition.confirm(file_at(state, path))
+  file = error.found(file_at(state, path))
+  if file_at(state, to) is not none {
+    fail error.conflict("A file has that path.", code: "already_exists")
+  }
+
+  // Storing comes first, since `to` is judged by the tree as it was before the move.
+  put(edit state, to, file, unconditional, stamp, quota)
+  remove(edit state, path, unconditional, stamp)
+  file
 }
 
 pub fn discard_versions(edit state: State, path: Str) { state.archive.remove(path) }

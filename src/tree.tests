@@ -72,6 +72,25 @@ test "a removed original's folders give up their places, and one that takes its 
   expect not has_room_for(state, "a/b")
 }
 
+test "a move needs room for its new path before the old one's folders go" {
+  var state = State {}
+  for path in ["d/a", "gone"] {
+    put(edit state, path, attachments.fake_file(path), unconditional, stamp)
+  }
+
+  remove(edit state, "gone", unconditional, stamp)
+  (to, needed) = each(("gone", 3), ("b", 4), ("d/b", 4), ("e/b", 5))
+  quota = each(3..=5)
+  if quota >= needed {
+    expect move(edit state, "d/a", to, unconditional, stamp, quota) succeeds
+  } else {
+    expect move(edit state, "d/a", to, unconditional, stamp, quota) fails error.Error {
+      status: 403,
+      ..,
+    }
+  }
+}
+
 test "a folder goes with its last file" {
   var state = State {}
   for path in ["a/b/c", "a/bb"] {

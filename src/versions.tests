@@ -2,8 +2,8 @@ import tasks
 import time
 import server/scenarios { kill, main_host, power_loss, start, wait }
 import ./clients {
-  discard_versions, fetch, fetch_version, hash, if_match, if_none_match, laptop_and_mac, owner,
-  purge, register, remove, removed_originals, restore, store, tag, version_line, versions_of,
+  discard_versions, fetch, fetch_version, hash, if_match, if_none_match, laptop_and_mac, move,
+  owner, purge, register, remove, removed_originals, restore, store, tag, version_line, versions_of,
   with_server,
 }
 import ./samples { windows }
@@ -192,6 +192,18 @@ test "a restore is refused while a folder or a file is in the way, and the versi
   })
 }
 
+// ## Moving
+
+test "a move changes the versions at each end as a removal and an upload would" {
+  with_server(() => {
+    count_up("a", 21)
+    count_up("b", 22)
+    expect remove("b").status() == 204 and move("a", "b").status() == 201
+    expect versions_of("a") == counted_down(21, 2)
+    expect versions_of("b") == [version_line("22")] + counted_down(20, 3)
+  })
+}
+
 // ## Discarding
 
 test "a purge keeps nothing, and discarding versions leaves the file" {
@@ -254,5 +266,18 @@ test "a version's disk space is freed when it's dropped, uploaded again, discard
     expect discard_versions("a").status() == 204 and count_on_disk() == 1
     store_in_turn("a", ["kept 1"])
     expect purge("a").status() == 204 and count_on_disk() == 0
+  })
+}
+
+test "a moved file's bytes are stored once, for as long as either path has them" {
+  with_server(() => {
+    store_in_turn("a", ["kept 1"])
+    expect move("a", "b").status() == 201 and count_on_disk() == 1
+    (first, last) = each(("a", "b"), ("b", "a"))
+    expect purge(first).status() == 204 and count_on_disk() == 1
+    kill()
+    start([])
+    expect count_on_disk() == 1 and fetch_version(last, "kept 1").body == "kept 1"
+    expect purge(last).status() == 204 and count_on_disk() == 0
   })
 }

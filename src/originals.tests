@@ -1,0 +1,114 @@
+import tasks
+import server/scenarios { Reply, kill, power_loss, start, stored_rows }
+import ./clients {
+  fetch, hash, if_match, if_none_match, laptop_and_mac, owner, removed_originals, store, store_all,
+  tag, version_line, versions_of, with_server,
+}
+
+with scenarios
+
+test "a moved file gets a new name, and its versions stay behind" {
+  with_server(() => {
+    (draft, plan) = ("Acme/draft.txt", "Acme/Final/Plan?.txt")
+    expect store(draft, "v1").status() == 201 and store(draft, "v2").status() == 200
+    (laptop, _) = laptop_and_mac()
+    receipt = clients.move(draft, plan)
+    expect receipt.status() == 201 and receipt.text_at("path") == plan
+    expect receipt.int_at("size") == 2 and receipt.text_at("sha256") == hash("v2")
+
+    for _ in 0..2 {
+      manifest = laptop.manifest()
+      expect manifest.int_at("files.size") == 1
+      expect manifest.text_at("files.0.local") == "Acme/Final/Plan_.txt"
+      expect laptop.download("Acme/Final/Plan_.txt").body == "v2"
+      expect versions_of(draft) == [version_line("v2"), version_line("v1")]
+      expect versions_of(plan).is_empty() and removed_originals() == [draft]
+      kill()
+      start([])
+    }
+  })
+}
+
+fn refusal(reply: Reply) -> Text { "{reply.status()} {reply.text_at("error")}" }
+
+test "a move gets the first refusal that applies, and then changes nothing" {
+  with_server(() => {
+    (a, b, c) = ("Acme/a.txt", "Acme/d/b.txt", "Acme/c.txt")
+    expect store(a, "one").status() == 201 and store(b, "two").status() == 201
+    (laptop, _) = laptop_and_mac()
+    before = stored_rows("tree")
+
+    for to in [b, a] { expect refusal(clients.move(a, to)) == "409 already_exists" }
+    for path in [a, b] {
+      expect refusal(clients.move(path, "Acme/d")) == "409 is_a_folder"
+    }
+
+    for to in ["{a}/x", "{b}/x/y"] { expect refusal(clients.move(a, to)) == "409 not_a_folder" }
+    for query in ["path={a}&to=Acme/../x", "path={a}", "path={a}&to=", "to={c}"] {
+      expect owner().post("/move?{query}", "").status() == 400
+    }
+
+    for path in ["Acme/d", "Acme/none"] {
+      expect clients.move(path, a).status() == 404
+      expect refusal(clients.move(path, a, if_match("*"))) == "412 bad_condition"
+      expect refusal(clients.move(path, a, if_match("?"))) == "400 malformed_condition"
+      expect clients.move(path, "x".repeat(1025), if_match("*")).status() == 400
+    }
+
+    expect laptop.client.post("/move?path={a}&to={c}", "").status() == 403
+    expect clients.move(a, c, if_match(tag("two"))).status() == 412
+    expect clients.move(a, c, if_none_match("*")).status() == 412
+    expect stored_rows("tree") == before and stored_rows("archive").is_empty()
+    expect clients.move(a, c, if_match(tag("one"))).status() == 201
+  })
+}
+
+test "of two moves to one path, one is refused and its file stays" {
+  with_server(() => {
+    files = [("Acme/a.txt", "one"), ("Acme/b.txt", "two")]
+    for (path, contents) in files { expect store(path, contents).status() == 201 }
+    replies = simulate(
+      only: [],
+      () => tasks.map_index(2, index => clients.move(files[index].0, "Acme/c.txt")),
+    )
+    (winner, loser) = if replies[0].status() == 201 { (0, 1) } else { (1, 0) }
+    expect replies[winner].status() == 201 and fetch("Acme/c.txt").body == files[winner].1
+    expect refusal(replies[loser]) == "409 already_exists"
+    expect fetch(files[loser].0).body == files[loser].1 and fetch(files[winner].0).status() == 404
+  })
+}
+
+test "moves that race with an upload neither replace it nor copy their file" {
+  with_server(() => {
+    store_all(["a"])
+    statuses = simulate(only: [], () => tasks.map_index(3, index => match index {
+      0 => clients.move("a", "b").status()
+      1 => clients.move("a", "c").status()
+      else => store("b", "new", if_none_match("*")).status()
+    }))
+
+    if statuses[0] == 201 {
+      expect statuses == [201, 404, 412] and fetch("b").body == "a" and fetch("c").status() == 404
+    } else {
+      expect statuses is [404 | 409, 201, 201]
+        and fetch("b").body == "new"
+        and fetch("c").body == "a"
+    }
+  })
+}
+
+test "whatever fails, a move happens whole or not at all" {
+  with_server(() => {
+    expect store("d/a", "x").status() == 201
+    reply = simulate(() => clients.move("d/a", "e/b"))
+    power_loss()
+    start([])
+    if reply.end is :status(201) or fetch("d/a").status() == 404 {
+      expect fetch("d/a").status() == 404 and fetch("e/b").body == "x"
+      expect versions_of("d/a") == [version_line("x")]
+    } else {
+      expect fetch("d/a").body == "x" and fetch("e/b").status() == 404
+      expect versions_of("d/a").is_empty()
+    }
+  })
+}
