@@ -71,6 +71,7 @@ type World {
   laptops: List<Laptop>,
   files: Map<Text, Text> = Map(),
   earlier: Map<Text, List<Earlier>> = Map(),  // the most recently displaced first
+  moves: Map<Text, Text> = Map(),             // where each file went, if a move was its last change
   versions: Int = 0,
   endings: Set<Text> = Set(),  // how changes ended, and why files were impossible
 }
@@ -94,6 +95,7 @@ fn World.earlier_of(self, path: Str) -> List<Earlier> { @earlier.get(path) else 
 // Gives an original these contents, or removes it.
 fn World.change(edit self, path: Str, contents: Text?, by: Str) {
   if @files.get(path) == contents { return }
+  _ = @moves.swap_remove(path)
   edit kept = @earlier.get_or_insert(path, [])
   if kept.find_where(it => contents == it.contents) is some(at) { _ = kept.remove(at) }
   if @files.swap_remove(path) is some(held) { kept.insert(0, Earlier { contents: held, by }) }
@@ -103,6 +105,11 @@ fn World.change(edit self, path: Str, contents: Text?, by: Str) {
   }
 
   if contents is some(text) { @files[path] = text }
+}
+
+fn World.move_told_to(self, laptop: Laptop, path: Str) -> Text? {
+  to = try @moves.get(path)
+  if @earlier_of(path).is_empty() or not laptop.reaches(to) { none } else { to }
 }
 
 // Every reason to refuse an upload. README.md doesn't say which of several is given.
@@ -178,6 +185,7 @@ fn World.move(edit self, path: Str, to: Str, condition: Condition) {
     expect reply.status() == 201
     @change(to, @files[path], "owner")
     @change(path, none, "owner")
+    @moves[path] = to
     @endings.add("move: 201")
   }
 }
@@ -249,17 +257,24 @@ fn World.ask_for_manifest(edit self, who: Int) {
     Set.of(laptop.folders).keys().filter(path => path != "/").map(path => (copy path, false))
   expect listed.sorted() == (files + folders).sorted()
 
-  var removed = List<(Text, Text, Text?)>()
+  var removed = List<(Text, Text, Text?, Text?)>()
   for item in manifest.at("removed").items() {
     removed.push(
-      (item.at("original").text(), item.at("local").text(), item.at("sha256").opt_text())
+      (
+        item.at("original").text(),
+        item.at("local").text(),
+        item.at("sha256").opt_text(),
+        item.at("moved_to").opt_text(),
+      )
     )
   }
 
   expect removed
-    == laptop.known
+    == @laptops[who].known
       .filter(
-        name => name.is_file and laptop.reaches(name.original) and not @files.has(name.original)
+        name => name.is_file
+          and @laptops[who].reaches(name.original)
+          and not @files.has(name.original)
       )
       .sorted_by(name => name.original[..])
       .map(
@@ -267,6 +282,7 @@ fn World.ask_for_manifest(edit self, who: Int) {
           copy name.original,
           copy name.local,
           @earlier_of(name.original).first().map(it => hash(it.contents)),
+          @move_told_to(@laptops[who], name.original),
         )
       )
 }

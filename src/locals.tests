@@ -8,10 +8,10 @@ import ./samples { windows_with_short_names }
 
 with scenarios
 
-// A manifest's `removed`, if it has just this entry.
+// A manifest's `removed`, if it has just this entry, which wasn't moved.
 fn just(original: Str, local: Str, last_contents: Str?) -> Text {
   sha256 = if last_contents is some(contents) { tag(contents) } else { "null" }
-  "[\{\"original\":\"{original}\",\"local\":\"{local}\",\"sha256\":{sha256}\}]"
+  "[\{\"original\":\"{original}\",\"local\":\"{local}\",\"sha256\":{sha256},\"moved_to\":null\}]"
 }
 
 test "a machine removes just the original that its name leads to" {

@@ -27,7 +27,7 @@ data NamedFolder { original: Text, local: Text }
 data Impossible { original: Text, kind: Kind, reason: Obstacle }
 
 // `sha256` is that of the last contents, or none if no version is kept.
-pub data Removed { original: Text, local: Text, sha256: Text? }
+pub data Removed { original: Text, local: Text, sha256: Text?, moved_to: Text? }
 Removed is Json { writes_null = true }
 
 data Manifest is Json {
@@ -105,7 +105,13 @@ pub fn removal_of(state: State, folders: reach.Folders, name: Name) -> Removed? 
   if name.entry.kind is :folder or tree.file_at(state, original) is not none { return none }
   if not reach.covers(folders, original) { return none }
   sha256 = tree.versions_at(state, original).first()?.file.sha256
-  Removed { original, local: name.local, sha256 }
+  Removed { original, local: name.local, sha256, moved_to: visible_move(state, folders, original) }
+}
+
+// To a machine, a move out of its folders has to look like a plain removal.
+fn visible_move(state: State, folders: reach.Folders, original: Str) -> Text? {
+  to = try state.archive.get(original)?.moved_to
+  if reach.covers(folders, to) { to } else { none }
 }
 
 data Wanted { entry: Entry, contents: File? } where (entry.kind is :file) == (contents is not none)

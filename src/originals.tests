@@ -1,11 +1,18 @@
 import tasks
 import server/scenarios { Reply, kill, power_loss, start, stored_rows }
 import ./clients {
-  fetch, hash, if_match, if_none_match, laptop_and_mac, owner, removed_originals, store, store_all,
-  tag, version_line, versions_of, with_server,
+  fetch, hash, if_match, if_none_match, laptop_and_mac, owner, purge, removed_originals, store,
+  store_all, tag, version_line, versions_of, with_server,
 }
 
 with scenarios
+
+// An entry of `removed`, for a file whose local name is its original path.
+fn removal(path: Str, last_contents: Str?, moved_to: Str?) -> Text {
+  sha256 = if last_contents is some(contents) { tag(contents) } else { "null" }
+  to = if moved_to is some(original) { json.quote(original) } else { "null" }
+  "\{\"original\":\"{path}\",\"local\":\"{path}\",\"sha256\":{sha256},\"moved_to\":{to}\}"
+}
 
 test "a moved file gets a new name, and its versions stay behind" {
   with_server(() => {
@@ -21,6 +28,7 @@ test "a moved file gets a new name, and its versions stay behind" {
       expect manifest.int_at("files.size") == 1
       expect manifest.text_at("files.0.local") == "Acme/Final/Plan_.txt"
       expect laptop.download("Acme/Final/Plan_.txt").body == "v2"
+      expect laptop.removed() == "[{removal(draft, "v2", plan)}]"
       expect versions_of(draft) == [version_line("v2"), version_line("v1")]
       expect versions_of(plan).is_empty() and removed_originals() == [draft]
       kill()
@@ -63,6 +71,42 @@ test "a move gets the first refusal that applies, and then changes nothing" {
   })
 }
 
+test "a machine is told of each move as it was made, until a file is back at the old path" {
+  with_server(() => {
+    (a, b, c) = ("Acme/a.txt", "Acme/b.txt", "Acme/c.txt")
+    expect store(a, "x").status() == 201
+    (laptop, _) = laptop_and_mac()
+    expect clients.move(a, b).status() == 201 and laptop.removed() == "[{removal(a, "x", b)}]"
+    expect clients.move(b, c).status() == 201
+    expect laptop.removed() == "[{removal(a, "x", b)},{removal(b, "x", c)}]"
+
+    expect clients.move(c, a).status() == 201
+    expect laptop.manifest().text_at("files.0.local") == a and versions_of(a).is_empty()
+    others = "{removal(b, "x", c)},{removal(c, "x", a)}"
+    expect laptop.removed() == "[{others}]"
+    expect laptop.remove(a).status() == 204
+    expect laptop.removed() == "[{removal(a, "x", none)},{others}]"
+  })
+}
+
+test "a move is forgotten with the old path's versions, and the moved file stays" {
+  with_server(() => {
+    (a, b) = ("Acme/a.txt", "Acme/b.txt")
+    expect store(a, "x").status() == 201
+    (laptop, _) = laptop_and_mac()
+    expect clients.move(a, b).status() == 201
+    expect purge(a, if_match(tag("x"))).status() == 412
+    reply = if each(true, false) { purge(a) } else { clients.discard_versions(a) }
+    expect reply.status() == 204 and purge(a).status() == 404
+    for _ in 0..2 {
+      expect laptop.removed() == "[{removal(a, none, none)}]"
+      expect fetch(b).body == "x" and laptop.download(b).body == "x"
+      kill()
+      start([])
+    }
+  })
+}
+
 test "of two moves to one path, one is refused and its file stays" {
   with_server(() => {
     files = [("Acme/a.txt", "one"), ("Acme/b.txt", "two")]
@@ -99,16 +143,18 @@ test "moves that race with an upload neither replace it nor copy their file" {
 
 test "whatever fails, a move happens whole or not at all" {
   with_server(() => {
-    expect store("d/a", "x").status() == 201
-    reply = simulate(() => clients.move("d/a", "e/b"))
+    expect store("Acme/d/a", "x").status() == 201
+    (laptop, _) = laptop_and_mac()
+    reply = simulate(() => clients.move("Acme/d/a", "Acme/e/b"))
     power_loss()
     start([])
-    if reply.end is :status(201) or fetch("d/a").status() == 404 {
-      expect fetch("d/a").status() == 404 and fetch("e/b").body == "x"
-      expect versions_of("d/a") == [version_line("x")]
+    if reply.end is :status(201) or fetch("Acme/d/a").status() == 404 {
+      expect fetch("Acme/d/a").status() == 404 and fetch("Acme/e/b").body == "x"
+      expect versions_of("Acme/d/a") == [version_line("x")]
+      expect laptop.removed() == "[{removal("Acme/d/a", "x", "Acme/e/b")}]"
     } else {
-      expect fetch("d/a").body == "x" and fetch("e/b").status() == 404
-      expect versions_of("d/a").is_empty()
+      expect fetch("Acme/d/a").body == "x" and fetch("Acme/e/b").status() == 404
+      expect versions_of("Acme/d/a").is_empty() and laptop.removed() == "[]"
     }
   })
 }

@@ -2,7 +2,7 @@
 import server/scenarios { Reply, anonymous }
 import server/two_worlds
 import ./clients {
-  discard_versions, if_none_match, owner, purge, register, remove, removed_originals, store,
+  discard_versions, if_none_match, move, owner, purge, register, remove, removed_originals, store,
   store_all, with_server,
 }
 import ./samples { windows }
@@ -27,6 +27,24 @@ test "no route tells a machine that there are files outside its folders" {
       expect laptop.download(local).status() == 404 and laptop.upload(local).status() == 403
       expect laptop.remove(local).status() == 404
     }
+  })
+}
+
+test "a move looks like a plain removal for as long as the new path is out of reach" {
+  with_server(() => {
+    store_all(["Acme/a"])
+    laptop = register(windows(), ["Acme", "Spare"])
+    _ = laptop.manifest()
+    expect remove("Acme/a").status() == 204
+    plain = summary(laptop.manifest())
+
+    store_all(["Acme/a"])
+    to = each("Rival/bid", "Acme2/a", "ACME/a", "Spare")
+    expect move("Acme/a", to).status() == 201 and summary(laptop.manifest()) == plain
+    laptop.grant(["/"])
+    expect laptop.manifest().text_at("removed.0.moved_to") == to
+    laptop.grant(["Acme", "Spare"])
+    expect summary(laptop.manifest()) == plain
   })
 }
 

@@ -17,7 +17,8 @@ pub const machine_role = 0
 pub type Node = folder | file(attachments.File)
 
 // `is_removed` repeats what the tree shows, so that removed originals can be counted and listed.
-pub data Archived { versions: List<Version>, is_removed: Bool }
+// `moved_to` is where the file went, if it was a move that removed it.
+pub data Archived { versions: List<Version>, is_removed: Bool, moved_to: Text? = none }
   where 1 <= versions.size <= max_versions
 
 pub data ArchiveIndexes { is_removed: store.Index<Bool> }

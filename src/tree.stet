@@ -76,12 +76,12 @@ pub fn restore(
 }
 
 // Gives an original new contents, or none, and keeps what it held as an earlier version.
-fn set_file(edit state: State, path: Str, now: File?, stamp: Stamp) {
+fn set_file(edit state: State, path: Str, now: File?, stamp: Stamp, moved_to: Text? = none) {
   kept = versions.after_change(versions_at(state, path), file_at(state, path), now, stamp)
   if kept.is_empty() {
     state.archive.remove(path)
   } else {
-    state.archive.put(path, Archived { versions: kept, is_removed: now is none })
+    state.archive.put(path, Archived { versions: kept, is_removed: now is none, moved_to })
   }
 
   if now is some(file) { state.tree.put(path, :file(file)) } else { state.tree.remove(path) }
@@ -116,7 +116,13 @@ pub fn rows_in(state: State, folders: reach.Folders) -> List<(Text, Node)> {
 }
 
 // Removes a file, and the folders that this leaves empty.
-pub fn remove(edit state: State, path: Str, condition: Condition, stamp: Stamp) {
+pub fn remove(
+  edit state: State,
+  path: Str,
+  condition: Condition,
+  stamp: Stamp,
+  moved_to: Text? = none,
+) {
   claim if not condition.holds(file_at(old state, path)) { fails and identical(state, old state) }
   claim succeeds == (file_at(old state, path) is some(file) and condition.holds(file))
   claim if succeeds { file_at(state, path) is none }
@@ -124,7 +130,7 @@ pub fn remove(edit state: State, path: Str, condition: Condition, stamp: Stamp) 
 
   condition.confirm(file_at(state, path))
   if file_at(state, path) is none { fail error.not_found() }
-  set_file(edit state, path, none, stamp)
+  set_file(edit state, path, none, stamp, moved_to)
   for folder in paths.ancestors(path) {
     if not state.is_vacant(folder) { break }
     if file_at(state, folder) is not none { panic("nothing is inside a file") }
@@ -149,7 +155,7 @@ pub fn move(
 
   // Storing comes first, since `to` is judged by the tree as it was before the move.
   put(edit state, to, file, unconditional, stamp, quota)
-  remove(edit state, path, unconditional, stamp)
+  remove(edit state, path, unconditional, stamp, moved_to: to)
   file
 }
 
