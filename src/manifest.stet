@@ -87,6 +87,13 @@ pub fn draft(state: State, machine_id: Str) -> Draft {
     }
   }
 
+  // A machine is told where a file went if, and only if, that's in its folders.
+  claim if succeeds {
+    every item in result.manifest.removed {
+      item.moved_to == move_in_reach(state, machine_id, item.original)
+    }
+  }
+
   machine = access.machine(state, machine_id)
   var wanted = files_among(tree.rows_in(state, machine.folders))
   wanted.append(own_folders(machine))
@@ -194,6 +201,12 @@ spec fn is_gone(state: State, machine_id: Str, path: Str) -> Bool {
   state.machines.row(machine_id) is some(machine)
     and reach.covers(machine.folders, path)
     and state.tree.row(path) is not some(:file(_))
+}
+
+spec fn move_in_reach(state: State, machine_id: Str, path: Str) -> Text? {
+  machine = try state.machines.row(machine_id)
+  to = try state.archive.row(path)?.moved_to
+  if reach.is_covered(machine.folders, to) { to } else { none }
 }
 
 spec fn Manifest.accounts_for(self, path: Str) -> Bool {

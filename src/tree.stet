@@ -147,6 +147,22 @@ pub fn move(
   stamp: Stamp,
   quota: Int = max_nodes,
 ) -> File {
+  // It never replaces a file.
+  claim if file_at(old state, to) is not none { fails and identical(state, old state) }
+
+  claim if succeeds {
+    file_at(old state, path) == result
+      and condition.holds(result)
+      and file_at(state, to) == result
+      and file_at(state, path) is none
+      and versions_at(state, path).first()?.file == result
+      and state.archive.row(path)?.moved_to == to
+  }
+
+  claim every other: Text {
+    if other != path and other != to { is_unchanged_at(old state, state, other) }
+  }
+
   condition.confirm(file_at(state, path))
   file = error.found(file_at(state, path))
   if file_at(state, to) is not none {
@@ -163,6 +179,15 @@ pub fn discard_versions(edit state: State, path: Str) { state.archive.remove(pat
 
 // Removes an original and its versions for good, or just the versions if it's already removed.
 pub fn purge(edit state: State, path: Str, condition: Condition, stamp: Stamp) {
+  claim succeeds
+    == (condition.holds(file_at(old state, path))
+      and (file_at(old state, path) is not none or not versions_at(old state, path).is_empty()))
+  claim if succeeds {
+    file_at(state, path) is none and versions_at(state, path).is_empty()
+  }
+
+  claim differs_only_at(old state, state, path)
+
   if file_at(state, path) is none and state.archive.has(path) {
     condition.confirm(none)
   } else {
@@ -182,9 +207,11 @@ spec fn is_version(state: State, path: Str, file: File) -> Bool {
 // Whether every other original has the same contents and versions. Folders may come and go.
 pub spec fn differs_only_at(before: State, after: State, changed: Str) -> Bool {
   every path: Text {
-    if path != changed {
-      identical(file_at(after, path), file_at(before, path))
-        and identical(after.archive.row(path), before.archive.row(path))
-    }
+    if path != changed { is_unchanged_at(before, after, path) }
   }
+}
+
+spec fn is_unchanged_at(before: State, after: State, path: Str) -> Bool {
+  identical(file_at(after, path), file_at(before, path))
+    and identical(after.archive.row(path), before.archive.row(path))
 }
