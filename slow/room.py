@@ -23,9 +23,16 @@ def fill_with_files():
     assert send(OWNER, "DELETE", "/file?path=0")[0] == 204
     status, data = send(OWNER, "PUT", "/file?path=extra", b"")
     assert (status, json.loads(data)["error"]) == (403, "over_quota")
+    status, data = send(OWNER, "POST", "/move?path=1&to=extra")
+    assert (status, json.loads(data)["error"]) == (403, "over_quota")
     assert send(OWNER, "POST", f"/restore?path=0&sha256={sha256(b'new').hexdigest()}")[0] == 201
     assert send(OWNER, "DELETE", "/file?path=0&purge=true")[0] == 204
     assert send(OWNER, "PUT", "/file?path=extra", b"")[0] == 201
+
+    assert send(OWNER, "DELETE", "/file?path=1")[0] == 204
+    assert send(OWNER, "POST", "/move?path=2&to=1")[0] == 201
+    assert send(OWNER, "DELETE", "/file?path=2&purge=true")[0] == 204
+    assert send(OWNER, "POST", "/move?path=3&to=moved")[0] == 201
 
 
 def takes_every_version(path):

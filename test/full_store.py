@@ -65,8 +65,10 @@ def shut_out_and_clear(machine, saved):
         call(OWNER, "DELETE", f"/file?path={quote(path)}")
     for path in saved[20:40]:
         call(OWNER, "DELETE", f"/file?path={quote(path)}&purge=true")
-    for path in saved[:20]:
+    for path in saved[:10]:
         call(OWNER, "DELETE", f"/versions?path={quote(path)}")
+    for path in saved[10:20]:
+        call(OWNER, "DELETE", f"/file?path={quote(path)}&purge=true")
     retire(machine, saved)
 
 

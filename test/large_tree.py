@@ -76,6 +76,20 @@ def checked_names(token, max_path, paths):
     return {file["original"]: file["local"] for file in manifest["files"]}
 
 
+def check_moves(token, paths):
+    """Moves every file to a path of the greatest length, and the deepest to one that's as deep."""
+    moves = {path: f"moved/{number:06}{'é' * 506}" for number, path in enumerate(paths)}
+    moves[DEEPEST] = DEEPEST.replace("d", "e")
+    targets = [f"/move?path={quote(path)}&to={quote(to)}" for path, to in moves.items()]
+    with ThreadPoolExecutor(8) as pool:
+        list(pool.map(lambda target: call(OWNER, "POST", target), targets))
+
+    manifest = json.loads(call(token, "POST", "/manifest"))
+    assert {item["original"]: item["moved_to"] for item in manifest["removed"]} == moves
+    hashes = {to: hashlib.sha256(path.encode()).hexdigest() for path, to in moves.items()}
+    assert {file["original"]: file["sha256"] for file in manifest["files"]} == hashes
+
+
 def main():
     count = int(sys.argv[1]) if len(sys.argv) > 1 else 2000
     paths = [DEEPEST] + [awkward_path(number) for number in range(count)]
@@ -95,6 +109,8 @@ def main():
                 assert contents == original.encode()
                 receipt = call(token, "PUT", f"/local?path={quote(local)}", contents)
                 assert json.loads(receipt)["original"] == original
+
+        check_moves(tokens[32767], paths)
 
 
 main()
