@@ -57,6 +57,14 @@ Now remove that file on the machine, and undo the removal as the owner:
 
 The manifest has the file in `removed`. After the restore it's back under its old name, with the edit.
 
+Refile it as the owner, and see where it went:
+
+    owner -X POST $url/move --url-query "$original" --url-query 'to=Acme/Final/Plan?.txt'
+    laptop -X POST $url/manifest
+    laptop $url/local --url-query 'path=Acme/Final/Plan_.txt'
+
+The old name is in `removed`, with a `moved_to` of `Acme/Final/Plan?.txt`. In `files`, that original has the local name `Acme/Final/Plan_.txt`, so the machine can rename its copy and keep any unsent edits.
+
 ## Routes
 A path is relative, has `/` between its names, and is encoded as any query value is, so a `+` is `%2B`. An error is `{"error": code, "message": …}`. `GET /healthz` needs no token.
 
@@ -68,8 +76,9 @@ A path is relative, has `/` between its names, and is encoded as any query value
 | `GET /versions?path=` | Lists earlier `versions`, most recently displaced first: `sha256`, `size`, `until` when it was current, and `by` whom it was replaced or removed (`owner`, or a machine's `id`) |
 | `GET /file?path=&sha256=` | Downloads that version, earlier or current |
 | `POST /restore?path=&sha256=` | Makes that version current, with the replies of `PUT /file`. It's 404 if there's no such version |
+| `POST /move?path=&to=` | Moves a file to another original path. It gets 201, with the reply of `PUT /file` there |
 | `DELETE /versions?path=` | Discards an original's earlier versions for good, and leaves any current file |
-| `DELETE /file?path=&purge=true` | Removes a file and all its versions for good |
+| `DELETE /file?path=&purge=true` | Removes a file and all its versions for good. If it's already removed, this discards its versions, and is 404 if it has none |
 | `POST /machines` | Registers a machine, and shows its `id` and, just once, its `token` |
 | `GET /machines` | Lists machines |
 | `PUT /machines/:id/folders` | Sets `{"folders": […]}`, which are original paths, or `/` for everything |
@@ -78,7 +87,7 @@ A path is relative, has `/` between its names, and is encoded as any query value
 
 | A machine's | |
 |-|-|
-| `POST /manifest` | Issues any names that are missing. Returns `files` (`original`, `local`, `size`, `sha256`), the token's `folders` (`original`, `local`), what's `impossible` (`original`, `kind`, `reason`), and what's been `removed` (`original`, `local`, `sha256`) |
+| `POST /manifest` | Issues any names that are missing. Returns `files` (`original`, `local`, `size`, `sha256`), the token's `folders` (`original`, `local`), what's `impossible` (`original`, `kind`, `reason`), and what's been `removed` (`original`, `local`, `sha256`, `moved_to`) |
 | `GET /local?path=` | Downloads a file |
 | `PUT /local?path=` | Replaces an original (200) or adds one (201) |
 | `DELETE /local?path=` | Removes the original that a download would give. It can't `purge` |
@@ -88,12 +97,19 @@ An upload is refused if it's `out_of_reach` (403), has an `illegal_name` or woul
 ### Versions and removals
 Whoever replaces or removes an original, what it held is kept as an earlier version. Each original keeps the 20 most recently displaced. They differ from each other and from its current contents, so contents that come back leave the list.
 
-**A removal frees no space.** Versions count toward their uploader's 256 GiB, and a removed original that has any is one of the store's 100,000 files and folders. To make room, purge a file, or use `DELETE /versions` if it's already removed.
+**A removal frees no space.** Versions count toward their uploader's 256 GiB, and a removed original that has any is one of the store's 100,000 files and folders. To make room, purge an original, even one that's already removed, or use `DELETE /versions`.
 
 A manifest's `removed` has each file name that was issued to the machine whose original is in reach and is no longer a file, in the order of `original`. Its `sha256` is that of the last contents, so a copy with another hash may have unsent edits. It's null if no version is kept.
 
+### Moves
+A move is a plain removal at `path`, whose versions stay there, and is like storing the same contents at `to`. It never replaces a file. The bytes stay with their uploader and count once, and they're freed only when neither path has them. The old path takes one of the store's 100,000 places until it's purged.
+
+The first refusal that applies is given: 400 for a bad path or a malformed condition, 412, 404 if `path` isn't a file, and `already_exists` (409) if `to` is one. Then come `is_a_folder`, `not_a_folder` and `over_quota`, as storing an empty file at `to` would get before the move.
+
+In a manifest's `removed`, `moved_to` is the move's `to`, and doesn't follow later changes there. It's null after a plain removal, once the old path's versions are discarded, and **while `to` is outside that machine's folders**.
+
 ### Conditions
-`PUT` and `DELETE` on `/local` and `/file`, and `POST /restore`, take either of these headers, or both. Without one, the last upload wins.
+`PUT` and `DELETE` on `/local` and `/file`, `POST /restore` and `POST /move` take either of these headers, or both. A move's are about the file at `path`. Without one, the last upload wins.
 
 | Header | Holds if |
 |-|-|
@@ -137,8 +153,9 @@ These are proved for every route. Most hold because the code checks each name or
 These are proved of the functions behind the routes. That a route passes them the real caller, path and condition, and sends what they return, is only tested.
 - The test of legality accepts exactly the names that the limits allow.
 - A manifest lists every file in reach or reports it as impossible, and has no other file. A listed file has its own size and hash, and a name that was issued for it or is among those to be saved. A file that has a name is never reported as impossible.
-- A manifest's `removed` has just the file names issued to that machine whose originals are in reach and aren't files. Their hashes and their order are only tested.
-- A version is found by its hash whenever that original has it, and a restore that succeeds makes it current. A removal or a restore changes no other original's contents or versions. A machine's removal is of the original that its download would give. That a purge's or a discard's versions are that one original's is only tested.
+- A manifest's `removed` has just the file names issued to that machine whose originals are in reach and aren't files. Each has the `moved_to` that's saved for it if that's in the machine's folders, and otherwise null. Their hashes and their order, and that a later change at the old path clears `moved_to`, are only tested.
+- A version is found by its hash whenever that original has it, and a restore that succeeds makes it current. A removal, a purge or a restore changes no other original's contents or versions. A machine's removal is of the original that its download would give. A purge succeeds just when its condition holds and the original has contents or versions, and leaves it neither. That a discard's versions are that one original's is only tested.
+- A move never replaces a file, and changes the contents and versions of no original but its two. If it succeeds, its condition held, the same stored file is at `to`, and `path` is removed, with that file as its latest version and `to` saved as its `moved_to`. That a valid move succeeds, and which refusal any other gets, are only tested.
 - A download is the file that its name was issued for, and is in the machine's folders. It's found under its exact name whenever it exists and is in reach.
 - An upload under an issued name, in any spelling that's accepted, is saved to that name's original. It adds, changes or removes no other file, and an upload under a new name replaces none. A file's exact name is always traced while it's in reach, though saving can still be refused.
 - Storing, uploading, restoring or removing a file fails if the condition is false of the original in that same change. No condition is true of a file whose hash its `If-Match` list lacks, or of any file if it has `If-None-Match: *`. It's the store that discards a failed upload's names.
@@ -152,9 +169,10 @@ These are only tested.
 - Reading a condition from its headers, the rest of what it means, and the status of each refusal.
 - That a download gives one whole version while its file is replaced or removed, and that a damaged file gets 503.
 - That versions are distinct and in order, their `until` and `by`, the list of removed originals, and that a version's bytes stay on disk until it goes, and are then freed.
+- That a move is saved whole or not at all in a race or a crash, and that its bytes are on disk once, for as long as either path has them.
 - Where a machine's new file goes, and that a valid upload is saved.
 - That whole replies, through every route, are the same with and without files out of reach.
-- Generated histories of manifests, uploads, removals, restores and purges with and without conditions, discards, changes of folders and tokens, and power losses, on three machines, against a model.
+- Generated histories of manifests, uploads, removals, restores, moves and purges with and without conditions, discards, changes of folders and tokens, and power losses, on three machines, against a model.
 - Sign-in, revoked tokens, races, and recovery from crashes and disk faults.
 - That the owner can make room when the server's memory is full. slow/room.py, which the gate doesn't run, also fills it with versions, and fills the store with 100,000 files.
 - The limits on sizes and counts in NOTES.md, except that no test fills the quota of 256 GiB or sends a whole 4 GiB.
