@@ -1,0 +1,47 @@
+# Reviews
+
+## 2027-01-08, at 64e0beb
+Three bugs were seen. None loses data, gives a wrong name, or lets a machine read or change a file outside its folders.
+
+### Bugs, worst first
+**1. Files that a machine can't reach can stop it from getting a manifest.**
+- Input: start with `STET_MEMORY=128M`. Store `Small/a.txt`, and register a machine with README.md's limits that reaches only `Small`. For each i from 0 to 93,999, store `x` as `Acme/Client project {i / 2000}/Correspondence and meeting notes {i / 20}/Minutes of the steering committee {i}.docx`, rounding down. Replace the first 9,400 with `y`, and ask for the machine's manifest.
+- Right answer: 200, with its one file. The store is within its limits, and by rule 5 the machine's replies don't depend on other files.
+- Seen: 200 before the replacements, and 500 `unsure` every time after them. The store wasn't full, since it took another 84,600 replacements. After those and a restart, the manifest still got 500, though the machine's upload got 200. With `STET_MEMORY=96M`, the 94,000 files alone are enough.
+
+**2. A large file that's damaged in the middle gets 200, and not 503.**
+- Input: store 5,000,000 random bytes, flip one bit halfway through their file in the data's blobs/ folder, and download it by `GET /file` or `GET /local`.
+- Right answer: 503. NOTES.md says "A stored file that's damaged or lost gets 503", as it does with 70,000 bytes.
+- Seen: the download begins as a success, and the connection closes after 2,490,368 bytes. A client that checks the length notices, but one that goes by the status keeps half a file. The owner may prefer to change that rule.
+
+**3. An illegal name isn't refused as illegal if an original has that very path.** This is minor.
+- Input: store `Acme/Plan?.txt`, get the manifest of README.md's laptop, and upload to `/local` under `Acme/Plan?.txt`, with and without `If-None-Match: *`.
+- Right answer: 422 `illegal_name`, as for `Acme/Other?.txt`. NOTES.md lists the refusals that a false condition replaces, and says "A path's other refusals come first".
+- Seen: 412 with the condition. Without it, 409 `not_in_manifest` says "Ask for a new manifest", which doesn't help.
+
+### For the owner to decide
+Each of these was seen, and is documented or could fairly be wanted, but could hurt a user.
+- **`DELETE /versions` ignores `sha256` and conditions.** With `&sha256=` naming one of two versions, or with a false `If-Match`, it gets 204 and discards both for good.
+- **`moved_to` can lead to an unrelated file.** Between two manifests, move `a` to `b` and `b` to `c`. The machine is told that `a` went to `b`, which is in none of its lists. If a new `b` has been stored too, a machine that follows README.md renames its copy of `a` to that file's name.
+- **A move out of a machine's folders has a null `moved_to`,** where the ticket gives `to`. This is the open question in NOTES.md.
+- **Purging a moved file doesn't erase it.** It still downloads as a version of its old path.
+- **An upload under a moved file's old name, with no condition, brings the old original back.** The moved file doesn't get the edit.
+- **A machine can erase contents for good, though it can't purge.** After 21 different uploads, the owner's version gets 404.
+- **Correcting a name's case adds a number for good.** Moving `plan.txt` to `Plan.txt` gives the laptop `Plan_2.txt`.
+- **A machine can never reuse a file's name for a folder, or the reverse.** Once it has made and removed `notes`, uploading `notes/a` gets 409, even after a purge.
+- **A long folder name that fitted once leaves later files little room.** Under 219 letters on the laptop, a later `Budget.xlsx` becomes `Budge`, and `x/y/z/b.txt` is impossible.
+- **One machine can fill the store for all,** with 197 deep uploads, and `not_a_folder` shows it a file above its folder.
+- **Nothing says how much memory a large manifest needs.** A machine that reaches all 94,000 files above gets 500 with 256 MB. With 512 MB, a third such machine does. With 1 GB, all three work.
+- **A download with `If-Match` and the file's true `sha256` gets 412.** README.md says that an `ETag` doesn't serve as a hash, but not the reverse.
+
+### Tried without finding a bug
+- README.md's example, and every route as a stranger and as a machine.
+- 337 random histories of 500 steps against a separate Python model, each on three machines with random limits. They had awkward names, uploads, removals, moves, restores, purges, conditions, changes of folders and kills.
+- Eight clients moving and downloading 20 files at once, through 25 kills. No file was lost or doubled, and purging freed them all.
+- Odd query text, repeated headers, idempotency keys, partial and cut-off uploads, and paging one file at a time.
+- A move, a manifest, a new token, a loss of folders and a 40 s pause, each during an upload.
+- A 4 GiB file, one byte more, and a download piped into its own upload.
+- Stored files cut short or lost, data reached by a link, and two servers on one folder. With its journal cut in half, the server starts with the earlier files, and logs the torn end.
+- Full stores. A first manifest takes 4 s for 94,000 ordinary files, 13 s for 290 paths that are 340 names deep, and 84 s for 99,999 names of 1,000 non-ASCII bytes that collide once cut.
+
+Not tried: the 256 GiB quota, a full disk, and a real Windows or Mac.
