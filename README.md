@@ -141,39 +141,39 @@ Lengths are measured on names as they're issued. A disk that stores names decomp
 Colliding names get `~2`, `~3` and so on, or `_2` and `_3` with `has_short_names`. If a path is too long, its longest names are cut first, apart from those already issued. A file is impossible if it's `too_deep` even for one-letter names, if issued folder names leave `no_room` for it, or if its folder has `no_free_name` that's short enough.
 
 ## What's proved, and what's tested
-The proofs assume that the store works as documented, and cover calls that don't panic. src/meaning.stet defines a legal path and equal names from the limits as the owner gave them, apart from the code.
+The proofs assume that the store works as documented, and cover calls that don't panic or run out of memory or time. They're about the store's records, and not the bytes on disk. What makes a path legal, and two names equal, is defined in src/meaning.stet, separately from the code that it judges. A file is *in reach* if it's in a machine's folders.
 
 These are proved for every route. Most hold because the code checks each name or file as it's written, and refuses otherwise.
 - An issued name is never changed or removed while its machine is registered, and a machine's limits never change.
-- Every saved path meets its machine's limits, as a whole and in each of its names, and no two are equal to that machine. So a machine with short names has no name of their shape. This is proved of a new store and kept by each change. Rows on disk aren't checked again at startup.
+- Every saved local path meets its machine's limits, including `has_short_names`, and no two are equal to that machine. Names that are read from disk at startup aren't checked again.
 - A new name sits in the local folder that was issued for its original's folder.
-- A machine adds, replaces or removes files, and changes their versions, only in its folders.
-- No change loses an original's current contents or an earlier version, except the last of 20 when the list is full again, or by a change of the owner's that leaves it no versions and no new contents. That the owner does that only by `purge` or `DELETE /versions`, and that the last is the oldest, are only tested.
+- A machine adds, replaces or removes files, and changes their versions, only in its folders. That only the owner can set those folders is only tested.
+- An original's contents and earlier versions can be lost in just two ways. The last of its 20 versions may give way to another, or the owner may discard them all, with or without the file. That the last is the oldest, and that only a purge or `DELETE /versions` discards, are only tested.
 
 These are proved of the functions behind the routes. That a route passes them the real caller, path and condition, and sends what they return, is only tested.
-- The test of legality accepts exactly the names that the limits allow.
-- A manifest lists every file in reach or reports it as impossible, and has no other file. A listed file has its own size and hash, and a name that was issued for it or is among those to be saved. A file that has a name is never reported as impossible.
-- A manifest's `removed` has just the file names issued to that machine whose originals are in reach and aren't files. Each has the `moved_to` that's saved for it if that's in the machine's folders, and otherwise null. Their hashes and their order, and that a later change at the old path clears `moved_to`, are only tested.
-- A version is found by its hash whenever that original has it, and a restore that succeeds makes it current. A removal, a purge or a restore changes no other original's contents or versions. A machine's removal is of the original that its download would give. A purge succeeds just when its condition holds and the original has contents or versions, and leaves it neither. That a discard's versions are that one original's is only tested.
-- A move never replaces a file, and changes the contents and versions of no original but its two. If it succeeds, its condition held, the same stored file is at `to`, and `path` is removed, with that file as its latest version and `to` saved as its `moved_to`. That a valid move succeeds, and which refusal any other gets, are only tested.
-- A download is the file that its name was issued for, and is in the machine's folders. It's found under its exact name whenever it exists and is in reach.
-- An upload under an issued name, in any spelling that's accepted, is saved to that name's original. It adds, changes or removes no other file, and an upload under a new name replaces none. A file's exact name is always traced while it's in reach, though saving can still be refused.
-- Storing, uploading, restoring or removing a file fails if the condition is false of the original in that same change. No condition is true of a file whose hash its `If-Match` list lacks, or of any file if it has `If-None-Match: *`. It's the store that discards a failed upload's names.
-- Adding, changing or removing a file or its versions outside a machine's folders makes no difference to its manifest, its downloads, its removals, or the tracing of its uploads, including their refusals. This stops short of saving an upload, where `not_a_folder` and `over_quota` do give a little away (see NOTES.md). Nor does it cover timing, and a manifest takes longer in a larger store.
-- Sharing out a path's length leaves room for a file, cuts no folder if the path fits, and gives up only if one-letter names wouldn't fit. The lengths that it's given, and the use of its answer, are only tested.
+- **Legal names.** The test of legality accepts exactly the names that the limits allow.
+- **Shortening.** For one path, the lengths allowed to its folders leave room for a file, and cut nothing if the path fits. There are such lengths whenever one-letter names would fit. Measuring the names and cutting them are only tested, and a path that fits may still have a folder cut for a longer path's sake.
+- **Manifests.** A manifest lists every file in reach or reports it as impossible, and has no other file. A listed file has its own size and hash, and a name that was issued for it or is about to be saved. A file that has a name is never reported as impossible.
+- **A manifest's `removed`** has just the file names issued to that machine whose originals are in reach and are no longer files. Each shows its saved `moved_to` if that's in reach, and otherwise null. Their hashes and their order, and that a later change at the old path clears `moved_to`, are only tested.
+- **Downloads.** A machine gets the file that the name was issued for, and only if it's in reach. The exact name always finds a file that exists and is in reach.
+- **Uploads.** An upload under an issued name, in any spelling that's accepted, is saved to that name's original, and one under a new name replaces no file. Neither adds, changes or removes any other file. The exact name always leads to its original while that's in reach, though saving can still be refused.
+- **Restores and removals.** A version is found by its hash whenever that original has it, and a restore that succeeds makes it current. A machine removes the same original that it would download. A purge succeeds just when its condition holds and the original has contents or versions, and leaves it neither. None of these changes another original's contents or versions. For `DELETE /versions`, that's only tested.
+- **Moves.** A move never replaces a file, and changes the contents and versions of no original but its two. If it succeeds, the same stored file is at `to`, and `path` is removed, with that file as its latest version and `to` saved as its `moved_to`. That a valid move succeeds, and which refusal any other gets, are only tested.
+- **Conditions.** Storing, uploading, restoring, moving or removing a file fails if the condition is false as the change is made. For a file that exists, `If-None-Match: *` is false, and so is an `If-Match` list without its hash. The rest of what conditions mean is only tested, including that `If-Match` is false once a file has been removed or moved.
+- **Privacy.** Files and versions outside a machine's folders don't affect what its manifest says, the replies to its downloads and removals, or which original its upload is meant for. Saving an upload isn't covered, and there `not_a_folder` and `over_quota` do give a little away (see NOTES.md). Nor are time and memory: a large store slows any machine's manifest, and can make it fail with 500 (see REVIEWS.md).
 
 These are only tested.
 - That the definitions of legal and equal suit real machines. The code is compared with a model and with Python's Unicode tables, and not with a real Windows or Mac.
 - The choice of names: that the store accepts them, that the longest names are cut first, that a file gets one unless the room or the numbers have run out, and the reason given if it doesn't.
 - That a manifest has each file just once, lists the token's folders, and is sent only after all of its names are saved.
-- Reading a condition from its headers, the rest of what it means, and the status of each refusal.
-- That a download gives one whole version while its file is replaced or removed, and that a damaged file gets 503.
+- Reading a condition from its headers, the status of each refusal, and that a refused upload issues no name.
+- That a download gives one whole version while its file is replaced or removed, and that a stored file that's cut short or lost gets 503. Damage in the middle of a large file breaks off its download instead (see REVIEWS.md).
 - That versions are distinct and in order, their `until` and `by`, the list of removed originals, and that a version's bytes stay on disk until it goes, and are then freed.
 - That a move is saved whole or not at all in a race or a crash, and that its bytes are on disk once, for as long as either path has them.
 - Where a machine's new file goes, and that a valid upload is saved.
 - That whole replies, through every route, are the same with and without files out of reach.
 - Generated histories of manifests, uploads, removals, restores, moves and purges with and without conditions, discards, changes of folders and tokens, and power losses, on three machines, against a model.
-- Sign-in, revoked tokens, races, and recovery from crashes and disk faults.
+- Sign-in, that a machine can't use the owner's routes, revoked tokens, races, and recovery from crashes and disk faults.
 - That the owner can make room when the server's memory is full. slow/room.py, which the gate doesn't run, also fills it with versions, and fills the store with 100,000 files.
 - The limits on sizes and counts in NOTES.md, except that no test fills the quota of 256 GiB or sends a whole 4 GiB.
 
