@@ -45,3 +45,43 @@ Each of these was seen, and is documented or could fairly be wanted, but could h
 - Full stores. A first manifest takes 4 s for 94,000 ordinary files, 13 s for 290 paths that are 340 names deep, and 84 s for 99,999 names of 1,000 non-ASCII bytes that collide once cut.
 
 Not tried: the 256 GiB quota, a full disk, and a real Windows or Mac.
+
+## 2027-01-08, second review, at 6ec5095
+This looked where the first didn't. The code is the same, so that review's bugs are still open. Three more were seen. None shows on an undamaged disk with README.md's laptop.
+
+### Bugs, worst first
+**4. Moving a damaged file can erase the last good copy of its contents.** This needs damage on the disk first.
+- Input: store 1,300 bytes as `dst`, and remove it. Store the same bytes as `src`, and flip one bit halfway through that upload's file in the data's blobs/ folder. `src` now gets 503, while `GET /file?path=dst&sha256=…` gets 200. Move `src` to `dst`.
+- Right answer: the good copy can still be downloaded. By rule 10, it stays recoverable until the owner discards it or 20 newer versions displace it. NOTES.md says that a damaged file is moved as it is, but not that this costs an undamaged one.
+- Seen: the move gets 201. That hash then gets 503 at both paths, and the good copy is gone from the disk.
+
+**5. A name becomes just `1` where there's plenty of room, and stays so for good.**
+- Input: register README.md's laptop, but with `forbidden_last_characters` of `". -"`. Store `Acme/F/Agenda01.txt`, where F is `Minutes-` 30 times, and ask for a manifest.
+- Right answer: a folder name of about 200 characters that begins `Minutes-`, as the unchanged laptop gets. README.md says that long names are cut and that a forbidden last character becomes `_`. NOTES.md allows a bare number only "in very little room".
+- Seen: `Acme/1/Agenda01.txt`. The same happens when the cut ends at a forbidden `_` or U+3000. With `CON` and `_CON` both reserved, `CON.txt` becomes `1.txt`.
+
+**6. An impossible file gets the wrong reason, and then another.** This is minor.
+- Input: store `A/1/f` to `A/9/f`, `A/a/f` and `A/aa/d/f`. Register the laptop with a `max_path_length` of 7, reaching `A`, and ask for two manifests.
+- Right answer: `no_room` for `A/aa/d/f` both times. NOTES.md says that `no_free_name` takes a crowded folder, and that a folder that took a longer name leaves its deepest files no room. `A/aa` and `A/aa/d` each hold one thing.
+- Seen: `no_free_name` in the first manifest and `no_room` in the second, with no change between them.
+
+### For the owner to decide
+- **Nothing limits a machine's names, so one machine can fill the server's memory.** With `STET_MEMORY=512M` and a `max_path_length` of 1,024, it uploaded and removed 358 empty files, each under 500 new folders. That took 13 s, and 358 of the 100,000 places. Another machine's upload then got 507, as did its manifest once it needed a new name. Purging them all and restarting didn't help. Retiring the machine did, but `GET /machines` doesn't show which one to retire.
+- **Unknown query names are ignored on other routes too,** and not only on `DELETE /versions`. `DELETE /file?purge=true` with one old version's `sha256` erases the file and every version. `GET /local` with an old `sha256` sends the current contents, and `POST /move` moves them. An unescaped `PUT /file?path=F/R&D.txt` replaces `F/R`.
+- **A machine that changes a name's case can remove the file.** If it sends the rename as an upload of `Plan.txt` and a removal of `plan.txt`, both succeed, even with a true `If-Match` on the removal. The owner has to restore it.
+- **Taking a folder away doesn't stop a download that has begun.** One ran on for 56 s, to its end. Retiring the machine cut one off after 22 s.
+- **A mistyped folder costs the real one its name.** If a machine reaches `e` for one manifest, and that's corrected to `E`, its folder is `E_2` for good.
+- **Names that differ only by an invisible mark are both issued as they are,** such as `ab` with and without U+200E, even if case and normalization are ignored. README.md mentions HFS+, which is documented to ignore such marks, and no limit can say so except by forbidding them. This wasn't tried on a real disk.
+- **`If-Unmodified-Since`, `Content-MD5` and `Content-Digest` are ignored.** An upload is saved even if they're false.
+
+### Tried without finding a bug
+- The owner's 256 GiB, filled to the byte, with the stored files made sparse to spare the disk. At that limit: moves, restores, repeated contents, a machine's uploads, a restart, a new `OWNER_TOKEN`, and purging each end of a move.
+- Data written by the builds at 41c4172, 99bcb97 and 75a3583. It upgrades with its names and contents, and the old builds then refuse it without harming it.
+- Ranges, `HEAD`, and resuming a download after its file was purged and stored again. Encoded and multipart uploads, and names with line breaks or direction marks in a download's headers.
+- One stored file copied over another, a missing blobs/ folder, a missing journal and a flipped bit in the journal. None gave wrong bytes or deleted a stored file.
+- Writes that fail, by a limit on the size of the server's files. They get 507, and all that was acknowledged survives a restart.
+- 500 random crowded trees under tight limits, with each manifest asked for again. Only bug 6 showed.
+- Machines with extreme or malformed limits, and with 256 long folders and 256 reserved names.
+- 99,000 files in one folder, removed, paged and purged, and 600 clients replacing one file at once. A first manifest takes 15 s for 49,000 folders under one that's 490 deep.
+
+Not tried: a disk that's really full, backups, and a real Windows or Mac.
