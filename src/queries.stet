@@ -1,0 +1,1 @@
+// Says which query names each route takes.
