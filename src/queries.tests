@@ -1,7 +1,9 @@
-import server/scenarios { Reply, anonymous }
+import json
+import server/scenarios { Reply, anonymous, served_routes, stored_rows }
 import ./clients {
   fetch, hash, laptop_and_mac, owner, store, version_line, versions_of, with_server,
 }
+import ./samples { linux }
 
 with scenarios
 
@@ -52,5 +54,77 @@ test "a mistaken name is refused on a listing or a manifest too, but not on a he
     expect refuses(owner().get("/machines?x=1"), "x")
     expect refuses(laptop.client.post("/manifest?folder=Acme", ""), "folder")
     expect anonymous().get("/healthz?x=1").status() == 200
+  })
+}
+
+// ## Every route
+
+data Example { method: Text, route: Text, query: List<Text> = [], body: Text = "" }
+
+// A request for each route, with every name that README.md gives it. They work in this order.
+fn examples() -> List<Example> {
+  machine = json.object().put("label", "New").put("limits", linux()).put("folders", ["/"]).finish()
+  (a, b, v1) = ("path=Acme/a", "path=Acme/b", "sha256={hash("v1")}")
+  [
+    Example { method: "GET", route: "/files", query: ["from=", "limit=5", "removed=false"] },
+    Example { method: "PUT", route: "/file", query: [a], body: "v2" },
+    Example { method: "GET", route: "/file", query: [a, v1] },
+    Example { method: "GET", route: "/versions", query: [a] },
+    Example { method: "POST", route: "/restore", query: [a, v1] },
+    Example { method: "DELETE", route: "/versions", query: [a] },
+    Example { method: "POST", route: "/move", query: [a, "to=Acme/b"] },
+    Example { method: "POST", route: "/manifest" },
+    Example { method: "GET", route: "/local", query: [b] },
+    Example { method: "PUT", route: "/local", query: [b], body: "v3" },
+    Example { method: "DELETE", route: "/local", query: [b, "purge=false"] },
+    Example { method: "DELETE", route: "/file", query: [b, "purge=true"] },
+    Example { method: "GET", route: "/machines" },
+    Example { method: "POST", route: "/machines", body: machine },
+    Example { method: "PUT", route: "/machines/:id/folders", body: `{"folders":[]}` },
+    Example { method: "POST", route: "/machines/:id/token" },
+    Example { method: "DELETE", route: "/machines/:id" },
+  ]
+}
+
+test "every route has an example" {
+  with_server(() => {
+    served = served_routes().filter(route => route.1 != "/healthz")
+    expect served.sorted() == examples().map(it => (copy it.method, copy it.route)).sorted()
+  })
+}
+
+type Word = Text where it.size <= 20
+
+test "each route takes its own names, and any other changes nothing" (drawn: Word, value: Word?) {
+  with_server(() => {
+    expect store("Acme/a", "v1").status() == 201
+    (laptop, _) = laptop_and_mac()
+    in_use = Set.of(examples().flat_map(it => it.query.map(pair => copy pair.cut('=').0))).keys()
+    ending = if value is some(text) { "={text.percent_encode()}" } else { "" }
+    for example in examples() {
+      (method, body) = (example.method, example.body)
+      is_machines = example.route is "/manifest" | "/local"
+      client = if is_machines { laptop.client } else { owner() }
+      target = "{example.route.replace(":id", laptop.id)}?{example.query.join("&")}"
+      before = stored_rows()
+      for name in in_use + ["Path", "path[]", "x{drawn}"] {
+        if example.query.any(pair => pair.starts_with("{name}=")) { continue }
+        mistaken = "{target}&{name.percent_encode()}{ending}"
+        expect refuses(client.call(method, mistaken, body), name)
+      }
+
+      expect anonymous().call(method, "{target}&x", body).status() == 401
+      if not is_machines {
+        expect laptop.client.call(method, "{target}&x", body).status() == 403
+      }
+
+      // A name that a route reads can't be sent twice, so none of these is only let through.
+      for pair in example.query {
+        expect refuses(client.call(method, "{target}&{pair}", body), pair.cut('=').0)
+      }
+
+      expect stored_rows() == before
+      expect client.call(method, target, body).status() < 300
+    }
   })
 }
