@@ -18,6 +18,7 @@
 12. An original's earlier versions differ from each other and from its current contents.
 13. A move happens whole or not at all, even in a race or a crash, and never replaces a file.
 14. A move changes no original but the two that it names.
+15. A request with a query name that its route doesn't take changes nothing.
 
 ## Other rules
 - Originals are compared byte for byte. A name in one can be any UTF-8 without `/` or NUL, except `.` and `..`.
@@ -39,6 +40,7 @@
 - A machine's uploads and removals count toward an original's 20 versions as the owner's do, so enough of them drop an older one.
 - Contents that are uploaded again count toward their latest uploader's 256 GiB, and no longer toward the earlier one's, unless a move has left the earlier upload at another path too.
 - A restored version stays in its uploader's 256 GiB.
+- An unknown query name is refused after 401 and a machine's 403 on the owner's routes, and before all else. So the owner's token on a machine's route gets 400 for one, as it does for a bad path. Only the first is named, and a stray `&` with nothing after it isn't a name.
 - A `sha256` in a query is compared as it's written, so one that's empty, in capitals or not a hash gets 404.
 - A restore or a move doesn't read the file's bytes. One that's damaged on disk is restored or moved as it is, and its downloads get 503.
 - Versions are in the order that they were displaced, even if the clock was set back between their `until` times.

@@ -66,7 +66,7 @@ Refile it as the owner, and see where it went:
 The old name is in `removed`, with a `moved_to` of `Acme/Final/Plan?.txt`. In `files`, that original has the local name `Acme/Final/Plan_.txt`, so the machine can rename its copy and keep any unsent edits.
 
 ## Routes
-A path is relative, has `/` between its names, and is encoded as any query value is, so a `+` is `%2B`. An error is `{"error": code, "message": …}`. `GET /healthz` needs no token.
+A path is relative, has `/` between its names, and is encoded as any query value is, so a `+` is `%2B` and an `&` is `%26`. An error is `{"error": code, "message": …}`. A query name that a route doesn't take gets `bad_request` (400), with that name in the message, and changes nothing. `GET /healthz` needs no token, and ignores its query.
 
 | The owner's | |
 |-|-|
@@ -166,6 +166,7 @@ These are only tested.
 - That the definitions of legal and equal suit real machines. The code is compared with a model and with Python's Unicode tables, and not with a real Windows or Mac.
 - The choice of names: that the store accepts them, that the longest names are cut first, that a file gets one unless the room or the numbers have run out, and the reason given if it doesn't.
 - That a manifest has each file just once, lists the token's folders, and is sent only after all of its names are saved.
+- That each route refuses every query name but its own, and then changes nothing.
 - Reading a condition from its headers, the status of each refusal, and that a refused upload issues no name.
 - That a download gives one whole version while its file is replaced or removed, and that a stored file that's cut short or lost gets 503. Damage in the middle of a large file breaks off its download instead (see REVIEWS.md).
 - That versions are distinct and in order, their `until` and `by`, the list of removed originals, and that a version's bytes stay on disk until it goes, and are then freed.

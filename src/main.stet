@@ -14,6 +14,7 @@ import ./machines
 import ./manifest
 import ./originals
 import ./privacy
+import ./queries
 import ./state { database, owner_role }
 
 // The owner and each machine have a quota of their own, which counts the files that they uploaded.
@@ -52,6 +53,7 @@ fn main() {
         http.coded_errors,
         add_routes,
         store: database.upkeep(),
+        order: queries.KnownNamesOnly {},
       )
     })
   }

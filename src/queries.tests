@@ -57,6 +57,26 @@ test "a mistaken name is refused on a listing or a manifest too, but not on a he
   })
 }
 
+test "HEAD takes the names that GET does" {
+  with_server(() => {
+    expect store("a", "v1").status() == 201
+    expect owner().call("HEAD", "/file?path=a", "").status() == 200
+    expect owner().call("HEAD", "/file?path=a&purge=true", "").status() == 400
+  })
+}
+
+test "a name is judged once it's decoded, and a stray & isn't one" {
+  with_server(() => {
+    expect store("a", "v1").status() == 201
+    for query in ["p%61th=a", "&path=a&&"] { expect owner().get("/file?{query}").body == "v1" }
+    for query in ["path=a&=b", "path=a&%FF", "path=a&path+=a"] {
+      expect owner().get("/file?{query}").status() == 400
+    }
+
+    expect refuses(owner().get("/file?paht=a"), "paht")
+  })
+}
+
 // ## Every route
 
 data Example { method: Text, route: Text, query: List<Text> = [], body: Text = "" }
@@ -98,14 +118,14 @@ type Word = Text where it.size <= 20
 test "each route takes its own names, and any other changes nothing" (drawn: Word, value: Word?) {
   with_server(() => {
     expect store("Acme/a", "v1").status() == 201
-    (laptop, _) = laptop_and_mac()
+    (laptop, mac) = laptop_and_mac()
     in_use = Set.of(examples().flat_map(it => it.query.map(pair => copy pair.cut('=').0))).keys()
     ending = if value is some(text) { "={text.percent_encode()}" } else { "" }
     for example in examples() {
       (method, body) = (example.method, example.body)
       is_machines = example.route is "/manifest" | "/local"
       client = if is_machines { laptop.client } else { owner() }
-      target = "{example.route.replace(":id", laptop.id)}?{example.query.join("&")}"
+      target = "{example.route.replace(":id", mac.id)}?{example.query.join("&")}"
       before = stored_rows()
       for name in in_use + ["Path", "path[]", "x{drawn}"] {
         if example.query.any(pair => pair.starts_with("{name}=")) { continue }
