@@ -53,8 +53,8 @@ pub fn purge(path: Str, headers: Headers = []) -> Reply {
   with_headers(owner(), headers).delete("/file?path={path.percent_encode()}&purge=true")
 }
 
-pub fn discard_versions(path: Str) -> Reply {
-  owner().delete("/versions?path={path.percent_encode()}")
+pub fn discard_versions(path: Str, headers: Headers = []) -> Reply {
+  with_headers(owner(), headers).delete("/versions?path={path.percent_encode()}")
 }
 
 pub fn fetch_version(path: Str, contents: Str) -> Reply {

@@ -221,6 +221,26 @@ test "a purge keeps nothing, and discarding versions leaves the file" {
   })
 }
 
+test "versions are discarded only if the condition holds of the current file" {
+  with_server(() => {
+    store_in_turn("a", ["v1", "v2"])
+    expect discard_versions("a", if_match(tag("v1"))).status() == 412
+    expect discard_versions("a", if_none_match("*")).status() == 412
+    malformed = discard_versions("a", if_match("x"))
+    expect malformed.status() == 400 and malformed.text_at("error") == "malformed_condition"
+    expect versions_of("a") == [version_line("v1")]
+    expect discard_versions("a", if_match(tag("v2"))).status() == 204
+    expect fetch("a").body == "v2" and versions_of("a").is_empty()
+
+    expect remove("a").status() == 204
+    expect discard_versions("a", if_match(tag("v2"))).status() == 412
+    expect versions_of("a") == [version_line("v2")]
+    expect discard_versions("a", if_none_match("*")).status() == 204 and versions_of("a").is_empty()
+    expect discard_versions("a").status() == 204
+    expect discard_versions("a", if_match("*")).status() == 412
+  })
+}
+
 test "a removal discards nothing unless it's a purge" {
   with_server(() => {
     store_in_turn("a", ["v1"])
