@@ -21,7 +21,7 @@ pub fn owner() -> TestClient { bearer("owner", owner_token) }
 
 pub type Headers = List<(Text, Text)>
 
-fn with_headers(client: TestClient, more: Headers) -> TestClient {
+pub fn with_headers(client: TestClient, more: Headers) -> TestClient {
   TestClient { ..client, headers: client.headers + more }
 }
 

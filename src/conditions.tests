@@ -1,11 +1,39 @@
-import server/scenarios
+import server/scenarios { stored_rows }
 import ./clients {
-  Headers, fetch, if_match, if_none_match, purge, register, remove, restore, store, store_all, tag,
-  with_server,
+  Headers, laptop_and_mac, with_headers, fetch, if_match, if_none_match, purge, register, remove,
+  restore, store, store_all, tag, with_server,
 }
+import ./routes { examples }
 import ./samples { windows }
 
 with scenarios
+
+test "no route changes a file or a version if its condition is false or malformed" {
+  with_server(() => {
+    expect store("Acme/a", "v1").status() == 201
+    (laptop, mac) = laptop_and_mac()
+    for example in examples() {
+      (method, target, body) = (example.method, example.target(mac.id), example.body)
+      client = example.caller(laptop)
+      is_about_a_file = method != "GET" and example.query.any(pair => pair.starts_with("path="))
+      before = (stored_rows("tree"), stored_rows("archive"))
+      if is_about_a_file {
+        // No file meets either of the first two, whether it exists or not.
+        for (condition, status) in [
+          (if_match(tag("other")), 412),
+          (if_match("*") + if_none_match("*"), 412),
+          (if_none_match("?"), 400),
+        ] {
+          expect with_headers(client, condition).call(method, target, body).status() == status
+          expect (stored_rows("tree"), stored_rows("archive")) == before
+        }
+      }
+
+      expect client.call(method, target, body).status() < 300
+      expect is_about_a_file == ((stored_rows("tree"), stored_rows("archive")) != before)
+    }
+  })
+}
 
 test "a malformed condition is refused on each route" {
   with_server(() => {

@@ -196,9 +196,9 @@ fn World.obstacle_at(self, path: Str) -> Text? {
   if @is_below_file(path) { "not_a_folder" } else { none }
 }
 
-fn World.discard_versions(edit self, path: Str) {
-  expect discard_versions(path).status() == 204
-  @earlier[path] = []
+fn World.discard_versions(edit self, path: Str, condition: Condition) {
+  expect discard_versions(path, condition.headers).status() == (condition.refusal else 204)
+  if condition.refusal is none { @earlier[path] = [] }
 }
 
 fn World.remove_local(edit self, laptop: Laptop, local: Str, condition: Condition) {
@@ -410,7 +410,7 @@ fn World.take_undoing_step(edit self, edit rng: random.Rng, who: Int, local: Str
   condition = @draw_or_omit_condition(edit rng, original)
   match rng.below(20) {
     0 => for _ in 0..30 { @store(original) }
-    1 | 2 => @discard_versions(original)
+    1 | 2 => @discard_versions(original, condition)
     3..=6 => @purge(original, condition)
     else => {
       choices = @earlier_of(original).map(it => copy it.contents) + ["version 0"]

@@ -1,9 +1,8 @@
-import json
-import server/scenarios { Reply, anonymous, served_routes, stored_rows }
+import server/scenarios { Reply, anonymous, stored_rows }
 import ./clients {
   fetch, hash, laptop_and_mac, owner, store, version_line, versions_of, with_server,
 }
-import ./samples { linux }
+import ./routes { examples }
 
 with scenarios
 
@@ -79,40 +78,6 @@ test "a name is judged once it's decoded, and a stray & isn't one" {
 
 // ## Every route
 
-data Example { method: Text, route: Text, query: List<Text> = [], body: Text = "" }
-
-// A request for each route, with every name that README.md gives it. They work in this order.
-fn examples() -> List<Example> {
-  machine = json.object().put("label", "New").put("limits", linux()).put("folders", ["/"]).finish()
-  (a, b, v1) = ("path=Acme/a", "path=Acme/b", "sha256={hash("v1")}")
-  [
-    Example { method: "GET", route: "/files", query: ["from=", "limit=5", "removed=false"] },
-    Example { method: "PUT", route: "/file", query: [a], body: "v2" },
-    Example { method: "GET", route: "/file", query: [a, v1] },
-    Example { method: "GET", route: "/versions", query: [a] },
-    Example { method: "POST", route: "/restore", query: [a, v1] },
-    Example { method: "DELETE", route: "/versions", query: [a] },
-    Example { method: "POST", route: "/move", query: [a, "to=Acme/b"] },
-    Example { method: "POST", route: "/manifest" },
-    Example { method: "GET", route: "/local", query: [b] },
-    Example { method: "PUT", route: "/local", query: [b], body: "v3" },
-    Example { method: "DELETE", route: "/local", query: [b, "purge=false"] },
-    Example { method: "DELETE", route: "/file", query: [b, "purge=true"] },
-    Example { method: "GET", route: "/machines" },
-    Example { method: "POST", route: "/machines", body: machine },
-    Example { method: "PUT", route: "/machines/:id/folders", body: `{"folders":[]}` },
-    Example { method: "POST", route: "/machines/:id/token" },
-    Example { method: "DELETE", route: "/machines/:id" },
-  ]
-}
-
-test "every route has an example" {
-  with_server(() => {
-    served = served_routes().filter(route => route.1 != "/healthz")
-    expect served.sorted() == examples().map(it => (copy it.method, copy it.route)).sorted()
-  })
-}
-
 type Word = Text where it.size <= 20
 
 test "each route takes its own names, and any other changes nothing" (drawn: Word, value: Word?) {
@@ -134,7 +99,7 @@ test "each route takes its own names, and any other changes nothing" (drawn: Wor
       }
 
       expect anonymous().call(method, "{target}&x", body).status() == 401
-      if not is_machines {
+      if example.is_owners() {
         expect laptop.client.call(method, "{target}&x", body).status() == 403
       }
 
