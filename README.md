@@ -109,7 +109,7 @@ The first refusal that applies is given: 400 for a bad path or a malformed condi
 In a manifest's `removed`, `moved_to` is the move's `to`, and doesn't follow later changes there. It's null after a plain removal, once the old path's versions are discarded, and **while `to` is outside that machine's folders**.
 
 ### Conditions
-`PUT` and `DELETE` on `/local` and `/file`, `POST /restore` and `POST /move` take either of these headers, or both. A move's are about the file at `path`. Without one, the last upload wins.
+`PUT` and `DELETE` on `/local` and `/file`, `DELETE /versions`, `POST /restore` and `POST /move` take either of these headers, or both. They're about the current file at `path`, and a removed original doesn't exist. Without one, the last upload wins.
 
 | Header | Holds if |
 |-|-|
@@ -157,9 +157,9 @@ These are proved of the functions behind the routes. That a route passes them th
 - **A manifest's `removed`** has just the file names issued to that machine whose originals are in reach and are no longer files. Each shows its saved `moved_to` if that's in reach, and otherwise null. Their hashes and their order, and that a later change at the old path clears `moved_to`, are only tested.
 - **Downloads.** A machine gets the file that the name was issued for, and only if it's in reach. The exact name always finds a file that exists and is in reach.
 - **Uploads.** An upload under an issued name, in any spelling that's accepted, is saved to that name's original, and one under a new name replaces no file. Neither adds, changes or removes any other file. The exact name always leads to its original while that's in reach, though saving can still be refused.
-- **Restores and removals.** A version is found by its hash whenever that original has it, and a restore that succeeds makes it current. A machine removes the same original that it would download. A purge succeeds just when its condition holds and the original has contents or versions, and leaves it neither. None of these changes another original's contents or versions. For `DELETE /versions`, that's only tested.
+- **Restores and removals.** A version is found by its hash whenever that original has it, and a restore that succeeds makes it current. A machine removes the same original that it would download. A purge succeeds just when its condition holds and the original has contents or versions, and leaves it neither. Discarding versions succeeds just when its condition holds, and leaves the file and no versions. None of these changes another original's contents or versions.
 - **Moves.** A move never replaces a file, and changes the contents and versions of no original but its two. If it succeeds, the same stored file is at `to`, and `path` is removed, with that file as its latest version and `to` saved as its `moved_to`. That a valid move succeeds, and which refusal any other gets, are only tested.
-- **Conditions.** Storing, uploading, restoring, moving or removing a file fails if the condition is false as the change is made. For a file that exists, `If-None-Match: *` is false, and so is an `If-Match` list without its hash. The rest of what conditions mean is only tested, including that `If-Match` is false once a file has been removed or moved.
+- **Conditions.** Storing, uploading, restoring, moving or removing a file, or discarding its versions, fails if the condition is false as the change is made. For a file that exists, `If-None-Match: *` is false, and so is an `If-Match` list without its hash. The rest of what conditions mean is only tested, including that `If-Match` is false once a file has been removed or moved.
 - **Privacy.** Files and versions outside a machine's folders don't affect what its manifest says, the replies to its downloads and removals, or which original its upload is meant for. Saving an upload isn't covered, and there `not_a_folder` and `over_quota` do give a little away (see NOTES.md). Nor are time and memory: a large store slows any machine's manifest, and can make it fail with 500 (see REVIEWS.md).
 
 These are only tested.

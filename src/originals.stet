@@ -141,9 +141,10 @@ fn list_versions(_: Owner, request: Request, at: AtPath) -> VersionListing {
 }
 
 fn discard_versions(owner: Owner, request: Request, at: AtPath) -> http.Response {
+  condition = Condition(request)
   database.write(request, owner, (state, tx) => {
     access.confirm_owner(tx)
-    tree.discard_versions(edit state, at.path)
+    tree.discard_versions(edit state, at.path, condition)
     http.empty(204)
   })
 }

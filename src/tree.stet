@@ -175,7 +175,14 @@ pub fn move(
   file
 }
 
-pub fn discard_versions(edit state: State, path: Str) { state.archive.remove(path) }
+pub fn discard_versions(edit state: State, path: Str, condition: Condition) {
+  claim succeeds == condition.holds(file_at(old state, path))
+  claim if fails { identical(state, old state) } else { versions_at(state, path).is_empty() }
+  claim identical(state.tree, (old state).tree) and differs_only_at(old state, state, path)
+
+  condition.confirm(file_at(state, path))
+  state.archive.remove(path)
+}
 
 // Removes an original and its versions for good, or just the versions if it's already removed.
 pub fn purge(edit state: State, path: Str, condition: Condition, stamp: Stamp) {
@@ -194,7 +201,7 @@ pub fn purge(edit state: State, path: Str, condition: Condition, stamp: Stamp) {
     remove(edit state, path, condition, stamp)
   }
 
-  discard_versions(edit state, path)
+  discard_versions(edit state, path, unconditional)
 }
 
 // ## Terms for the claims

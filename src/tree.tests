@@ -59,7 +59,7 @@ test "a removed original takes one place for as long as it has versions" {
 
   remove(edit state, "a", unconditional, stamp)
   expect has_room_for(state, "a") and has_room_for(state, "b") and not has_room_for(state, "d")
-  discard_versions(edit state, "a")
+  discard_versions(edit state, "a", unconditional)
   expect has_room_for(state, "d")
 }
 
