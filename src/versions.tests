@@ -270,12 +270,17 @@ test "a removed original is purged as a file that doesn't exist, even if a folde
   })
 }
 
-// How many uploads that begin with "kept " are on the disk, once it has had time to free them.
+// The files on the disk that hold uploads which begin with "kept ".
+fn blobs_on_disk() -> List<Text> {
+  main_host().edit_disk(disk => disk.files.keys().filter(path => {
+    path.starts_with("data/blobs/") and disk.files[path].starts_with("kept ")
+  }))
+}
+
+// How many of those there are, once the server has had time to free them.
 fn count_on_disk() -> Int {
   wait(1m)
-  main_host().edit_disk(disk => disk.files.count((path, bytes) => {
-    path.starts_with("data/blobs/") and bytes.starts_with("kept ")
-  }))
+  blobs_on_disk().size
 }
 
 test "a version's disk space is freed when it's dropped, uploaded again, discarded or purged" {
@@ -299,5 +304,50 @@ test "a moved file's bytes are stored once, for as long as either path has them"
     start([])
     expect count_on_disk() == 1 and fetch_version(last, "kept 1").body == "kept 1"
     expect purge(last).status() == 204 and count_on_disk() == 0
+  })
+}
+
+// ## Damage
+
+// Stores contents that begin with "kept ", and returns the upload's file on the disk.
+fn store_blob(path: Str, contents: Str) -> Text {
+  before = blobs_on_disk()
+  store_in_turn(path, [contents])
+  blobs_on_disk().first_where(blob => not before.has(blob)) else panic("an upload is on the disk")
+}
+
+fn flip_a_bit(blob: Str) {
+  main_host().edit_disk(disk => {
+    edit bytes = disk.files[blob]
+    bytes[bytes.size / 2] ^= 1
+  })
+}
+
+fn is_intact_at(path: Str, contents: Str) -> Bool {
+  reply = fetch_version(path, contents)
+  reply.status() == 200 and reply.body == contents
+}
+
+test "a move onto an earlier upload of the same contents keeps whichever copy is good" {
+  with_server(() => {
+    contents = "kept ".repeat(260)
+    first = store_blob("dst", contents)
+    expect remove("dst").status() == 204
+    second = store_blob("src", contents)
+    damaged: Text? = each(some(second), some(first), none)
+    if damaged is some(blob) { flip_a_bit(blob) }
+    receipt = move("src", "dst")
+    expect receipt.status() == 201 and receipt.text_at("sha256") == hash(contents)
+    for _ in 0..2 {
+      wait(1m)
+      expect is_intact_at("src", contents) or is_intact_at("dst", contents)
+      expect versions_of("dst").is_empty() and versions_of("src") == [version_line(contents)]
+      expect removed_originals() == ["src"]
+      kill()
+      start([])
+    }
+
+    if damaged is none { expect fetch("dst").body == contents }
+    expect purge("src").status() == 204 and purge("dst").status() == 204 and count_on_disk() == 0
   })
 }
