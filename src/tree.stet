@@ -159,6 +159,19 @@ pub fn move(
       and state.archive.row(path)?.moved_to == to
   }
 
+  // Any stored file may be the last good copy, so one with the same hash is no substitute. Only the
+  // 20th version at `path` may go, as in any removal.
+  claim if succeeds {
+    every original: Text {
+      every sha256: Text {
+        if find_version(old state, original, sha256) is some(stored) {
+          is_version(state, original, stored)
+            or (original == path and versions_at(old state, path).get(19)?.file == stored)
+        }
+      }
+    }
+  }
+
   claim every other: Text {
     if other != path and other != to { is_unchanged_at(old state, state, other) }
   }
