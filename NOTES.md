@@ -1,6 +1,7 @@
 # Notes
 
 ## Open questions
+- Should moving a file that already has 20 earlier versions drop the oldest? That may be the last copy of those contents, which the ticket says that a move never costs. But it also keeps the lists of versions as they were, so for now the oldest goes, as in any removal.
 - Should a machine be told where a file went if that's outside its folders? The ticket says that `moved_to` is the move's `to`, but that would break rule 5. So for now it's null there, and the move looks like a plain removal.
 
 ## Rules that must always hold
@@ -19,6 +20,7 @@
 13. A move happens whole or not at all, even in a race or a crash, and never replaces a file.
 14. A move changes no original but the two that it names.
 15. A request with a query name that its route doesn't take changes nothing.
+16. A move never costs me the last good copy of any contents, apart from the oldest of 20 versions at its old path (rule 10).
 
 ## Other rules
 - Originals are compared byte for byte. A name in one can be any UTF-8 without `/` or NUL, except `.` and `..`.
@@ -42,7 +44,7 @@
 - A restored version stays in its uploader's 256 GiB.
 - An unknown query name is refused after 401 and a machine's 403 on the owner's routes, and before all else. So the owner's token on a machine's route gets 400 for one, as it does for a bad path. Only the first is named, and a stray `&` with nothing after it isn't a name.
 - A `sha256` in a query is compared as it's written, so one that's empty, in capitals or not a hash gets 404.
-- A restore or a move doesn't read the file's bytes. One that's damaged on disk is restored or moved as it is, and its downloads get 503.
+- A restore or a move doesn't read the file's bytes. A copy that's damaged on disk stays so, and can become current.
 - Versions are in the order that they were displaced, even if the clock was set back between their `until` times.
 - A condition is judged as the change is saved, so an upload is usually sent whole before it gets 412.
 - A false or malformed condition is reported in place of `not_in_manifest`, `is_a_folder`, `not_a_folder` or a removal's 404. A path's other refusals come first.

@@ -104,6 +104,8 @@ A manifest's `removed` has each file name that was issued to the machine whose o
 ### Moves
 A move is a plain removal at `path`, whose versions stay there, and is like storing the same contents at `to`. It never replaces a file. The bytes stay with their uploader and count once, and they're freed only when neither path has them. The old path takes one of the store's 100,000 places until it's purged.
 
+**If `to` already has those contents as an earlier version, each path keeps its own copy.** That version becomes current at `to`, and the moved copy stays as a version of `path`. If they came from two uploads, both take space, and either may be the one that's damaged. So if `to` then gets 503, download the hash from `path` and store it at `to` again, before you purge `path`.
+
 The first refusal that applies is given: 400 for a bad path or a malformed condition, 412, 404 if `path` isn't a file, and `already_exists` (409) if `to` is one. Then come `is_a_folder`, `not_a_folder` and `over_quota`, as storing an empty file at `to` would get before the move.
 
 In a manifest's `removed`, `moved_to` is the move's `to`, and doesn't follow later changes there. It's null after a plain removal, once the old path's versions are discarded, and **while `to` is outside that machine's folders**.
@@ -148,7 +150,7 @@ These are proved for every route. Most hold because the code checks each name or
 - Every saved local path meets its machine's limits, including `has_short_names`, and no two are equal to that machine. Names that are read from disk at startup aren't checked again.
 - A new name sits in the local folder that was issued for its original's folder.
 - A machine adds, replaces or removes files, and changes their versions, only in its folders. That only the owner can set those folders is only tested.
-- An original's contents and earlier versions can be lost in just two ways. The last of its 20 versions may give way to another, or the owner may discard them all, with or without the file. That the last is the oldest, and that only a purge or `DELETE /versions` discards, are only tested.
+- An original's contents and earlier versions can be lost in just two ways. The last of its 20 versions may give way to another, or the owner may discard them all, with or without the file. Here, a stored file with the same hash counts as the same contents. That the last is the oldest, and that only a purge or `DELETE /versions` discards, are only tested.
 
 These are proved of the functions behind the routes. That a route passes them the real caller, path and condition, and sends what they return, is only tested.
 - **Legal names.** The test of legality accepts exactly the names that the limits allow.
@@ -158,7 +160,7 @@ These are proved of the functions behind the routes. That a route passes them th
 - **Downloads.** A machine gets the file that the name was issued for, and only if it's in reach. The exact name always finds a file that exists and is in reach.
 - **Uploads.** An upload under an issued name, in any spelling that's accepted, is saved to that name's original, and one under a new name replaces no file. Neither adds, changes or removes any other file. The exact name always leads to its original while that's in reach, though saving can still be refused.
 - **Restores and removals.** A version is found by its hash whenever that original has it, and a restore that succeeds makes it current. A machine removes the same original that it would download. A purge succeeds just when its condition holds and the original has contents or versions, and leaves it neither. Discarding versions succeeds just when its condition holds, and leaves the file and no versions. None of these changes another original's contents or versions.
-- **Moves.** A move never replaces a file, and changes the contents and versions of no original but its two. If it succeeds, the same stored file is at `to`, and `path` is removed, with that file as its latest version and `to` saved as its `moved_to`. That a valid move succeeds, and which refusal any other gets, are only tested.
+- **Moves.** A move never replaces a file, and changes the contents and versions of no original but its two. If it succeeds, `to` has its own earlier copy of those contents, or else the same stored file, and `path` is removed, with its file as its latest version and `to` saved as its `moved_to`. Each stored file that a hash led to at any path is still there, except the 20th version of `path`. That a valid move succeeds, and which refusal any other gets, are only tested.
 - **Conditions.** Storing, uploading, restoring, moving or removing a file, or discarding its versions, fails if the condition is false as the change is made. For a file that exists, `If-None-Match: *` is false, and so is an `If-Match` list without its hash. The rest of what conditions mean is only tested, including that `If-Match` is false once a file has been removed or moved.
 - **Privacy.** Files and versions outside a machine's folders don't affect what its manifest says, the replies to its downloads and removals, or which original its upload is meant for. Saving an upload isn't covered, and there `not_a_folder` and `over_quota` do give a little away (see NOTES.md). Nor are time and memory: a large store slows any machine's manifest, and can make it fail with 500 (see REVIEWS.md).
 
@@ -170,7 +172,7 @@ These are only tested.
 - Reading a condition from its headers, the status of each refusal, and that a refused upload issues no name.
 - That a download gives one whole version while its file is replaced or removed, and that a stored file that's cut short or lost gets 503. Damage in the middle of a large file breaks off its download instead (see REVIEWS.md).
 - That versions are distinct and in order, their `until` and `by`, the list of removed originals, and that a version's bytes stay on disk until it goes, and are then freed.
-- That a move is saved whole or not at all in a race or a crash, and that its bytes are on disk once, for as long as either path has them.
+- That a move is saved whole or not at all in a race or a crash, that its bytes are on disk once, for as long as either path has them, and that a good copy still downloads when the other is damaged.
 - Where a machine's new file goes, and that a valid upload is saved.
 - That whole replies, through every route, are the same with and without files out of reach.
 - Generated histories of manifests, uploads, removals, restores, moves and purges with and without conditions, discards, changes of folders and tokens, and power losses, on three machines, against a model.

@@ -153,7 +153,7 @@ pub fn move(
   claim if succeeds {
     file_at(old state, path) == result
       and condition.holds(result)
-      and file_at(state, to) == result
+      and file_at(state, to) == (find_version(old state, to, result.sha256) else result)
       and file_at(state, path) is none
       and versions_at(state, path).first()?.file == result
       and state.archive.row(path)?.moved_to == to
@@ -182,8 +182,11 @@ pub fn move(
     fail error.conflict("A file has that path.", code: "already_exists")
   }
 
+  // If `to` has its own copy of these contents, it keeps that, since either copy may be damaged.
+  arriving = find_version(state, to, file.sha256) else file
+
   // Storing comes first, since `to` is judged by the tree as it was before the move.
-  put(edit state, to, file, unconditional, stamp, quota)
+  put(edit state, to, arriving, unconditional, stamp, quota)
   remove(edit state, path, unconditional, stamp, moved_to: to)
   file
 }
