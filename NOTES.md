@@ -21,6 +21,7 @@
 14. A move changes no original but the two that it names.
 15. A request with a query name that its route doesn't take changes nothing.
 16. A move never costs me the last good copy of any contents, apart from the oldest of 20 versions at its old path (rule 10).
+17. The memory that a manifest needs grows only with that machine's own files and names.
 
 ## Other rules
 - Originals are compared byte for byte. A name in one can be any UTF-8 without `/` or NUL, except `.` and `..`.

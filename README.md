@@ -162,7 +162,7 @@ These are proved of the functions behind the routes. That a route passes them th
 - **Restores and removals.** A version is found by its hash whenever that original has it, and a restore that succeeds makes it current. A machine removes the same original that it would download. A purge succeeds just when its condition holds and the original has contents or versions, and leaves it neither. Discarding versions succeeds just when its condition holds, and leaves the file and no versions. None of these changes another original's contents or versions.
 - **Moves.** A move never replaces a file, and changes the contents and versions of no original but its two. If it succeeds, `to` has its own earlier copy of those contents, or else the same stored file, and `path` is removed, with its file as its latest version and `to` saved as its `moved_to`. Each stored file that a hash led to at any path is still there, except the 20th version of `path`. That a valid move succeeds, and which refusal any other gets, are only tested.
 - **Conditions.** Storing, uploading, restoring, moving or removing a file, or discarding its versions, fails if the condition is false as the change is made. For a file that exists, `If-None-Match: *` is false, and so is an `If-Match` list without its hash. The rest of what conditions mean is only tested, including that `If-Match` is false once a file has been removed or moved.
-- **Privacy.** Files and versions outside a machine's folders don't affect what its manifest says, the replies to its downloads and removals, or which original its upload is meant for. Saving an upload isn't covered, and there `not_a_folder` and `over_quota` do give a little away (see NOTES.md). Nor are time and memory: a large store slows any machine's manifest, and can make it fail with 500 (see REVIEWS.md).
+- **Privacy.** Files and versions outside a machine's folders don't affect what its manifest says, the replies to its downloads and removals, or which original its upload is meant for. Saving an upload isn't covered, and there `not_a_folder` and `over_quota` do give a little away (see NOTES.md). Nor are time and memory, and a large store does slow any machine's manifest a little.
 
 These are only tested.
 - That the definitions of legal and equal suit real machines. The code is compared with a model and with Python's Unicode tables, and not with a real Windows or Mac.
@@ -174,6 +174,7 @@ These are only tested.
 - That versions are distinct and in order, their `until` and `by`, the list of removed originals, and that a version's bytes stay on disk until it goes, and are then freed.
 - That a move is saved whole or not at all in a race or a crash, that its bytes are on disk once, for as long as either path has them, and that a good copy still downloads when the other is damaged.
 - Where a machine's new file goes, and that a valid upload is saved.
+- That a manifest's memory doesn't grow with files, versions or names that aren't the machine's own. slow/hidden_files.py, which the gate doesn't run, tries 94,000 files in 128 MB.
 - That whole replies, through every route, are the same with and without files out of reach.
 - Generated histories of manifests, uploads, removals, restores, moves and purges with and without conditions, discards, changes of folders and tokens, and power losses, on three machines, against a model.
 - Sign-in, that a machine can't use the owner's routes, revoked tokens, races, and recovery from crashes and disk faults.

@@ -110,8 +110,28 @@ pub fn file_at(state: State, path: Str) -> File? {
 pub fn rows_in(state: State, folders: reach.Folders) -> List<(Text, Node)> {
   claim identical(result, state.tree.entries().filter(row => reach.is_covered(folders, row.0)))
 
-  var rows = state.tree.all().to_list()
-  rows.retain(row => reach.covers(folders, row.0))
+  // Each row is tested as it's read, so that those out of reach take no memory.
+  var rows = List<(Text, Node)>()
+  for row in state.tree.all() {
+    invariant rows.strictly_sorted((a, b) => a.0 < b.0)
+    invariant every (key, node) in rows {
+      reach.is_covered(folders, key)
+        and identical(state.tree.row(key), some(node))
+        and every later: Text { _rest.rows_left().get(later) is none or key < later }
+    }
+
+    invariant every (key, node) in state.tree.entries() {
+      not reach.is_covered(folders, key)
+        or _rest.rows_left().get(key) is not none
+        or rows.has((key, node))
+    }
+
+    path = row.key()
+    if reach.covers(folders, path) { rows.push((path, row.value())) }
+  }
+
+  spec covered = state.tree.entries().filter(row => reach.is_covered(folders, row.0))
+  proof same_members_sorted(rows, covered, (a, b) => a.0 < b.0)
   rows
 }
 
