@@ -489,6 +489,45 @@ test "a name isn't cut down to one that could be a short name" {
   })
 }
 
+// ## Names that cutting would make illegal
+
+fn readme_laptop() -> Limits {
+  Limits { ..windows_with_short_names(), max_path_length: 230 }
+}
+
+test "a forbidden last character at a cut is replaced" {
+  with_server(() => {
+    (word, forbidden_last_characters, last_word) = each(
+      ("Minutes-", ". ", "Minutes-"),
+      ("Minutes-", ". -", "Minutes_"),
+      ("Minutes_", ". _", "Minutes-"),
+    )
+    path = "Acme/{word.repeat(30)}/Agenda01.txt"
+    store_all([path])
+    laptop = register(Limits { ..readme_laptop(), forbidden_last_characters }, ["Acme"])
+    expect lines_of(laptop.manifest())
+      == ["{path} => Acme/{word.repeat(24)}{last_word}/Agenda01.txt"]
+  })
+}
+
+test "a reserved name gets as many _ in front as it takes" {
+  with_server(() => {
+    store_all(["Acme/CON.txt"])
+    laptop = register(Limits { ..readme_laptop(), reserved_names: ["CON", "_CON"] }, ["Acme"])
+    expect lines_of(laptop.manifest()) == ["Acme/CON.txt => Acme/__CON.txt"]
+    expect laptop.upload("Acme/__CON.txt").text_at("original") == "Acme/CON.txt"
+  })
+}
+
+test "a name that's reserved once it's cut gets a _ in front too" {
+  with_server(() => {
+    path = "Acme/CON{" ".repeat(300)}x"
+    store_all([path, "Acme/CON.txt"])
+    expect lines_of(register(readme_laptop(), ["Acme"]).manifest())
+      == ["{path} => Acme/_CON", "Acme/CON.txt => Acme/_CON.txt"]
+  })
+}
+
 // ## Conditions
 
 test "a stale copy doesn't replace a later edit" {
