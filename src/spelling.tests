@@ -60,3 +60,34 @@ test "with short names, a number follows whatever it would if ~ were forbidden" 
   expect spelled(Limits { ..windows_with_short_names(), forbidden_characters }, "a long name", 2)
     == name
 }
+
+type Piece = Int where 0 <= it < 10
+type Pieces = List<Piece> where it.size <= 6
+type AmpleRoom = Int where 24 <= it <= 60
+type Number = Int where 1 <= it <= 12
+
+const pieces: List<Text> = ["a", "-", "_", ".", " ", ":", "~1", "\u{3000}", "😀", ".txt"]
+
+// Each round rules out the name that the last one chose, or else its last character.
+test "given room, a name is never given up for a number, whatever the machine rules out" (
+  middle: Pieces,
+  end: Pieces,
+  room: AmpleRoom,
+  number: Number,
+  has_short_names: Bool,
+  rules_out_name: [Bool; 6],
+) {
+  repeated = middle.map(index => pieces[index][..]).join("").repeat(each(1, 60))
+  original = "M{repeated}{end.map(index => pieces[index][..]).join("")}"
+  var limits = Limits { ..windows(), has_short_names }
+  for is_reserved in rules_out_name {
+    name = spelled(limits, original, number, room) else panic("there's room for a name")
+    expect name.trim_start_chars(ascii_set("_-0")).starts_with("M")
+    last = name.char_list()[name.char_count() - 1]
+    if is_reserved or last.is_digit() {
+      limits.reserved_names = limits.reserved_names + [name]
+    } else if last != 'M' {
+      limits.forbidden_last_characters = "{limits.forbidden_last_characters}{last}"
+    }
+  }
+}
