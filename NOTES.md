@@ -22,6 +22,7 @@
 15. A request with a query name that its route doesn't take changes nothing.
 16. A move never costs me the last good copy of any contents, apart from the oldest of 20 versions at its old path (rule 10).
 17. The memory that a manifest needs grows only with that machine's own files and names.
+18. A name is replaced by a number only in very little room, or if cutting leaves nothing of it.
 
 ## Other rules
 - Originals are compared byte for byte. A name in one can be any UTF-8 without `/` or NUL, except `.` and `..`.
@@ -33,7 +34,8 @@
 - A shortened folder leaves up to 12 units to spare for later files. One that fits isn't shortened in advance.
 - A colliding name's number counts toward its path's length, so it's the longest names that make room for it.
 - `no_free_name` takes a crowded folder: at least 9 names where there's room for one character, 99 for two, and so on. Other letters aren't tried, and the folders above aren't cut further. A folder that took a longer name to avoid this may leave its deepest files no room.
-- A shortened name keeps an extension of up to 10 bytes if there's room. In very little room, a name may be just a number.
+- A shortened name keeps an extension of up to 10 bytes if there's room. A name is just a number, with or without that extension, only if none of the rest fits beside the extension and any `~2`.
+- The `_` in front of a reserved name takes its room from the name's end, so `console.txt` in 7 characters is `_co.txt`.
 - No local name has an ASCII control character. A machine can't forbid digits. If it forbids `_`, then `-` or `0` is used, and if it forbids `~`, then `_`, `-` or nothing.
 - A short name's shape is counted in Unicode characters, whatever the `length_unit`. A name that would get that shape by being cut or altered has each `~` replaced too. An upload under one gets 422 even if an original has that very path.
 - A reserved name that has a dot in it is reserved only as a whole, so `desktop.ini` doesn't rule out `desktop.ini.bak`.

@@ -133,14 +133,14 @@ The first four limits in the example are required.
 | `max_path_length` | For the path inside the working folder, so subtract that folder's own path |
 | `length_unit` | `bytes` of UTF-8 (the default), `utf16` or `characters` |
 | `forbidden_characters`, `forbidden_last_characters` | Anywhere in a name, and at its end. These become `_` |
-| `reserved_names` | With or without an extension. These get a `_` in front |
+| `reserved_names` | With or without an extension. These get as many `_` in front as it takes |
 | `has_short_names` | Whether a file may also answer to an 8.3 name such as `REPORT~2.TXT`, as on Windows. False by default |
 
 With `has_short_names`, a name is illegal if it has at most one dot, up to three characters after it, and up to eight before it (or in all) that end in `~` and digits. Each `~` in such a name becomes `_`, so `BUDGET~1.XLS` is `BUDGET_1.XLS`, while `~$Plan.docx` stays as it is.
 
 Lengths are measured on names as they're issued. A disk that stores names decomposed, as HFS+ does, counts `é` as two characters and `한` as three, so give it lower limits than its own. A machine's limits can't be changed once it's registered.
 
-Colliding names get `~2`, `~3` and so on, or `_2` and `_3` with `has_short_names`. If a path is too long, its longest names are cut first, apart from those already issued. A file is impossible if it's `too_deep` even for one-letter names, if issued folder names leave `no_room` for it, or if its folder has `no_free_name` that's short enough.
+Colliding names get `~2`, `~3` and so on, or `_2` and `_3` with `has_short_names`. If a path is too long, its longest names are cut first, apart from those already issued. Dots and spaces at a cut are dropped, and a name that's then reserved, or has a forbidden last character, is altered as above. A file is impossible if it's `too_deep` even for one-letter names, if issued folder names leave `no_room` for it, or if its folder has `no_free_name` that's short enough.
 
 ## What's proved, and what's tested
 The proofs assume that the store works as documented, and cover calls that don't panic or run out of memory or time. They're about the store's records, and not the bytes on disk. What makes a path legal, and two names equal, is defined in src/meaning.stet, separately from the code that it judges. A file is *in reach* if it's in a machine's folders.
@@ -166,11 +166,11 @@ These are proved of the functions behind the routes. That a route passes them th
 
 These are only tested.
 - That the definitions of legal and equal suit real machines. The code is compared with a model and with Python's Unicode tables, and not with a real Windows or Mac.
-- The choice of names: that the store accepts them, that the longest names are cut first, that a file gets one unless the room or the numbers have run out, and the reason given if it doesn't.
+- The choice of names: that the store accepts them, that the longest names are cut first, that a name isn't replaced by a number while there's room, that a file gets one unless the room or the numbers have run out, and the reason given if it doesn't.
 - That a manifest has each file just once, lists the token's folders, and is sent only after all of its names are saved.
 - That each route refuses every query name but its own, and then changes nothing.
 - Reading a condition from its headers, the status of each refusal, and that a refused upload issues no name.
-- That a download gives one whole version while its file is replaced or removed, and that a stored file that's cut short or lost gets 503. Damage in the middle of a large file breaks off its download instead (see REVIEWS.md).
+- That a download gives one whole version while its file is replaced or removed, and that a stored file that's cut short or lost gets 503. Damage in the middle of a large file may break off its download instead.
 - That versions are distinct and in order, their `until` and `by`, the list of removed originals, and that a version's bytes stay on disk until it goes, and are then freed.
 - That a move is saved whole or not at all in a race or a crash, that its bytes are on disk once, for as long as either path has them, and that a good copy still downloads when the other is damaged.
 - Where a machine's new file goes, and that a valid upload is saved.

@@ -36,11 +36,17 @@ fn cleaned(dialect: Dialect, original: Str) -> Text {
     name.push_char(if dialect.forbids(character) { filler } else { character })
   }
 
+  name = with_legal_end(dialect, name)
+  while dialect.reserves(name) { name = "{filler}{name}" }
+  name
+}
+
+fn with_legal_end(dialect: Dialect, take name: Text) -> Text {
   if name.pop() is some(last) {
-    name.push_char(if dialect.forbids_last(last) { filler } else { last })
+    name.push_char(if dialect.forbids_last(last) { filler_for(dialect) } else { last })
   }
 
-  if dialect.reserves(name) { "{filler}{name}" } else { name }
+  name
 }
 
 // Returns a legal name no longer than `room`, such as "report.txt" for number 1 and "report~2.txt"
@@ -48,15 +54,32 @@ fn cleaned(dialect: Dialect, original: Str) -> Text {
 pub fn Spelling.numbered(self, dialect: Dialect, number: Int, room: Int) -> Text? {
   claim if result is some(name) { dialect.allows(name) and dialect.limits.length(name) <= room }
 
-  limits = dialect.limits
   tag = if number == 1 { "" } else { "{separator(dialect)}{number}" }
   for extension in [@extension[..], ""] {
-    stem = shortened(limits, @stem, room - tag.size - limits.length(extension))
-    if stem != "" and fitting(dialect, "{stem}{tag}{extension}", room) is some(name) { return name }
+    if @cut_to_fit(dialect, "{tag}{extension}", room) is some(name) { return name }
     if fitting(dialect, "{number}{extension}", room) is some(name) { return name }
   }
 
   none
+}
+
+// Joins as much of the stem as fits to `ending`. A name that's then reserved gets fillers in front,
+// which take their room from the stem. Returns none only once there's nothing left of it.
+fn Spelling.cut_to_fit(self, dialect: Dialect, ending: Str, room: Int) -> Text? {
+  var prefix = ""
+  loop {
+    stem = shortened(dialect.limits, @stem, room - prefix.size - dialect.limits.length(ending))
+    if stem == "" { return none }
+    candidate = mended_at_cut(dialect, "{prefix}{stem}{ending}")
+    if fitting(dialect, candidate, room) is some(name) { return name }
+    prefix.push_char(filler_for(dialect))
+  }
+}
+
+// A whole stem may end in dots and spaces, which are at a cut once it has lost its extension.
+fn mended_at_cut(dialect: Dialect, take name: Text) -> Text {
+  if with_legal_end(dialect, name) == name { return name }
+  with_legal_end(dialect, name.trim_end_chars(dots_and_spaces))
 }
 
 fn separator(dialect: Dialect) -> Text {

@@ -28,9 +28,26 @@ test "an extension of up to 10 bytes is kept" {
 }
 
 test "shortening doesn't make a name illegal" {
-  expect spelled(windows(), "console.txt", room: 7) == "1.txt"
+  expect spelled(windows(), "console.txt", room: 7) == "_co.txt"
   expect spelled(windows(), "annual report", room: 7) == "annual"
   expect spelled(linux(), "...", room: 2) == "1"
+}
+
+test "what a cut leaves at the end is dropped if it's a dot or a space, and otherwise replaced" {
+  limits = Limits { ..windows(), forbidden_last_characters: ". -\u{3000}" }
+  expect spelled(limits, "ab\u{3000}cd", room: 3) == "ab_"
+  expect spelled(limits, "ab-. cd", room: 5) == "ab_"
+  expect spelled(limits, "Q1 .docx", room: 4) == "Q1"
+  expect spelled(limits, "Q1-.docx", room: 4) == "Q1_"
+  expect spelled(limits, "ab-cd.txt", room: 7) == "ab-.txt"
+  expect spelled(limits, "ab-cdef", 2, room: 5) == "ab-~2"
+}
+
+test "a name that's reserved once it's cut or numbered gets fillers, and is cut again for them" {
+  limits = Limits { ..windows(), reserved_names: ["con", "_con", "_co", "a~2"] }
+  expect spelled(limits, "con     x", room: 6) == "__con"
+  expect spelled(limits, "console", room: 3) == "__c"
+  expect spelled(limits, "a", 2) == "_a~2"
 }
 
 test "shortening keeps characters whole" {
@@ -41,7 +58,8 @@ test "shortening keeps characters whole" {
 test "a machine may rule out the usual replacements" {
   expect spelled(Limits { ..linux(), forbidden_characters: ":_~" }, "a:b", 2) == "a-b-2"
   expect spelled(Limits { ..linux(), forbidden_characters: ":_~-" }, "a:b", 2) == "a0b2"
-  expect spelled(Limits { ..linux(), reserved_names: ["con", "_con"] }, "con.tar.gz") == "1.gz"
+  expect spelled(Limits { ..linux(), reserved_names: ["con", "_con"] }, "con.tar.gz")
+    == "__con.tar.gz"
 }
 
 test "a name of a short name's shape has each ~ replaced, however it came by that shape" {
