@@ -2,7 +2,7 @@
 
 ## Open questions
 - Should moving a file that already has 20 earlier versions drop the oldest? That may be the last copy of those contents, which the ticket says that a move never costs. But it also keeps the lists of versions as they were, so for now the oldest goes, as in any removal.
-- Should a machine be told where a file went if that's outside its folders? The ticket says that `moved_to` is the move's `to`, but that would break rule 5. So for now it's null there, and the move looks like a plain removal.
+- Should `If-Unmodified-Since` count as a condition about a file? For now only README.md's two headers do, and any other is ignored.
 
 ## Rules that must always hold
 1. No two of my files or folders get names that the machine would treat as equal.
@@ -52,9 +52,9 @@
 - A condition is judged as the change is saved, so an upload is usually sent whole before it gets 412.
 - A false or malformed condition is reported in place of `not_in_manifest`, `is_a_folder`, `not_a_folder` or a removal's 404. A path's other refusals come first.
 - A quoted tag that isn't a hash matches nothing. An empty condition, a weak tag (`W/"…"`) and a list with an empty item or a `*` are malformed.
-- A download whose file is removed meanwhile may get 404. A stored file that's damaged or lost gets 503. The log may call a file missing when it was only replaced, though that download succeeds.
+- A download whose file is removed meanwhile may get 404. A stored file that's damaged or lost gets 503, except that a large one that's damaged in the middle may break off its download instead. The log may call a file missing when it was only replaced, though that download succeeds.
 - A removed file's name stays taken, and an upload under it brings the file back. Until the file is back, it's in every `removed` that reaches it, even if it was purged or this machine removed it.
-- `moved_to` goes by the folders that a machine has when it asks, and not those that it had at the move.
+- `moved_to` is null while `to` is outside the folders that a machine has when it asks, whichever it had at the move.
 - A move takes no local name along. An upload under the old name brings the old original back, and leaves the moved file alone.
 - Purging a removed original leaves any folder that has taken its path.
 - A machine's removal under the name of a file that's already removed gets 412 if its condition is false, and otherwise 404, as the owner's plain removal does.

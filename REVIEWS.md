@@ -1,4 +1,5 @@
 # Reviews
+Each review describes the commit that it names. Of their six bugs, 3 and 6 are still open.
 
 ## 2027-01-08, at 64e0beb
 Three bugs were seen. None loses data, gives a wrong name, or lets a machine read or change a file outside its folders.
