@@ -95,7 +95,7 @@ A path is relative, has `/` between its names, and is encoded as any query value
 An upload is refused if it's `out_of_reach` (403), has an `illegal_name` or would make an `original_too_long` (422), or might land on the wrong file (409: `name_conflict`, `ambiguous_name` or `not_in_manifest`). A manifest gets `name_conflict` if it races with another request from the same machine, and should be asked for again.
 
 ### Versions and removals
-Whoever replaces or removes an original, what it held is kept as an earlier version. Each original keeps the 20 most recently displaced. They differ from each other and from its current contents, so contents that come back leave the list.
+Whoever replaces or removes an original, what it held is kept as an earlier version. Each original keeps the 20 most recently displaced, so enough uploads or removals drop an older one for good, even if they're a machine's. They differ from each other and from its current contents, so contents that come back leave the list.
 
 **A removal frees no space.** Versions count toward their uploader's 256 GiB, and a removed original that has any is one of the store's 100,000 files and folders. To make room, purge an original, even one that's already removed, or use `DELETE /versions`.
 
@@ -111,7 +111,7 @@ The first refusal that applies is given: 400 for a bad path or a malformed condi
 In a manifest's `removed`, `moved_to` is the move's `to`, and doesn't follow later changes there. It's null after a plain removal, once the old path's versions are discarded, and **while `to` is outside that machine's folders**.
 
 ### Conditions
-`PUT` and `DELETE` on `/local` and `/file`, `DELETE /versions`, `POST /restore` and `POST /move` take either of these headers, or both. They're about the current file at `path`, and a removed original doesn't exist. Without one, the last upload wins.
+`PUT` and `DELETE` on `/local` and `/file`, `DELETE /versions`, `POST /restore` and `POST /move` take either of these headers, or both. They're about the current file at `path`, and a removed original doesn't exist. Without one, the last upload wins. No other header is a condition, so `If-Unmodified-Since` is ignored.
 
 | Header | Holds if |
 |-|-|
@@ -138,7 +138,7 @@ The first four limits in the example are required.
 
 With `has_short_names`, a name is illegal if it has at most one dot, up to three characters after it, and up to eight before it (or in all) that end in `~` and digits. Each `~` in such a name becomes `_`, so `BUDGET~1.XLS` is `BUDGET_1.XLS`, while `~$Plan.docx` stays as it is.
 
-Lengths are measured on names as they're issued. A disk that stores names decomposed, as HFS+ does, counts `é` as two characters and `한` as three, so give it lower limits than its own. A machine's limits can't be changed once it's registered.
+Lengths are measured on names as they're issued. A disk that stores names decomposed, as HFS+ does, counts `é` as two characters and `한` as three, so give it lower limits than its own. A machine's limits can't be changed once it's registered, since issued names could become illegal. For other limits, register it again, and it gets a new token and new names.
 
 Colliding names get `~2`, `~3` and so on, or `_2` and `_3` with `has_short_names`. If a path is too long, its longest names are cut first, apart from those already issued. Dots and spaces at a cut are dropped, and a name that's then reserved, or has a forbidden last character, is altered as above. A file is impossible if it's `too_deep` even for one-letter names, if issued folder names leave `no_room` for it, or if its folder has `no_free_name` that's short enough.
 
