@@ -36,6 +36,7 @@ These are the ones that neither SPEC.md nor README.md gives.
 - A colliding name's number counts toward its path's length, so it's the longest names that make room for it.
 - The `_` in front of a reserved name takes its room from the name's end, so `console.txt` in 7 characters is `_co.txt`.
 - `no_free_name` takes a crowded folder: at least 9 names where there's room for one character, 99 for two, and so on. Other letters aren't tried, and the folders above aren't cut further. A folder that took a longer name to avoid this may leave its deepest files no room.
+- Such a file's reason may change from `no_free_name` in one manifest to `no_room` in the next. Its folder may be issued a name all the same, though no manifest has shown it.
 
 ### Requests and refusals
 - An unknown query name is refused after 401 and a machine's 403 on the owner's routes, and before all else. So the owner's token on a machine's route gets 400 for one, as it does for a bad path. Only the first is named, and a stray `&` with nothing after it isn't a name.
@@ -55,6 +56,7 @@ These are the ones that neither SPEC.md nor README.md gives.
 
 ### Downloads and damage
 - A download whose file is removed meanwhile may get 404. The log may call a file missing when it was only replaced, though that download succeeds.
+- A download that has begun runs to its end, even if its folder is taken from the machine meanwhile.
 - A stored file that's damaged or lost gets 503, except that a large one that's damaged in the middle may break off its download instead.
 - A restore or a move doesn't read the file's bytes. A copy that's damaged on disk stays so, and can become current.
 
@@ -64,5 +66,7 @@ These are the ones that neither SPEC.md nor README.md gives.
 - Contents count toward the 256 GiB of whoever last uploaded them to that original, even once they're restored. An earlier upload of them stops counting, unless a move has left it at another path too.
 - Earlier versions don't count toward the 100,000, but a removed original that has any counts as one, besides any folder that takes its path. So a full store refuses a restore only if it has to make folders again, but it refuses any move to a new path.
 - Machines share the store's capacity. One can use up the files and folders for everyone, with about 200 very deep paths, and the owner then shuts it out and purges some.
+- Nothing limits a machine's names, so one machine can fill the server's memory. About 360 very deep uploads and removals filled 512 MB.
 - When the server's memory is full, the owner can still purge files, discard versions, shut a machine out, and retire it, which frees its names. A plain removal or a move adds a version, so it may then get 507. With under 128 MB, purging a file that's hundreds of folders deep may get 507 until some room has been made.
 - Each version takes about 600 bytes of the server's memory, so a full store with 20 of every file needs over 1.2 GB.
+- A large manifest needs much memory. One of 94,000 files failed with 256 MB. With 512 MB, a third such machine's failed, and 1 GB served all three.

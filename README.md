@@ -65,6 +65,11 @@ Refile it as the owner, and see where it went:
 
 The old name is in `removed`, with a `moved_to` of `Acme/Final/Plan?.txt`. In `files`, that original has the local name `Acme/Final/Plan_.txt`, so the machine can rename its copy and keep any unsent edits.
 
+## What can cost you a file
+- **Compare hashes before you follow `moved_to`.** It doesn't follow later changes, so it may name a path that's gone or that holds another file. A machine should rename its copy only if the `sha256` in `removed` is the one that `files` gives for that path.
+- **Don't send a change of case as an upload and a removal.** To a machine that ignores case, `Plan.txt` and `plan.txt` are one name. Both requests then reach the same original, and the removal removes it, even with a true `If-Match`. The owner has to restore it.
+- **Purging a moved file doesn't erase it.** It's still a version of its old path, until that's purged too.
+
 ## Routes
 A path is relative, has `/` between its names, and is encoded as any query value is, so a `+` is `%2B` and an `&` is `%26`. An error is `{"error": code, "message": …}`. A query name that a route doesn't take gets `bad_request` (400), with that name in the message, and changes nothing. `GET /healthz` needs no token, and ignores its query.
 
@@ -108,7 +113,7 @@ A move is a plain removal at `path`, whose versions stay there, and is like stor
 
 The first refusal that applies is given: 400 for a bad path or a malformed condition, 412, 404 if `path` isn't a file, and `already_exists` (409) if `to` is one. Then come `is_a_folder`, `not_a_folder` and `over_quota`, as storing an empty file at `to` would get before the move.
 
-In a manifest's `removed`, `moved_to` is the move's `to`, and doesn't follow later changes there. It's null after a plain removal, once the old path's versions are discarded, and **while `to` is outside that machine's folders**.
+In a manifest's `removed`, `moved_to` is the move's `to`. It's null after a plain removal, once the old path's versions are discarded, and **while `to` is outside that machine's folders**.
 
 ### Conditions
 `PUT` and `DELETE` on `/local` and `/file`, `DELETE /versions`, `POST /restore` and `POST /move` take either of these headers, or both. They're about the current file at `path`, and a removed original doesn't exist. Without one, the last upload wins. No other header is a condition, so `If-Unmodified-Since` is ignored.
@@ -120,7 +125,7 @@ In a manifest's `removed`, `moved_to` is the move's `to`, and doesn't follow lat
 
 Send an edit with `If-Match`, and a new file with `If-None-Match: *`. If a condition is false at the moment the change would be saved, the answer is `bad_condition` (412), nothing changes, and no name is issued. One that can't be read gets `malformed_condition` (400).
 
-**A download's `ETag` doesn't serve as H.** Use the manifest's `sha256` or an upload's, or hash the downloaded bytes.
+**A download's `ETag` doesn't serve as H.** Use the manifest's `sha256` or an upload's, or hash the downloaded bytes. The reverse holds too: a download's own `If-Match` takes an `ETag`, and gets 412 for a `sha256`.
 
 ## Limits and names
 The first four limits in the example are required.
