@@ -34,6 +34,9 @@ pub fn if_match(value: Str) -> Headers { [("if-match", value)] }
 
 pub fn if_none_match(value: Str) -> Headers { [("if-none-match", value)] }
 
+// Returns a refusal's status and code, as in "409 already_exists".
+pub fn refusal_of(reply: Reply) -> Text { "{reply.status()} {reply.text_at("error")}" }
+
 pub fn store(path: Str, contents: Str, headers: Headers = []) -> Reply {
   with_headers(owner(), headers).put("/file?path={path.percent_encode()}", contents, :text)
 }

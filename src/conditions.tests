@@ -94,6 +94,24 @@ test "a download's ETag matches no version" {
   })
 }
 
+test "a download's If-Match takes an ETag, and not a hash" {
+  with_server(() => {
+    expect store("Acme/a", "v1").status() == 201
+    (laptop, _) = laptop_and_mac()
+    (value, status) = each((tag("v1"), 412), (laptop.download("Acme/a").header("etag"), 200))
+    expect with_headers(laptop.client, if_match(value)).get("/local?path=Acme/a").status() == status
+  })
+}
+
+test "If-Unmodified-Since is ignored" {
+  with_server(() => {
+    expect store("Acme/a", "v1").status() == 201
+    (laptop, _) = laptop_and_mac()
+    long_ago: Headers = [("if-unmodified-since", "Mon, 01 Jan 2001 00:00:00 GMT")]
+    expect laptop.upload("Acme/a", "v2", long_ago).status() == 200 and fetch("Acme/a").body == "v2"
+  })
+}
+
 test "a true condition doesn't let a machine replace a file that it has no name for" {
   with_server(() => {
     store_all(["a"])

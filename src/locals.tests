@@ -1,8 +1,8 @@
 import tasks
 import server/scenarios { anonymous }
 import ./clients {
-  Headers, fetch, if_match, laptop_and_mac, owner, purge, register, removed_originals, restore,
-  store, store_all, tag, version_line, versions_of, with_server,
+  Headers, fetch, if_match, if_none_match, laptop_and_mac, move, owner, purge, refusal_of, register,
+  removed_originals, restore, store, store_all, tag, version_line, versions_of, with_server,
 }
 import ./samples { windows_with_short_names }
 
@@ -128,5 +128,43 @@ test "of removals, a restore and an upload that race from one version, just one 
     actors: List<Text> = [laptop.id, mac.id, "owner", mac.id]
     expect statuses.find_where(status => status < 300) is some(winner)
       and versions_of("Acme/a")[0] == version_line("v2", actors[winner])
+  })
+}
+
+test "a change of case that's sent as an upload and a removal removes the file" {
+  with_server(() => {
+    expect store("Acme/plan.txt", "v1").status() == 201
+    (laptop, _) = laptop_and_mac()
+    receipt = laptop.upload("Acme/Plan.txt", "v1")
+    expect receipt.status() == 200 and receipt.text_at("original") == "Acme/plan.txt"
+    expect laptop.remove("Acme/plan.txt", if_match(tag("v1"))).status() == 204
+    expect owner().get("/files").int_at("files.size") == 0
+
+    expect restore("Acme/plan.txt", "v1").status() == 201
+    expect move("Acme/plan.txt", "Acme/Plan.txt").status() == 201
+    expect laptop.manifest().text_at("files.0.local") == "Acme/Plan_2.txt"
+  })
+}
+
+test "an illegal name that's an original's path gets 422 only if it has a short name's shape" {
+  with_server(() => {
+    stored = ["Acme/Plan?.txt", "Acme/B~1.XLS"]
+    for path in stored { expect store(path, "v1").status() == 201 }
+    (laptop, _) = laptop_and_mac()
+    cases: List<(Headers, Text)> = [
+      ([], "409 not_in_manifest"),
+      (if_none_match("*"), "412 bad_condition"),
+      (if_match("x"), "400 malformed_condition"),
+    ]
+
+    for (condition, refusal) in cases {
+      expect refusal_of(laptop.upload("Acme/Plan?.txt", "v2", condition)) == refusal
+      for local in ["Acme/Other?.txt", "Acme/B~1.XLS"] {
+        expect refusal_of(laptop.upload(local, "v2", condition)) == "422 illegal_name"
+      }
+    }
+
+    expect owner().get("/files").int_at("files.size") == 2
+    for path in stored { expect fetch(path).body == "v1" }
   })
 }

@@ -528,6 +528,15 @@ test "a name that's reserved once it's cut gets a _ in front too" {
   })
 }
 
+test "a name is a number if cutting leaves nothing before its extension" {
+  with_server(() => {
+    (dots, accents) = ("Acme/{".".repeat(300)}x", "Acme/a{"\u{301}".repeat(300)}b.txt")
+    store_all([dots, accents])
+    expect lines_of(register(readme_laptop(), ["Acme"]).manifest())
+      == ["{dots} => Acme/1.x", "{accents} => Acme/1.txt"]
+  })
+}
+
 // ## Conditions
 
 test "a stale copy doesn't replace a later edit" {

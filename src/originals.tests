@@ -1,8 +1,8 @@
 import tasks
-import server/scenarios { Reply, kill, power_loss, start, stored_rows }
+import server/scenarios { kill, power_loss, start, stored_rows }
 import ./clients {
-  fetch, hash, if_match, if_none_match, laptop_and_mac, owner, purge, removed_originals, store,
-  store_all, tag, version_line, versions_of, with_server,
+  fetch, hash, if_match, if_none_match, laptop_and_mac, owner, purge, refusal_of, removed_originals,
+  store, store_all, tag, version_line, versions_of, with_server,
 }
 
 with scenarios
@@ -37,8 +37,6 @@ test "a moved file gets a new name, and its versions stay behind" {
   })
 }
 
-fn refusal(reply: Reply) -> Text { "{reply.status()} {reply.text_at("error")}" }
-
 test "a move gets the first refusal that applies, and then changes nothing" {
   with_server(() => {
     (a, b, c) = ("Acme/a.txt", "Acme/d/b.txt", "Acme/c.txt")
@@ -46,20 +44,23 @@ test "a move gets the first refusal that applies, and then changes nothing" {
     (laptop, _) = laptop_and_mac()
     before = stored_rows("tree")
 
-    for to in [b, a] { expect refusal(clients.move(a, to)) == "409 already_exists" }
-    for path in [a, b] {
-      expect refusal(clients.move(path, "Acme/d")) == "409 is_a_folder"
+    for to in [b, a] {
+      expect refusal_of(clients.move(a, to)) == "409 already_exists"
     }
 
-    for to in ["{a}/x", "{b}/x/y"] { expect refusal(clients.move(a, to)) == "409 not_a_folder" }
+    for path in [a, b] {
+      expect refusal_of(clients.move(path, "Acme/d")) == "409 is_a_folder"
+    }
+
+    for to in ["{a}/x", "{b}/x/y"] { expect refusal_of(clients.move(a, to)) == "409 not_a_folder" }
     for query in ["path={a}&to=Acme/../x", "path={a}", "path={a}&to=", "to={c}"] {
       expect owner().post("/move?{query}", "").status() == 400
     }
 
     for path in ["Acme/d", "Acme/none"] {
       expect clients.move(path, a).status() == 404
-      expect refusal(clients.move(path, a, if_match("*"))) == "412 bad_condition"
-      expect refusal(clients.move(path, a, if_match("?"))) == "400 malformed_condition"
+      expect refusal_of(clients.move(path, a, if_match("*"))) == "412 bad_condition"
+      expect refusal_of(clients.move(path, a, if_match("?"))) == "400 malformed_condition"
       expect clients.move(path, "x".repeat(1025), if_match("*")).status() == 400
     }
 
@@ -86,6 +87,24 @@ test "a machine is told of each move as it was made, until a file is back at the
     expect laptop.removed() == "[{others}]"
     expect laptop.remove(a).status() == 204
     expect laptop.removed() == "[{removal(a, "x", none)},{others}]"
+  })
+}
+
+test "moved_to may name a path that now holds another file" {
+  with_server(() => {
+    expect store("Acme/a", "one").status() == 201
+    (laptop, _) = laptop_and_mac()
+    expect clients.move("Acme/a", "Acme/b").status() == 201
+    expect clients.move("Acme/b", "Acme/c").status() == 201
+    expect store("Acme/b", "two").status() == 201
+
+    manifest = laptop.manifest()
+    expect manifest.json_at("removed") == "[{removal("Acme/a", "one", "Acme/b")}]"
+    expect manifest.int_at("files.size") == 2
+    for index, (original, contents) in [("Acme/b", "two"), ("Acme/c", "one")] {
+      expect manifest.text_at("files.{index}.original") == original
+      expect manifest.text_at("files.{index}.sha256") == hash(contents)
+    }
   })
 }
 
@@ -117,7 +136,7 @@ test "of two moves to one path, one is refused and its file stays" {
     )
     (winner, loser) = if replies[0].status() == 201 { (0, 1) } else { (1, 0) }
     expect replies[winner].status() == 201 and fetch("Acme/c.txt").body == files[winner].1
-    expect refusal(replies[loser]) == "409 already_exists"
+    expect refusal_of(replies[loser]) == "409 already_exists"
     expect fetch(files[loser].0).body == files[loser].1 and fetch(files[winner].0).status() == 404
   })
 }

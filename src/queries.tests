@@ -1,6 +1,6 @@
 import server/scenarios { Reply, anonymous, stored_rows }
 import ./clients {
-  fetch, hash, laptop_and_mac, owner, store, version_line, versions_of, with_server,
+  fetch, hash, laptop_and_mac, owner, refusal_of, store, version_line, versions_of, with_server,
 }
 import ./routes { examples }
 
@@ -53,6 +53,14 @@ test "a mistaken name is refused on a listing or a manifest too, but not on a he
     expect refuses(owner().get("/machines?x=1"), "x")
     expect refuses(laptop.client.post("/manifest?folder=Acme", ""), "folder")
     expect anonymous().get("/healthz?x=1").status() == 200
+  })
+}
+
+test "on a machine's route, the owner is told of a mistaken name before the wrong token" {
+  with_server(() => {
+    expect store("Acme/a", "v1").status() == 201
+    expect refusal_of(owner().get("/local?path=Acme/a")) == "403 not_a_machine"
+    expect refusal_of(owner().get("/local?path=Acme/a&x")) == "400 bad_request"
   })
 }
 

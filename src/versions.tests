@@ -221,6 +221,18 @@ test "a purge keeps nothing, and discarding versions leaves the file" {
   })
 }
 
+test "a purge of a file that has 20 versions keeps none of the 21" {
+  with_server(() => {
+    count_up("Acme/a", 21)
+    (laptop, _) = laptop_and_mac()
+    expect versions_of("Acme/a").size == 20 and purge("Acme/a").status() == 204
+    expect versions_of("Acme/a").is_empty() and removed_originals().is_empty()
+    for n in 1..=21 { expect fetch_version("Acme/a", "{n}").status() == 404 }
+    expect laptop.removed()
+      == `[{"original":"Acme/a","local":"Acme/a","sha256":null,"moved_to":null}]`
+  })
+}
+
 test "versions are discarded only if the condition holds of the current file" {
   with_server(() => {
     store_in_turn("a", ["v1", "v2"])
@@ -349,5 +361,21 @@ test "a move onto an earlier upload of the same contents keeps whichever copy is
 
     if damaged is none { expect fetch("dst").body == contents }
     expect purge("src").status() == 204 and purge("dst").status() == 204 and count_on_disk() == 0
+  })
+}
+
+test "a damaged copy that a move made current is mended by storing it again" {
+  with_server(() => {
+    contents = "kept ".repeat(260)
+    first = store_blob("dst", contents)
+    expect remove("dst").status() == 204 and store("src", contents).status() == 201
+    flip_a_bit(first)
+    expect move("src", "dst").status() == 201
+    expect fetch("dst").status() == 503 and is_intact_at("src", contents)
+
+    expect store("dst", contents).status() == 200 and purge("src").status() == 204
+    kill()
+    start([])
+    expect fetch("dst").body == contents and versions_of("dst").is_empty()
   })
 }
