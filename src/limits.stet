@@ -160,6 +160,11 @@ pub fn Dialect.allows(self, name: Str) -> Bool {
     and not @may_be_alias(name)
 }
 
+// The same, where a path has only this much room left for it.
+pub fn Dialect.allows_within(self, name: Str, room: Int) -> Bool {
+  @limits.length(name) <= room and @allows(name)
+}
+
 // Whether a path is legal, given that its folder's is.
 pub fn Dialect.allows_in_folder(self, path: Str) -> Bool {
   spec has_legal_folder = if path.find_last('/') is some(slash) {

@@ -17,9 +17,7 @@ pub fn Siblings.new(dialect: Dialect, names: [Text]) -> Siblings {
 
 // Adds a name as it is, unless it's illegal, too long or taken.
 pub fn Siblings.keep(edit self, dialect: Dialect, name: Str, room: Int) -> Bool {
-  dialect.limits.length(name) <= room
-    and dialect.allows(name)
-    and @keys.add(dialect.limits.key(name))
+  dialect.allows_within(name, room) and @keys.add(dialect.limits.key(name))
 }
 
 // Adds a name that's no longer than `room`. Returns none once the numbers that fit are used up.

@@ -16,6 +16,11 @@ test "what a machine forbids is replaced" {
   expect spelled(linux(), "a:b\n") == "a:b_"
 }
 
+test "a name is mended before it's numbered" {
+  expect spelled(windows(), "con", 2) == "_con~2"
+  expect spelled(windows(), "etc.", 2) == "etc_~2"
+}
+
 test "the stem gives way before the extension, and the number never does" {
   (room, name) = each((12, "report~2.txt"), (7, "r~2.txt"), (5, "2.txt"), (4, "re~2"), (1, "2"))
   expect spelled(windows(), "report.txt", 2, room) == name
@@ -31,6 +36,11 @@ test "shortening doesn't make a name illegal" {
   expect spelled(windows(), "console.txt", room: 7) == "_co.txt"
   expect spelled(windows(), "annual report", room: 7) == "annual"
   expect spelled(linux(), "...", room: 2) == "1"
+}
+
+test "a stem of dots that has lost its extension gets a filler" {
+  expect spelled(linux(), "..txt", room: 2) == "_."
+  expect spelled(windows(), "..txt", room: 2) == "_"
 }
 
 test "what a cut leaves at the end is dropped if it's a dot or a space, and otherwise replaced" {
@@ -68,6 +78,7 @@ test "a name of a short name's shape has each ~ replaced, however it came by tha
   expect spelled(limits, "a~1.") == "a_1_"
   expect spelled(limits, "a~1", 2) == "a_1_2"
   expect spelled(limits, "a~1.b.") == "a_1.b_"
+  expect spelled(limits, "a~1.b.", 2) == "a~1_2.b_"  // Neither this nor its original has the shape.
   expect spelled(limits, "a~12345678", room: 4) == "a_12"
   expect spelled(Limits { ..limits, forbidden_characters: ":_-" }, "a~:") == "a00"
 }
