@@ -122,6 +122,13 @@ pub fn Registered.grant(self, folders: List<Text>) {
 
 pub fn Registered.manifest(self) -> Reply { @client.post("/manifest", "") }
 
+// Returns each file in a manifest as "original => local".
+pub fn lines_of(manifest: Reply) -> List<Text> {
+  List.filled_by(manifest.int_at("files.size"), index => {
+    "{manifest.text_at("files.{index}.original")} => {manifest.text_at("files.{index}.local")}"
+  })
+}
+
 pub fn Registered.removed(self) -> Text { @manifest().json_at("removed") }
 
 pub fn Registered.download(self, local: Str) -> Reply {

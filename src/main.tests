@@ -1,29 +1,14 @@
 // These tests run the real server on a simulated network, disk and clock.
-import json
 import tasks
-import server/scenarios {
-  Reply, TestClient, anonymous, as_user, power_loss, set_disk_fault, start, stored_rows, wait,
-}
+import server/scenarios { Reply, power_loss, set_disk_fault, start, stored_rows, wait }
 import ./clients {
-  Registered, bearer, fetch, if_match, if_none_match, owner, register, registered_by, remove, store,
-  store_all, tag, try_to_register, with_server,
+  Registered, bearer, fetch, if_match, if_none_match, lines_of, owner, register, remove, store,
+  store_all, tag, with_server,
 }
 import ./limits { Limits }
 import ./samples { linux, mac, windows, windows_with_short_names }
 
 with scenarios
-
-// ## The owner's files
-
-test "only the owner can store a file" {
-  with_server(() => {
-    expect anonymous().put("/file?path=a", "x", :text).status() == 401
-    expect bearer("thief", "not-the-owner-token-at-all").put("/file?path=a", "x", :text).status()
-      == 401
-    expect store("a", "x").status() == 201
-    expect store("a", "y").status() == 200
-  })
-}
 
 test "the server won't start with an owner's token of under 16 bytes" {
   scenarios.run(main, autostart: false, () => {
@@ -33,157 +18,7 @@ test "the server won't start with an owner's token of under 16 bytes" {
   })
 }
 
-test "an original keeps its exact name" {
-  with_server(() => {
-    for path in [
-      "a",
-      "A",
-      "C++ 100%?#.txt",
-      "a%2Fb",
-      "%2e%2e/x",
-      "d/a\\b",
-      "..\\x",
-      "..;/x",
-      ".git/x",
-      "dot./ ",
-      "...",
-      "é",
-      "e\u{301}",
-      "a\tb\n",
-    ] {
-      reply = store(path, "x")
-
-      expect reply.status() == 201 and reply.text_at("path") == path
-      expect fetch(path).body == "x"
-    }
-  })
-}
-
-test "a path that's malformed or too long is refused" {
-  with_server(() => {
-    for path in ["a/../b", "a//b", "a/", "a\u{0}", "x".repeat(1025)] {
-      expect store(path, "x").status() == 400
-    }
-
-    expect store("é".repeat(512), "x").status() == 201
-  })
-}
-
-test "the owner reads, lists and removes files" {
-  with_server(() => {
-    for path in ["d/a", "d/b"] { expect store(path, "in {path}").status() == 201 }
-    expect fetch("d/a").body == "in d/a"
-    expect fetch("d").status() == 404
-
-    first = owner().get("/files?limit=1")
-    second = owner().get("/files?from={first.text_at("next").percent_encode()}")
-    expect first.text_at("files.0.path") == "d/a" and first.int_at("files.0.size") == 6
-    expect second.text_at("files.0.path") == "d/b" and second.json_at("next") == "null"
-
-    expect remove("d/a").status() == 204
-    expect fetch("d/a").status() == 404 and fetch("d/b").body == "in d/b"
-  })
-}
-
-// ## Machines
-
-test "the owner registers a machine and changes its folders" {
-  with_server(() => {
-    register(windows(), ["a"]).grant(["b/c"])
-    listing = owner().get("/machines")
-    expect listing.json_at("machines.0.limits") == json.encode(windows())
-    expect listing.json_at("machines.0.folders") == `["b/c"]` and not listing.contains("token")
-  })
-}
-
-test "a machine with a malformed folder, or with no digits, is refused" {
-  with_server(() => {
-    for folder in ["", "a/", "../a"] { expect try_to_register(windows(), [folder]).status() == 400 }
-    body =
-      json.object().put("label", "Laptop").put("limits", windows()).put("folders", ["/"]).finish()
-    expect owner().post("/machines", body.replace("<>", "7")).status() == 400
-    expect owner().post("/machines", body).status() == 201
-  })
-}
-
-test "a machine's description may reach each of its bounds, and not pass them" {
-  with_server(() => {
-    for over in -1..6 {
-      sizes =
-        List.filled_by(6, i => [200, 256, 256, 255, 1024, 1024][i] + if i == over { 1 } else { 0 })
-      limits = json.object()
-        .put("ignores_case", true)
-        .put("ignores_normalization", true)
-        .put("max_name_length", 1)
-        .put("max_path_length", 1)
-        .put("reserved_names", List.filled(sizes[2], "r".repeat(sizes[3])))
-        .put("forbidden_characters", ":".repeat(sizes[4]))
-        .put("forbidden_last_characters", ".".repeat(sizes[5]))
-      body = json.object()
-        .put("label", "l".repeat(sizes[0]))
-        .put("folders", List.filled_by(sizes[1], n => "{n}"))
-        .object("limits", limits)
-      expect owner().post("/machines", body.finish()).status() == if over < 0 { 201 } else { 400 }
-    }
-  })
-}
-
-test "the 101st machine is refused until another is retired" {
-  with_server(() => {
-    first = register(linux())
-    for _ in 2..=100 { expect try_to_register(linux(), ["/"]).status() == 201 }
-    refusal = try_to_register(linux(), ["/"])
-    expect refusal.status() == 403 and refusal.text_at("error") == "over_quota"
-    expect owner().get("/machines").int_at("machines.size") == 100
-
-    expect owner().delete("/machines/{first.id}").status() == 204
-    expect try_to_register(linux(), ["/"]).status() == 201
-  })
-}
-
-test "a machine can't use the owner's routes" {
-  with_server(() => {
-    laptop = register(windows())
-    for (method, path) in [
-      ("GET", "/files"),
-      ("GET", "/file?path=a"),
-      ("PUT", "/file?path=a"),
-      ("DELETE", "/file?path=a"),
-      ("GET", "/versions?path=a"),
-      ("GET", "/file?path=a&sha256=0"),
-      ("POST", "/restore?path=a&sha256=0"),
-      ("POST", "/move?path=a&to=b"),
-      ("DELETE", "/versions?path=a"),
-      ("DELETE", "/file?path=a&purge=true"),
-      ("GET", "/machines"),
-      ("POST", "/machines"),
-      ("PUT", "/machines/{laptop.id}/folders"),
-      ("POST", "/machines/{laptop.id}/token"),
-      ("DELETE", "/machines/{laptop.id}"),
-    ] {
-      expect laptop.client.call(method, path, "").status() == 403
-      expect anonymous().call(method, path, "").status() == 401
-    }
-  })
-}
-
-test "a new token ends the old one" {
-  with_server(() => {
-    lost = register(windows())
-    laptop = registered_by(owner().post("/machines/{lost.id}/token", ""))
-    expect lost.client.get("/machines").status() == 401
-    expect laptop.client.get("/machines").status() == 403
-  })
-}
-
 // ## Manifests
-
-// Returns each file in a manifest as "original => local".
-fn lines_of(manifest: Reply) -> List<Text> {
-  List.filled_by(manifest.int_at("files.size"), index => {
-    "{manifest.text_at("files.{index}.original")} => {manifest.text_at("files.{index}.local")}"
-  })
-}
 
 test "each machine gets names that suit it" {
   with_server(() => {
@@ -392,22 +227,6 @@ test "an upload that's refused leaves no file and no name behind" {
   })
 }
 
-// A scene's disk has 1 GB free, so a size that passes the limit on a file goes on to get 507.
-test "the limit on a file is 4 GiB" {
-  with_server(() => {
-    (client, route) = if each(true, false) {
-      (owner(), "file")
-    } else {
-      (register(linux()).client, "local")
-    }
-
-    (size, status) = each((4 << 30, 507), ((4 << 30) + 1, 413))
-    head = "PUT /{route}?path=a HTTP/1.1\r\nhost: 127.0.0.1\r\nexpect: 100-continue\r\n"
-      + "authorization: {client.headers[0].1}\r\ncontent-length: {size}\r\n\r\n"
-    expect scenarios.write("upload", head, 2s)[0].status() == status
-  })
-}
-
 test "a token reaches only the folders that it has now" {
   with_server(() => {
     store_all(["acme/a", "ACME/a", "rival/a"])
@@ -422,31 +241,6 @@ test "a token reaches only the folders that it has now" {
     expect laptop.download("acme/a").status() == 404 and laptop.upload("acme/a").status() == 403
     laptop.grant(["ACME", "acme"])
     expect lines_of(laptop.manifest()) == ["ACME/a => ACME~2/a", "acme/a => acme/a"]
-  })
-}
-
-test "a retired machine loses its token, and its files stay" {
-  with_server(() => {
-    (laptop, desktop) = (register(windows()), register(windows()))
-    expect laptop.upload("a").status() == 201
-    expect lines_of(desktop.manifest()) == ["a => a"]
-    expect owner().delete("/machines/{laptop.id}").status() == 204
-    expect laptop.download("a").status() == 401
-    wait(1m)
-    expect desktop.download("a").body == "uploaded"
-  })
-}
-
-test "a retired machine's names are swept away, even after a power loss" {
-  with_server(() => {
-    (laptop, desktop) = (register(windows()), register(windows()))
-    expect laptop.upload("d/a").status() == 201 and desktop.upload("b").status() == 201
-    expect stored_rows("names").size == 3
-    expect owner().delete("/machines/{laptop.id}").status() == 204
-    power_loss()
-    start([])
-    wait(1m)
-    expect stored_rows("names").size == 1 and desktop.download("b").body == "uploaded"
   })
 }
 
