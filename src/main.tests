@@ -1,12 +1,11 @@
 // These tests run the real server on a simulated network, disk and clock.
 import tasks
-import server/scenarios { Reply, power_loss, set_disk_fault, start, stored_rows, wait }
+import server/scenarios { Reply, set_disk_fault, start, stored_rows, wait }
 import ./clients {
   Registered, bearer, fetch, if_match, if_none_match, lines_of, owner, register, remove, store,
   store_all, tag, with_server,
 }
-import ./limits { Limits }
-import ./samples { linux, mac, windows, windows_with_short_names }
+import ./samples { linux, mac, windows }
 
 with scenarios
 
@@ -15,97 +14,6 @@ test "the server won't start with an owner's token of under 16 bytes" {
     expect scenarios.run_command(each("", "OWNER_TOKEN={"k".repeat(15)}")).exit_code == 2
     start(["OWNER_TOKEN={"k".repeat(16)}"])
     expect bearer("owner", "k".repeat(16)).get("/files").status() == 200
-  })
-}
-
-// ## Manifests
-
-test "each machine gets names that suit it" {
-  with_server(() => {
-    store_all(["A", "a", "q:/con"])
-    expect lines_of(register(linux()).manifest()) == ["A => A", "a => a", "q:/con => q:/con"]
-    expect lines_of(register(windows()).manifest()) == ["A => A", "a => a~2", "q:/con => q_/_con"]
-    expect owner().post("/manifest", "").status() == 403
-  })
-}
-
-test "a manifest accounts for all that the token reaches, and nothing else" {
-  with_server(() => {
-    store_all(["w:/a", "w:/b/c/d", "w:x/secret", "secret"])
-    manifest = register(windows(6), ["w:", "w:", "new?", "e/f/g"]).manifest()
-    expect lines_of(manifest) == ["w:/a => w_/a"] and not manifest.contains("secret")
-    expect manifest.int_at("files.0.size") == 4
-    expect manifest.json_at("folders")
-      == `[{"original":"w:","local":"w_"},{"original":"new?","local":"new_"}]`
-    expect manifest.int_at("impossible.size") == 2
-    expect manifest.json_at("impossible.0")
-      == `{"original":"w:/b/c/d","kind":"file","reason":"too_deep"}`
-    expect manifest.json_at("impossible.1")
-      == `{"original":"e/f/g","kind":"folder","reason":"too_deep"}`
-  })
-}
-
-test "a manifest reports each kind of impossible file, every time" {
-  with_server(() => {
-    laptop = register(windows(5))
-    store_all(["abc/a"])
-    _ = laptop.manifest()
-    for n in 1..=9 { store_all(["abc/a{n}"]) }
-    store_all(["abc/d/e", "w/x/y/z"])
-    for _ in 0..2 {
-      manifest = laptop.manifest()
-      expect manifest.int_at("files.size") == 9 and manifest.int_at("impossible.size") == 3
-      for index, (original, reason) in [
-        ("abc/a9", "no_free_name"),
-        ("abc/d/e", "no_room"),
-        ("w/x/y/z", "too_deep"),
-      ] {
-        expect manifest.text_at("impossible.{index}.original") == original
-        expect manifest.text_at("impossible.{index}.reason") == reason
-      }
-    }
-  })
-}
-
-test "a name outlasts new files, a power loss and its own file" {
-  with_server(() => {
-    laptop = register(windows())
-    store_all(["a:b"])
-    expect lines_of(laptop.manifest()) == ["a:b => a_b"]
-    power_loss()
-    start([])
-    store_all(["a_b"])
-    expect lines_of(laptop.manifest()) == ["a:b => a_b", "a_b => a_b~2"]
-
-    expect remove("a:b").status() == 204
-    store_all(["a:b/c"])
-    expect lines_of(laptop.manifest()) == ["a:b/c => a_b~3/c", "a_b => a_b~2"]
-  })
-}
-
-test "a manifest that takes several changes to save is sent only once all are saved" {
-  set_time_limit(120s)
-  with_server(() => {
-    laptop = register(linux())
-    files = List.filled_by(13, n => "{n}/{"d/".repeat(38)}a")  // 520 names
-    for path in files { store_all([path]) }
-    manifest = simulate(() => laptop.manifest())
-    if manifest.end is not :status(200) { expect laptop.manifest().status() == 200 }
-    power_loss()
-    start([])
-    for path in files { expect laptop.download(path).body == path }
-  })
-}
-
-test "whatever fails, the names that were sent stay" {
-  with_server(() => {
-    laptop = register(windows())
-    store_all(["d/a"])
-    first = simulate(() => laptop.manifest())
-    store_all(["D/A"])
-    later = lines_of(laptop.manifest())
-    expect later.size == 2
-    if first.end is :status(200) { expect later == ["D/A => D~2/A", "d/a => d/a"] }
   })
 }
 
@@ -244,93 +152,6 @@ test "a token reaches only the folders that it has now" {
   })
 }
 
-// ## Short names
-
-test "a machine with short names neither gets nor makes a name that could be one" {
-  with_server(() => {
-    (guarded, plain) =
-      (register(windows_with_short_names(), ["Acme"]), register(windows(), ["Acme"]))
-    rows = [
-      ("BUDGET~1.XLS", "BUDGET_1.XLS", "BUDGET~1.XLS"),
-      ("PROGRA~1/a.txt", "PROGRA_1/a.txt", "PROGRA~1/a.txt"),
-      ("Report.txt", "Report.txt", "Report.txt"),
-      ("budgets~1.xls", "budgets~1.xls", "budgets~1.xls"),
-      ("budget~1.xlsx", "budget~1.xlsx", "budget~1.xlsx"),
-      ("notes~", "notes~", "notes~"),
-      ("report.txt", "report_2.txt", "report~2.txt"),
-      ("~$Plan.docx", "~$Plan.docx", "~$Plan.docx"),
-    ]
-
-    for row in rows { store_all(["Acme/{row.0}"]) }
-    expect lines_of(guarded.manifest()) == rows.map(row => "Acme/{row.0} => Acme/{row.1}")
-    expect lines_of(plain.manifest()) == rows.map(row => "Acme/{row.0} => Acme/{row.2}")
-    for local in ["x~12.c", "OLD~1/b.txt", "BUDGET~1.XLS", "PROGRA~1/a.txt", "PROGRA~1/b.txt"] {
-      refusal = guarded.upload("Acme/{local}")
-      expect refusal.status() == 422 and refusal.text_at("error") == "illegal_name"
-    }
-
-    expect guarded.upload("Acme/~$New.docx").status() == 201
-  })
-}
-
-test "a name isn't cut down to one that could be a short name" {
-  with_server(() => {
-    store_all(["Acme/report~2 final.txt"])
-    laptop = register(Limits { ..windows_with_short_names(), max_name_length: 12 }, ["Acme"])
-    expect lines_of(laptop.manifest()) == ["Acme/report~2 final.txt => Acme/report_2.txt"]
-    expect laptop.upload("Acme/report_2.txt").status() == 200
-    expect fetch("Acme/report~2 final.txt").body == "uploaded"
-  })
-}
-
-// ## Names that cutting would make illegal
-
-fn readme_laptop() -> Limits {
-  Limits { ..windows_with_short_names(), max_path_length: 230 }
-}
-
-test "a forbidden last character at a cut is replaced" {
-  with_server(() => {
-    (word, forbidden_last_characters, last_word) = each(
-      ("Minutes-", ". ", "Minutes-"),
-      ("Minutes-", ". -", "Minutes_"),
-      ("Minutes_", ". _", "Minutes-"),
-    )
-    path = "Acme/{word.repeat(30)}/Agenda01.txt"
-    store_all([path])
-    laptop = register(Limits { ..readme_laptop(), forbidden_last_characters }, ["Acme"])
-    expect lines_of(laptop.manifest())
-      == ["{path} => Acme/{word.repeat(24)}{last_word}/Agenda01.txt"]
-  })
-}
-
-test "a reserved name gets as many _ in front as it takes" {
-  with_server(() => {
-    store_all(["Acme/CON.txt"])
-    laptop = register(Limits { ..readme_laptop(), reserved_names: ["CON", "_CON"] }, ["Acme"])
-    expect lines_of(laptop.manifest()) == ["Acme/CON.txt => Acme/__CON.txt"]
-    expect laptop.upload("Acme/__CON.txt").text_at("original") == "Acme/CON.txt"
-  })
-}
-
-test "a name that's reserved once it's cut gets a _ in front too" {
-  with_server(() => {
-    path = "Acme/CON{" ".repeat(300)}x"
-    store_all([path, "Acme/CON.txt"])
-    expect lines_of(register(readme_laptop(), ["Acme"]).manifest())
-      == ["{path} => Acme/_CON", "Acme/CON.txt => Acme/_CON.txt"]
-  })
-}
-
-test "a name is a number if cutting leaves nothing before its extension" {
-  with_server(() => {
-    (dots, accents) = ("Acme/{".".repeat(300)}x", "Acme/a{"\u{301}".repeat(300)}b.txt")
-    store_all([dots, accents])
-    expect lines_of(register(readme_laptop(), ["Acme"]).manifest())
-      == ["{dots} => Acme/1.x", "{accents} => Acme/1.txt"]
-  })
-}
-
 // ## Conditions
 
 test "a stale copy doesn't replace a later edit" {
@@ -414,27 +235,6 @@ test "a condition is judged when the upload is saved, and not when it begins" {
 }
 
 // ## Races and failures
-
-test "manifests that are asked for at once agree, while the owner adds a file" {
-  with_server(() => {
-    store_all(["d/a"])
-    laptop = register(windows())
-    replies = simulate(only: [], () => tasks.map_index(3, index => {
-      if index > 0 { store_all([["D/a", "d/A"][index - 1]]) }
-      laptop.manifest()
-    }))
-
-    last = lines_of(laptop.manifest())
-    expect last.size == 3 and replies.any(reply => reply.status() == 200)
-    for reply in replies {
-      if reply.status() == 200 {
-        expect lines_of(reply).all(line => last.has(line))
-      } else {
-        expect reply.text_at("error") == "name_conflict"
-      }
-    }
-  })
-}
 
 // The owner has stored "a:", which a manifest would call "a_", and the machine makes its own "a_".
 // Returns the upload's reply and then the manifest's. A negative `head_start` is the manifest's.

@@ -1,3 +1,5 @@
+import server/scenarios
+import ./clients { fetch, lines_of, register, store_all, with_server }
 import ./samples { linux, windows, windows_with_short_names }
 
 fn spelled(limits: Limits, original: Str, number: Int = 1, room: Size = 255) -> Text? {
@@ -119,4 +121,89 @@ test "given room, a name is never given up for a number, whatever the machine ru
       limits.forbidden_last_characters = "{limits.forbidden_last_characters}{last}"
     }
   }
+}
+
+// ## The names in a manifest
+
+fn readme_laptop() -> Limits {
+  Limits { ..windows_with_short_names(), max_path_length: 230 }
+}
+
+test "a machine with short names neither gets nor makes a name that could be one" with scenarios {
+  with_server(() => {
+    (guarded, plain) =
+      (register(windows_with_short_names(), ["Acme"]), register(windows(), ["Acme"]))
+    rows = [
+      ("BUDGET~1.XLS", "BUDGET_1.XLS", "BUDGET~1.XLS"),
+      ("PROGRA~1/a.txt", "PROGRA_1/a.txt", "PROGRA~1/a.txt"),
+      ("Report.txt", "Report.txt", "Report.txt"),
+      ("budgets~1.xls", "budgets~1.xls", "budgets~1.xls"),
+      ("budget~1.xlsx", "budget~1.xlsx", "budget~1.xlsx"),
+      ("notes~", "notes~", "notes~"),
+      ("report.txt", "report_2.txt", "report~2.txt"),
+      ("~$Plan.docx", "~$Plan.docx", "~$Plan.docx"),
+    ]
+
+    for row in rows { store_all(["Acme/{row.0}"]) }
+    expect lines_of(guarded.manifest()) == rows.map(row => "Acme/{row.0} => Acme/{row.1}")
+    expect lines_of(plain.manifest()) == rows.map(row => "Acme/{row.0} => Acme/{row.2}")
+    for local in ["x~12.c", "OLD~1/b.txt", "BUDGET~1.XLS", "PROGRA~1/a.txt", "PROGRA~1/b.txt"] {
+      refusal = guarded.upload("Acme/{local}")
+      expect refusal.status() == 422 and refusal.text_at("error") == "illegal_name"
+    }
+
+    expect guarded.upload("Acme/~$New.docx").status() == 201
+  })
+}
+
+test "a name isn't cut down to one that could be a short name" with scenarios {
+  with_server(() => {
+    store_all(["Acme/report~2 final.txt"])
+    laptop = register(Limits { ..windows_with_short_names(), max_name_length: 12 }, ["Acme"])
+    expect lines_of(laptop.manifest()) == ["Acme/report~2 final.txt => Acme/report_2.txt"]
+    expect laptop.upload("Acme/report_2.txt").status() == 200
+    expect fetch("Acme/report~2 final.txt").body == "uploaded"
+  })
+}
+
+test "a forbidden last character at a cut is replaced" with scenarios {
+  with_server(() => {
+    (word, forbidden_last_characters, last_word) = each(
+      ("Minutes-", ". ", "Minutes-"),
+      ("Minutes-", ". -", "Minutes_"),
+      ("Minutes_", ". _", "Minutes-"),
+    )
+    path = "Acme/{word.repeat(30)}/Agenda01.txt"
+    store_all([path])
+    laptop = register(Limits { ..readme_laptop(), forbidden_last_characters }, ["Acme"])
+    expect lines_of(laptop.manifest())
+      == ["{path} => Acme/{word.repeat(24)}{last_word}/Agenda01.txt"]
+  })
+}
+
+test "a reserved name gets as many _ in front as it takes" with scenarios {
+  with_server(() => {
+    store_all(["Acme/CON.txt"])
+    laptop = register(Limits { ..readme_laptop(), reserved_names: ["CON", "_CON"] }, ["Acme"])
+    expect lines_of(laptop.manifest()) == ["Acme/CON.txt => Acme/__CON.txt"]
+    expect laptop.upload("Acme/__CON.txt").text_at("original") == "Acme/CON.txt"
+  })
+}
+
+test "a name that's reserved once it's cut gets a _ in front too" with scenarios {
+  with_server(() => {
+    path = "Acme/CON{" ".repeat(300)}x"
+    store_all([path, "Acme/CON.txt"])
+    expect lines_of(register(readme_laptop(), ["Acme"]).manifest())
+      == ["{path} => Acme/_CON", "Acme/CON.txt => Acme/_CON.txt"]
+  })
+}
+
+test "a name is a number if cutting leaves nothing before its extension" with scenarios {
+  with_server(() => {
+    (dots, accents) = ("Acme/{".".repeat(300)}x", "Acme/a{"\u{301}".repeat(300)}b.txt")
+    store_all([dots, accents])
+    expect lines_of(register(readme_laptop(), ["Acme"]).manifest())
+      == ["{dots} => Acme/1.x", "{accents} => Acme/1.txt"]
+  })
 }
