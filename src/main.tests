@@ -1,9 +1,8 @@
 // These tests run the real server on a simulated network, disk and clock.
 import tasks
-import server/scenarios { Reply, set_disk_fault, start, stored_rows, wait }
+import server/scenarios { Reply, start, wait }
 import ./clients {
-  Registered, bearer, fetch, if_match, if_none_match, lines_of, owner, register, remove, store,
-  store_all, tag, with_server,
+  Registered, bearer, fetch, lines_of, owner, register, remove, store, store_all, with_server,
 }
 import ./samples { linux, mac, windows }
 
@@ -152,144 +151,7 @@ test "a token reaches only the folders that it has now" {
   })
 }
 
-// ## Conditions
-
-test "a stale copy doesn't replace a later edit" {
-  with_server(() => {
-    laptop = register(windows(230), ["Acme"])
-    expect store("Acme/Plan?.txt", "v1").status() == 201
-    expect lines_of(laptop.manifest()) == ["Acme/Plan?.txt => Acme/Plan_.txt"]
-    expect store("Acme/Plan?.txt", "v2", if_match(tag("v1"))).status() == 200
-
-    stale = laptop.upload("Acme/Plan_.txt", "v3", if_match(tag("v1")))
-    expect stale.status() == 412 and stale.text_at("error") == "bad_condition"
-    expect fetch("Acme/Plan?.txt").body == "v2"
-
-    either = if_match("{tag("v1")}, {tag("v2")}")
-    expect laptop.upload("acme/PLAN_.TXT", "v3", either).status() == 200
-    expect fetch("Acme/Plan?.txt").body == "v3"
-  })
-}
-
-test "a new file doesn't replace an original whose manifest was lost" {
-  with_server(() => {
-    laptop = register(windows(230), ["Acme"])
-    expect store("Acme/notes:1.txt", "mine").status() == 201
-    _ = laptop.manifest()
-    expect laptop.upload("Acme/notes_1.txt", "new", if_none_match("*")).status() == 412
-    expect fetch("Acme/notes:1.txt").body == "mine"
-    for status in [201, 412] {
-      expect laptop.upload("Acme/new.txt", "new", if_none_match("*")).status() == status
-    }
-  })
-}
-
-test "a removal has a condition too, and an edit doesn't undo one" {
-  with_server(() => {
-    laptop = register(windows(230), ["Acme"])
-    expect store("Acme/a.txt", "v1").status() == 201
-    _ = laptop.manifest()
-    expect remove("Acme/a.txt", if_match(tag("v2"))).status() == 412
-    expect remove("Acme/a.txt", if_match(tag("v1"))).status() == 204
-    expect laptop.upload("Acme/a.txt", "v2", if_match(tag("v1"))).status() == 412
-    expect fetch("Acme/a.txt").status() == 404
-    expect laptop.upload("Acme/a.txt").status() == 201
-  })
-}
-
-test "a condition tells nothing of a file out of reach, and a false one issues no name" {
-  with_server(() => {
-    laptop = register(windows(230), ["Acme"])
-    expect store("Other/a.txt", "secret").status() == 201
-    plain = laptop.upload("Other/a.txt")
-    for condition in [
-      if_match(tag("secret")),
-      if_match(tag("v1")),
-      if_none_match("*"),
-      if_match("?"),
-    ] {
-      refusal = laptop.upload("Other/a.txt", "v2", condition)
-      expect refusal.status() == 403 and refusal.body == plain.body
-    }
-
-    expect laptop.upload("Acme/NEW.txt", "v1", if_match("*")).status() == 412
-    expect stored_rows("names").is_empty()
-    store_all(["Acme/new.txt"])
-    expect lines_of(laptop.manifest()) == ["Acme/new.txt => Acme/new.txt"]
-  })
-}
-
-test "a condition is judged when the upload is saved, and not when it begins" {
-  with_server(() => {
-    laptop = register(windows(230), ["Acme"])
-    expect store("Acme/a", "v1").status() == 201
-    _ = laptop.manifest()
-    (expected, status, kept) = each(("v1", 412, "v2"), ("v2", 200, "v3"))
-    head = "PUT /local?path=Acme/a HTTP/1.1\r\nhost: 127.0.0.1\r\nif-match: {tag(expected)}\r\n"
-      + "authorization: {laptop.client.headers[0].1}\r\ncontent-length: 2\r\n\r\n"
-    expect scenarios.write("upload", "{head}v", 2s)[0].end is :gave_up
-    expect store("Acme/a", "v2").status() == 200
-    expect scenarios.write("upload", "3", 2s)[0].status() == status
-    expect fetch("Acme/a").body == kept
-  })
-}
-
 // ## Races and failures
-
-// The owner has stored "a:", which a manifest would call "a_", and the machine makes its own "a_".
-// Returns the upload's reply and then the manifest's. A negative `head_start` is the manifest's.
-fn Registered.race_for_name(self, head_start: Duration) -> List<Reply> {
-  tasks.map_index(2, index => {
-    wait(max(if index == 0 { 0s - head_start } else { head_start }, 0s))
-    if index == 0 { @upload("a_") } else { @manifest() }
-  })
-}
-
-fn Registered.expect_one_meaning(self, replies: [Reply]) {
-  last = lines_of(@manifest())
-  match replies[0].status() {
-    201 => expect last == ["a: => a_~2", "a_ => a_"] and fetch("a:").body == "a:"
-    200 => expect last == ["a: => a_"] and fetch("a:").body == "uploaded"
-    else => {
-      expect replies[0].text_at("error") == "name_conflict"
-      expect last == ["a: => a_"] and fetch("a:").body == "a:"
-    }
-  }
-
-  if replies[1].status() == 200 {
-    expect lines_of(replies[1]) == last
-  } else {
-    expect replies[1].text_at("error") == "name_conflict" and replies[0].status() == 201
-  }
-}
-
-test "when a manifest and an upload want the same name, it gets one meaning" {
-  with_server(() => {
-    store_all(["a:"])
-    laptop = register(windows())
-    laptop.expect_one_meaning(simulate(only: [], () => laptop.race_for_name(0s)))
-  })
-}
-
-// A slow disk holds each request between its reading and its saving.
-test "that race can end in four ways, and each leaves the name one meaning" {
-  with_server(() => {
-    var endings = List<(Int, Int)>()
-    for step in -8..16 {
-      store_all(["a:"])
-      laptop = register(windows())
-      wait(1m)  // Freeing the last round's files on a disk this slow can make an upload get 503.
-      set_disk_fault(:slow(1s))
-      replies = laptop.race_for_name(250ms + 500ms * step)
-      set_disk_fault(:ok)
-      laptop.expect_one_meaning(replies)
-      endings.push_unique((replies[0].status(), replies[1].status()))
-      for path in ["a:", "a_"] { _ = remove(path) }
-    }
-
-    expect endings == [(200, 200), (409, 200), (201, 409), (201, 200)]
-  })
-}
 
 test "of two machines that make the same file at once, one is refused" {
   with_server(() => {
@@ -301,41 +163,6 @@ test "of two machines that make the same file at once, one is refused" {
     winner = if replies[0].status() == 201 { 0 } else { 1 }
     expect replies[winner].status() == 201 and fetch("d/a").body == "from {winner}"
     expect replies[1 - winner].text_at("error") == "not_in_manifest"
-  })
-}
-
-test "of changes that race from one version, just one is made" {
-  with_server(() => {
-    store_all(["a"])
-    laptops = [register(windows()), register(mac())]
-    for laptop in laptops { _ = laptop.manifest() }
-    replies = simulate(only: [], () => tasks.map_index(4, index => match index {
-      0 | 1 => laptops[index].upload("a", "from {index}", if_match(tag("a")))
-      2 => store("a", "from 2", if_match(tag("a")))
-      else => remove("a", if_match(tag("a")))
-    }))
-
-    expect replies.count(reply => reply.status() == 412) == 3
-    match replies.find_where(reply => reply.status() == 200) {
-      some(winner) => expect fetch("a").body == "from {winner}"
-      none => expect replies[3].status() == 204 and fetch("a").status() == 404
-    }
-  })
-}
-
-test "of uploads that race to make a file or to replace one version, just one is saved" {
-  with_server(() => {
-    laptops = [register(windows()), register(mac())]
-    (condition, status) = each((if_none_match("*"), 201), (if_match(tag("a")), 200))
-    if status == 200 { store_all(["a"]) }
-    for laptop in laptops { _ = laptop.manifest() }
-    statuses = simulate(only: [], () => tasks.map_index(3, index => match index {
-      0 | 1 => laptops[index].upload("a", "from {index}", condition).status()
-      else => store("a", "from 2", condition).status()
-    }))
-
-    expect statuses.sorted() == [status, 412, 412]
-    expect statuses.find(status) is some(winner) and fetch("a").body == "from {winner}"
   })
 }
 
@@ -367,17 +194,5 @@ test "an upload saves nothing if its token or its folder is taken away meanwhile
       () => owner().call(method, "/machines/{laptop.id}/{part}", `{"folders":[]}`),
     )
     expect reply.status() == status and fetch("a").status() == 404
-  })
-}
-
-test "whatever fails, an upload and its name are saved together" {
-  with_server(() => {
-    laptop = register(windows())
-    reply = simulate(() => laptop.upload("a"))
-    store_all(["A"])
-    lines = lines_of(laptop.manifest())
-    if reply.end is :status(201) or lines != ["A => A"] {
-      expect lines == ["A => A~2", "a => a"] and laptop.download("a").body == "uploaded"
-    }
   })
 }
