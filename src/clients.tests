@@ -46,6 +46,10 @@ pub fn store_all(files: [Str]) {
   for path in files { expect store(path, path).status() == 201 }
 }
 
+pub fn store_in_turn(path: Str, all_contents: [Str]) {
+  for contents in all_contents { expect store(path, contents).status() is 200 | 201 }
+}
+
 pub fn fetch(path: Str) -> Reply { owner().get("/file?path={path.percent_encode()}") }
 
 pub fn remove(path: Str, headers: Headers = []) -> Reply {

@@ -1,8 +1,9 @@
 import tasks
-import server/scenarios { main_host, remove_file, write_file }
+import server/scenarios { remove_file, write_file }
 import ./clients {
   Registered, fetch, fetch_version, purge, register, remove, restore, store, with_server,
 }
+import ./disk { blobs_with }
 import ./samples { windows }
 
 with scenarios
@@ -56,10 +57,7 @@ test "a version can be downloaded while it's displaced, restored or uploaded aga
 test "a stored file that's cut short or lost gets 503" {
   with_server(() => {
     laptop = laptop_with_file()
-    stored = main_host().edit_disk(disk => disk.files.keys().filter(path => {
-      path.starts_with("data/blobs/") and disk.files[path].contains("old")
-    }))
-
+    stored = blobs_with("old")
     expect stored.size == 1
     if each(true, false) { write_file(stored[0], "o") } else { remove_file(stored[0]) }
     expect fetch("a").status() == 503 and laptop.download("a").status() == 503

@@ -1,18 +1,15 @@
 import tasks
 import time
-import server/scenarios { kill, main_host, power_loss, start, wait }
+import server/scenarios { kill, power_loss, start, wait }
 import ./clients {
   discard_versions, fetch, fetch_version, hash, if_match, if_none_match, laptop_and_mac, move,
-  owner, purge, register, remove, removed_originals, restore, store, tag, version_line, versions_of,
-  with_server,
+  owner, purge, register, remove, removed_originals, restore, store, store_in_turn, tag,
+  version_line, versions_of, with_server,
 }
+import ./disk { count_on_disk, flip_a_bit, store_blob }
 import ./samples { windows }
 
 with scenarios
-
-fn store_in_turn(path: Str, all_contents: [Str]) {
-  for contents in all_contents { expect store(path, contents).status() is 200 | 201 }
-}
 
 // Stores "1", "2" and so on, up to `last`.
 fn count_up(path: Str, last: Int) {
@@ -282,19 +279,6 @@ test "a removed original is purged as a file that doesn't exist, even if a folde
   })
 }
 
-// The files on the disk that hold uploads which begin with "kept ".
-fn blobs_on_disk() -> List<Text> {
-  main_host().edit_disk(disk => disk.files.keys().filter(path => {
-    path.starts_with("data/blobs/") and disk.files[path].starts_with("kept ")
-  }))
-}
-
-// How many of those there are, once the server has had time to free them.
-fn count_on_disk() -> Int {
-  wait(1m)
-  blobs_on_disk().size
-}
-
 test "a version's disk space is freed when it's dropped, uploaded again, discarded or purged" {
   with_server(() => {
     for n in 1..=25 { store_in_turn("a", ["kept {n}"]) }
@@ -320,20 +304,6 @@ test "a moved file's bytes are stored once, for as long as either path has them"
 }
 
 // ## Damage
-
-// Stores contents that begin with "kept ", and returns the upload's file on the disk.
-fn store_blob(path: Str, contents: Str) -> Text {
-  before = blobs_on_disk()
-  store_in_turn(path, [contents])
-  blobs_on_disk().first_where(blob => not before.has(blob)) else panic("an upload is on the disk")
-}
-
-fn flip_a_bit(blob: Str) {
-  main_host().edit_disk(disk => {
-    edit bytes = disk.files[blob]
-    bytes[bytes.size / 2] ^= 1
-  })
-}
 
 fn is_intact_at(path: Str, contents: Str) -> Bool {
   reply = fetch_version(path, contents)
