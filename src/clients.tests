@@ -50,6 +50,11 @@ pub fn store_in_turn(path: Str, all_contents: [Str]) {
   for contents in all_contents { expect store(path, contents).status() is 200 | 201 }
 }
 
+// Stores "1", "2" and so on, up to `last`.
+pub fn count_up(path: Str, last: Int) {
+  for n in 1..=last { store_in_turn(path, ["{n}"]) }
+}
+
 pub fn fetch(path: Str) -> Reply { owner().get("/file?path={path.percent_encode()}") }
 
 pub fn remove(path: Str, headers: Headers = []) -> Reply {
@@ -94,6 +99,11 @@ pub fn versions_of(path: Str) -> List<Text> {
 
 pub fn version_line(contents: Str, by: Str = "owner") -> Text {
   "{hash(contents)} of {contents.size} by {by}"
+}
+
+// The versions that `count_up` leaves, from `first` down to `last`.
+pub fn counted_down(first: Int, last: Int) -> List<Text> {
+  List.filled_by(first - last + 1, n => version_line("{first - n}"))
 }
 
 pub data Registered { id: Text, client: TestClient }

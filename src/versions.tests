@@ -2,23 +2,14 @@ import tasks
 import time
 import server/scenarios { kill, power_loss, start, wait }
 import ./clients {
-  discard_versions, fetch, fetch_version, hash, if_match, if_none_match, laptop_and_mac, move,
-  owner, purge, register, remove, removed_originals, restore, store, store_in_turn, tag,
-  version_line, versions_of, with_server,
+  count_up, counted_down, discard_versions, fetch, fetch_version, hash, if_match, if_none_match,
+  laptop_and_mac, owner, purge, register, remove, removed_originals, restore, store, store_in_turn,
+  tag, version_line, versions_of, with_server,
 }
-import ./disk { count_on_disk, flip_a_bit, store_blob }
+import ./disk { count_on_disk }
 import ./samples { windows }
 
 with scenarios
-
-// Stores "1", "2" and so on, up to `last`.
-fn count_up(path: Str, last: Int) {
-  for n in 1..=last { store_in_turn(path, ["{n}"]) }
-}
-
-fn counted_down(first: Int, last: Int) -> List<Text> {
-  List.filled_by(first - last + 1, n => version_line("{first - n}"))
-}
 
 // ## Keeping
 
@@ -189,18 +180,6 @@ test "a restore is refused while a folder or a file is in the way, and the versi
   })
 }
 
-// ## Moving
-
-test "a move changes the versions at each end as a removal and an upload would" {
-  with_server(() => {
-    count_up("a", 21)
-    count_up("b", 22)
-    expect remove("b").status() == 204 and move("a", "b").status() == 201
-    expect versions_of("a") == counted_down(21, 2)
-    expect versions_of("b") == [version_line("22")] + counted_down(20, 3)
-  })
-}
-
 // ## Discarding
 
 test "a purge keeps nothing, and discarding versions leaves the file" {
@@ -287,65 +266,5 @@ test "a version's disk space is freed when it's dropped, uploaded again, discard
     expect discard_versions("a").status() == 204 and count_on_disk() == 1
     store_in_turn("a", ["kept 1"])
     expect purge("a").status() == 204 and count_on_disk() == 0
-  })
-}
-
-test "a moved file's bytes are stored once, for as long as either path has them" {
-  with_server(() => {
-    store_in_turn("a", ["kept 1"])
-    expect move("a", "b").status() == 201 and count_on_disk() == 1
-    (first, last) = each(("a", "b"), ("b", "a"))
-    expect purge(first).status() == 204 and count_on_disk() == 1
-    kill()
-    start([])
-    expect count_on_disk() == 1 and fetch_version(last, "kept 1").body == "kept 1"
-    expect purge(last).status() == 204 and count_on_disk() == 0
-  })
-}
-
-// ## Damage
-
-fn is_intact_at(path: Str, contents: Str) -> Bool {
-  reply = fetch_version(path, contents)
-  reply.status() == 200 and reply.body == contents
-}
-
-test "a move onto an earlier upload of the same contents keeps whichever copy is good" {
-  with_server(() => {
-    contents = "kept ".repeat(260)
-    first = store_blob("dst", contents)
-    expect remove("dst").status() == 204
-    second = store_blob("src", contents)
-    damaged: Text? = each(some(second), some(first), none)
-    if damaged is some(blob) { flip_a_bit(blob) }
-    receipt = move("src", "dst")
-    expect receipt.status() == 201 and receipt.text_at("sha256") == hash(contents)
-    for _ in 0..2 {
-      wait(1m)
-      expect is_intact_at("src", contents) or is_intact_at("dst", contents)
-      expect versions_of("dst").is_empty() and versions_of("src") == [version_line(contents)]
-      expect removed_originals() == ["src"]
-      kill()
-      start([])
-    }
-
-    if damaged is none { expect fetch("dst").body == contents }
-    expect purge("src").status() == 204 and purge("dst").status() == 204 and count_on_disk() == 0
-  })
-}
-
-test "a damaged copy that a move made current is mended by storing it again" {
-  with_server(() => {
-    contents = "kept ".repeat(260)
-    first = store_blob("dst", contents)
-    expect remove("dst").status() == 204 and store("src", contents).status() == 201
-    flip_a_bit(first)
-    expect move("src", "dst").status() == 201
-    expect fetch("dst").status() == 503 and is_intact_at("src", contents)
-
-    expect store("dst", contents).status() == 200 and purge("src").status() == 204
-    kill()
-    start([])
-    expect fetch("dst").body == contents and versions_of("dst").is_empty()
   })
 }
