@@ -1,6 +1,6 @@
 // Plays generated histories through the routes, and compares each reply with a plain model. The
 // model doesn't choose names. It learns them from manifests, and then holds the server to them.
-import json
+import json { Json }
 import random
 import server/scenarios { power_loss, start }
 import ./clients {
@@ -105,11 +105,6 @@ fn World.change(edit self, path: Str, contents: Text?, by: Str) {
   }
 
   if contents is some(text) { @files[path] = text }
-}
-
-fn World.move_told_to(self, laptop: Laptop, path: Str) -> Text? {
-  to = try @moves.get(path)
-  if @earlier_of(path).is_empty() or not laptop.reaches(to) { none } else { to }
 }
 
 // Every reason to refuse an upload. README.md doesn't say which of several is given.
@@ -230,61 +225,12 @@ fn World.swap_kind(edit self, path: Str) {
 }
 
 fn World.ask_for_manifest(edit self, who: Int) {
-  edit laptop = @laptops[who]
-  manifest = json.parse(laptop.remote.manifest().body)
-  var listed = List<(Text, Bool)>()
-  for (section, is_file) in [("files", true), ("folders", false)] {
-    for item in manifest.at(section).items() {
-      original = item.at("original").text()
-      laptop.learn(Known { original, local: item.at("local").text(), is_file })
-      if is_file { expect item.at("size").int() == @files.get(original)?.size }
-      listed.push((original, is_file))
-    }
-  }
-
-  for item in manifest.at("impossible").items() {
-    (original, reason) = (item.at("original").text(), item.at("reason").text())
-    is_file = item.at("kind").text() == "file"
-    shortest = 2 * original.count("/") + if is_file { 1 } else { 3 }
-    expect (reason == "too_deep") == (shortest > laptop.model.max_path)
-    expect not laptop.has_name_for(original, is_file)
-    listed.push((original, is_file))
-    @endings.add(reason)
-  }
-
-  files = @files.keys().filter(path => laptop.reaches(path)).map(path => (copy path, true))
-  folders =
-    Set.of(laptop.folders).keys().filter(path => path != "/").map(path => (copy path, false))
-  expect listed.sorted() == (files + folders).sorted()
-
-  var removed = List<(Text, Text, Text?, Text?)>()
-  for item in manifest.at("removed").items() {
-    removed.push(
-      (
-        item.at("original").text(),
-        item.at("local").text(),
-        item.at("sha256").opt_text(),
-        item.at("moved_to").opt_text(),
-      )
-    )
-  }
-
-  expect removed
-    == @laptops[who].known
-      .filter(
-        name => name.is_file
-          and @laptops[who].reaches(name.original)
-          and not @files.has(name.original)
-      )
-      .sorted_by(name => name.original[..])
-      .map(
-        name => (
-          copy name.original,
-          copy name.local,
-          @earlier_of(name.original).first().map(it => hash(it.contents)),
-          @move_told_to(@laptops[who], name.original),
-        )
-      )
+  manifest = json.decode<Manifest>(@laptops[who].remote.manifest().body)
+  @learn_files(who, manifest.files)
+  @learn_folders(who, manifest.folders)
+  @expect_impossible(who, manifest.impossible)
+  expect manifest.originals() == @originals_for(@laptops[who])
+  expect manifest.removed == @removed_for(@laptops[who])
 }
 
 fn World.upload(edit self, who: Int, local: Str, condition: Condition = Condition {}) {
@@ -348,6 +294,78 @@ fn World.audit(edit self) {
     @ask_for_manifest(who)
     for name in @laptops[who].known { @download(@laptops[who], name.local) }
   }
+}
+
+// ## Manifests
+
+// A manifest as README.md describes it, with none of the server's own types.
+data ListedFile { original: Text, local: Text, size: Int }
+data ListedFolder { original: Text, local: Text }
+data Impossible { original: Text, kind: Text, reason: Text }
+data Removed { original: Text, local: Text, sha256: Text?, moved_to: Text? }
+
+data Manifest is Json {
+  files: List<ListedFile>,
+  folders: List<ListedFolder>,
+  impossible: List<Impossible>,
+  removed: List<Removed>,
+}
+
+fn World.learn_files(edit self, who: Int, files: [ListedFile]) {
+  for file in files {
+    expect file.size == @files.get(file.original)?.size
+    @laptops[who].learn(Known { original: file.original, local: file.local, is_file: true })
+  }
+}
+
+fn World.learn_folders(edit self, who: Int, folders: [ListedFolder]) {
+  for folder in folders {
+    @laptops[who].learn(Known { original: folder.original, local: folder.local, is_file: false })
+  }
+}
+
+fn World.expect_impossible(edit self, who: Int, items: [Impossible]) {
+  for item in items {
+    is_file = item.kind == "file"
+    shortest = 2 * item.original.count("/") + if is_file { 1 } else { 3 }
+    expect (item.reason == "too_deep") == (shortest > @laptops[who].model.max_path)
+    expect not @laptops[who].has_name_for(item.original, is_file)
+    @endings.add(item.reason)
+  }
+}
+
+// Each original that's named or impossible, in order, and whether it's a file.
+fn Manifest.originals(self) -> List<(Text, Bool)> {
+  files = @files.map(file => (copy file.original, true))
+  folders = @folders.map(folder => (copy folder.original, false))
+  impossible = @impossible.map(item => (copy item.original, item.kind == "file"))
+  (files + folders + impossible).sorted()
+}
+
+// The same for all that a machine's manifest has to account for.
+fn World.originals_for(self, laptop: Laptop) -> List<(Text, Bool)> {
+  files = @files.keys().filter(path => laptop.reaches(path)).map(path => (copy path, true))
+  folders =
+    Set.of(laptop.folders).keys().filter(path => path != "/").map(path => (copy path, false))
+  (files + folders).sorted()
+}
+
+fn World.removed_for(self, laptop: Laptop) -> List<Removed> {
+  gone = laptop.known.filter(name => {
+    name.is_file and laptop.reaches(name.original) and not @files.has(name.original)
+  })
+
+  gone.sorted_by(name => name.original[..]).map(name => Removed {
+    original: name.original,
+    local: name.local,
+    sha256: @earlier_of(name.original).first().map(it => hash(it.contents)),
+    moved_to: @move_told_to(laptop, name.original),
+  })
+}
+
+fn World.move_told_to(self, laptop: Laptop, path: Str) -> Text? {
+  to = try @moves.get(path)
+  if @earlier_of(path).is_empty() or not laptop.reaches(to) { none } else { to }
 }
 
 // ## Histories
