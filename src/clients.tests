@@ -121,9 +121,9 @@ pub fn register(limits: Limits, folders: List<Text> = ["/"]) -> Registered {
   registered_by(try_to_register(limits, folders))
 }
 
-// A Windows laptop like README.md's, and a Mac. Each reaches "Acme", and has asked for a manifest.
+// README.md's laptop, and a Mac. Each reaches "Acme", and has asked for a manifest.
 pub fn laptop_and_mac() -> (Registered, Registered) {
-  laptop = register(Limits { ..samples.windows_with_short_names(), max_path_length: 230 }, ["Acme"])
+  laptop = register(samples.readme_laptop(), ["Acme"])
   mac = register(samples.mac(), ["Acme"])
   expect laptop.manifest().status() == 200 and mac.manifest().status() == 200
   (laptop, mac)
@@ -143,7 +143,24 @@ pub fn lines_of(manifest: Reply) -> List<Text> {
   })
 }
 
-pub fn Registered.removed(self) -> Text { @manifest().json_at("removed") }
+// Asks for a manifest, and returns each entry of its `removed` as JSON.
+pub fn Registered.removed(self) -> List<Text> {
+  manifest = @manifest()
+  List.filled_by(manifest.int_at("removed.size"), index => manifest.json_at("removed.{index}"))
+}
+
+// An entry of `removed`. Its local name is the original's path, unless another is given.
+pub fn removal(
+  original: Str,
+  last_contents: Str?,
+  moved_to: Str? = none,
+  local: Str? = none,
+) -> Text {
+  sha256 = if last_contents is some(contents) { tag(contents) } else { "null" }
+  to = if moved_to is some(path) { json.quote(path) } else { "null" }
+  name = local else original
+  "\{\"original\":\"{original}\",\"local\":\"{name}\",\"sha256\":{sha256},\"moved_to\":{to}\}"
+}
 
 pub fn Registered.download(self, local: Str) -> Reply {
   @client.get("/local?path={local.percent_encode()}")

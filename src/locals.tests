@@ -2,7 +2,7 @@ import tasks
 import server/scenarios { Reply, anonymous, wait }
 import ./clients {
   Headers, Registered, fetch, if_match, if_none_match, laptop_and_mac, lines_of, move, owner, purge,
-  refusal_of, register, removed_originals, restore, store, store_all, tag, version_line,
+  refusal_of, register, removal, removed_originals, restore, store, store_all, tag, version_line,
   versions_of, with_server,
 }
 import ./samples { linux, mac, windows, windows_with_short_names }
@@ -152,12 +152,6 @@ test "an illegal name that's an original's path gets 422 only if it has a short 
 
 // ## Removals
 
-// A manifest's `removed`, if it has just this entry, which wasn't moved.
-fn just(original: Str, local: Str, last_contents: Str?) -> Text {
-  sha256 = if last_contents is some(contents) { tag(contents) } else { "null" }
-  "[\{\"original\":\"{original}\",\"local\":\"{local}\",\"sha256\":{sha256},\"moved_to\":null\}]"
-}
-
 test "a machine removes just the original that its name leads to" {
   with_server(() => {
     expect store("Acme/Plan.txt", "one").status() == 201
@@ -170,12 +164,12 @@ test "a machine removes just the original that its name leads to" {
     expect laptop.remove("ACME/PLAN_2.TXT").status() == 404
     expect fetch("Acme/Plan.txt").body == "one" and removed_originals() == ["Acme/plan.txt"]
     expect versions_of("Acme/plan.txt") == [version_line("two", laptop.id)]
-    expect mac.removed() == just("Acme/plan.txt", "Acme/plan~2.txt", "two")
-    expect laptop.removed() == just("Acme/plan.txt", "Acme/plan_2.txt", "two")
-    expect register(windows_with_short_names(), ["Acme"]).removed() == "[]"
+    expect mac.removed() == [removal("Acme/plan.txt", "two", local: "Acme/plan~2.txt")]
+    expect laptop.removed() == [removal("Acme/plan.txt", "two", local: "Acme/plan_2.txt")]
+    expect register(windows_with_short_names(), ["Acme"]).removed().is_empty()
 
     expect restore("Acme/plan.txt", "two").status() == 201 and removed_originals().is_empty()
-    expect laptop.removed() == "[]" and mac.removed() == "[]"
+    expect laptop.removed().is_empty() and mac.removed().is_empty()
     expect laptop.download("Acme/plan_2.txt").body == "two"
     expect mac.download("Acme/plan~2.txt").body == "two"
   })
@@ -225,9 +219,9 @@ test "a machine is told of a removal only while it reaches the original" {
     laptop = register(windows_with_short_names(), ["Acme", "Other"])
     _ = laptop.manifest()
     laptop.grant(["Acme"])
-    expect clients.remove("Other/b.txt").status() == 204 and laptop.removed() == "[]"
+    expect clients.remove("Other/b.txt").status() == 204 and laptop.removed().is_empty()
     laptop.grant(["Acme", "Other"])
-    expect laptop.removed() == just("Other/b.txt", "Other/b.txt", "Other/b.txt")
+    expect laptop.removed() == [removal("Other/b.txt", "Other/b.txt")]
   })
 }
 
@@ -238,7 +232,7 @@ test "a file is still reported as removed when a folder has taken its path" {
     expect laptop.remove("Acme/notes").status() == 204
     store_all(["Acme/notes/a.txt"])
     expect laptop.manifest().text_at("files.0.local") == "Acme/notes_2/a.txt"
-    expect laptop.removed() == just("Acme/notes", "Acme/notes", "old")
+    expect laptop.removed() == [removal("Acme/notes", "old")]
 
     refusal = restore("Acme/notes", "old")
     expect refusal.status() == 409 and refusal.text_at("error") == "is_a_folder"
@@ -252,7 +246,7 @@ test "a purged file is reported as removed, with a null hash" {
     expect store("Acme/a.txt", "v1").status() == 201 and store("Acme/a.txt", "v2").status() == 200
     (laptop, _) = laptop_and_mac()
     expect purge("Acme/a.txt").status() == 204
-    expect laptop.removed() == just("Acme/a.txt", "Acme/a.txt", none)
+    expect laptop.removed() == [removal("Acme/a.txt", none)]
   })
 }
 

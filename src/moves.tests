@@ -1,22 +1,14 @@
 // The owner's moves, as the owner and machines see them.
-import json
 import tasks
 import server/scenarios { kill, power_loss, start, stored_rows, wait }
 import ./clients {
   count_up, counted_down, discard_versions, fetch, fetch_version, hash, if_match, if_none_match,
-  laptop_and_mac, move, owner, purge, refusal_of, remove, removed_originals, store, store_all,
-  store_in_turn, tag, version_line, versions_of, with_server,
+  laptop_and_mac, move, owner, purge, refusal_of, removal, remove, removed_originals, store,
+  store_all, store_in_turn, tag, version_line, versions_of, with_server,
 }
 import ./disk { count_on_disk, flip_a_bit, store_blob }
 
 with scenarios
-
-// An entry of `removed`, for a file whose local name is its original path.
-fn removal(path: Str, last_contents: Str?, moved_to: Str?) -> Text {
-  sha256 = if last_contents is some(contents) { tag(contents) } else { "null" }
-  to = if moved_to is some(original) { json.quote(original) } else { "null" }
-  "\{\"original\":\"{path}\",\"local\":\"{path}\",\"sha256\":{sha256},\"moved_to\":{to}\}"
-}
 
 test "a moved file gets a new name, and its versions stay behind" {
   with_server(() => {
@@ -32,7 +24,7 @@ test "a moved file gets a new name, and its versions stay behind" {
       expect manifest.int_at("files.size") == 1
       expect manifest.text_at("files.0.local") == "Acme/Final/Plan_.txt"
       expect laptop.download("Acme/Final/Plan_.txt").body == "v2"
-      expect laptop.removed() == "[{removal(draft, "v2", plan)}]"
+      expect laptop.removed() == [removal(draft, "v2", plan)]
       expect versions_of(draft) == [version_line("v2"), version_line("v1")]
       expect versions_of(plan).is_empty() and removed_originals() == [draft]
       kill()
@@ -77,16 +69,16 @@ test "a machine is told of each move as it was made, until a file is back at the
     (a, b, c) = ("Acme/a.txt", "Acme/b.txt", "Acme/c.txt")
     expect store(a, "x").status() == 201
     (laptop, _) = laptop_and_mac()
-    expect move(a, b).status() == 201 and laptop.removed() == "[{removal(a, "x", b)}]"
+    expect move(a, b).status() == 201 and laptop.removed() == [removal(a, "x", b)]
     expect move(b, c).status() == 201
-    expect laptop.removed() == "[{removal(a, "x", b)},{removal(b, "x", c)}]"
+    expect laptop.removed() == [removal(a, "x", b), removal(b, "x", c)]
 
     expect move(c, a).status() == 201
     expect laptop.manifest().text_at("files.0.local") == a and versions_of(a).is_empty()
-    others = "{removal(b, "x", c)},{removal(c, "x", a)}"
-    expect laptop.removed() == "[{others}]"
+    others: List<Text> = [removal(b, "x", c), removal(c, "x", a)]
+    expect laptop.removed() == others
     expect laptop.remove(a).status() == 204
-    expect laptop.removed() == "[{removal(a, "x", none)},{others}]"
+    expect laptop.removed() == [removal(a, "x")] + others
   })
 }
 
@@ -118,7 +110,7 @@ test "a move is forgotten with the old path's versions, and the moved file stays
     reply = if each(true, false) { purge(a) } else { discard_versions(a) }
     expect reply.status() == 204 and purge(a).status() == 404
     for _ in 0..2 {
-      expect laptop.removed() == "[{removal(a, none, none)}]"
+      expect laptop.removed() == [removal(a, none)]
       expect fetch(b).body == "x" and laptop.download(b).body == "x"
       kill()
       start([])
@@ -240,10 +232,10 @@ test "whatever fails, a move happens whole or not at all" {
     if reply.end is :status(201) or fetch("Acme/d/a").status() == 404 {
       expect fetch("Acme/d/a").status() == 404 and fetch("Acme/e/b").body == "x"
       expect versions_of("Acme/d/a") == [version_line("x")]
-      expect laptop.removed() == "[{removal("Acme/d/a", "x", "Acme/e/b")}]"
+      expect laptop.removed() == [removal("Acme/d/a", "x", "Acme/e/b")]
     } else {
       expect fetch("Acme/d/a").body == "x" and fetch("Acme/e/b").status() == 404
-      expect versions_of("Acme/d/a").is_empty() and laptop.removed() == "[]"
+      expect versions_of("Acme/d/a").is_empty() and laptop.removed().is_empty()
     }
   })
 }

@@ -31,6 +31,18 @@ pub fn windows(max_path_length: limits.Length = 259) -> Limits {
 
 pub fn windows_with_short_names() -> Limits { Limits { ..windows(), has_short_names: true } }
 
+pub fn readme_laptop() -> Limits {
+  Limits {
+    ..windows_with_short_names(),
+    max_path_length: 230,
+    reserved_names: [
+      "CON", "PRN", "AUX", "NUL", "CONIN$", "CONOUT$", "COM1", "COM2", "COM3", "COM4", "COM5",
+      "COM6", "COM7", "COM8", "COM9", "COM¹", "COM²", "COM³", "LPT1", "LPT2", "LPT3", "LPT4",
+      "LPT5", "LPT6", "LPT7", "LPT8", "LPT9", "LPT¹", "LPT²", "LPT³",
+    ],
+  }
+}
+
 pub fn file_name(path: Str, local: Str) -> Name {
   Name { entry: Entry { path, kind: :file }, local }
 }

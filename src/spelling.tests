@@ -1,6 +1,6 @@
 import server/scenarios
 import ./clients { fetch, lines_of, register, store_all, with_server }
-import ./samples { linux, windows, windows_with_short_names }
+import ./samples { linux, readme_laptop, windows, windows_with_short_names }
 
 fn spelled(limits: Limits, original: Str, number: Int = 1, room: Size = 255) -> Text? {
   dialect = Dialect(limits)
@@ -124,10 +124,6 @@ test "given room, a name is never given up for a number, whatever the machine ru
 }
 
 // ## The names in a manifest
-
-fn readme_laptop() -> Limits {
-  Limits { ..windows_with_short_names(), max_path_length: 230 }
-}
 
 test "a machine with short names neither gets nor makes a name that could be one" with scenarios {
   with_server(() => {

@@ -3,8 +3,8 @@ import time
 import server/scenarios { kill, power_loss, start, wait }
 import ./clients {
   count_up, counted_down, discard_versions, fetch, fetch_version, hash, if_match, if_none_match,
-  laptop_and_mac, owner, purge, register, remove, removed_originals, restore, store, store_in_turn,
-  tag, version_line, versions_of, with_server,
+  laptop_and_mac, owner, purge, register, removal, remove, removed_originals, restore, store,
+  store_in_turn, tag, version_line, versions_of, with_server,
 }
 import ./disk { count_on_disk }
 import ./samples { windows }
@@ -204,8 +204,7 @@ test "a purge of a file that has 20 versions keeps none of the 21" {
     expect versions_of("Acme/a").size == 20 and purge("Acme/a").status() == 204
     expect versions_of("Acme/a").is_empty() and removed_originals().is_empty()
     for n in 1..=21 { expect fetch_version("Acme/a", "{n}").status() == 404 }
-    expect laptop.removed()
-      == `[{"original":"Acme/a","local":"Acme/a","sha256":null,"moved_to":null}]`
+    expect laptop.removed() == [removal("Acme/a", none)]
   })
 }
 
