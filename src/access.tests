@@ -1,5 +1,6 @@
 import server/scenarios { anonymous }
 import ./clients { bearer, owner, register, registered_by, store, with_server }
+import ./routes { Example, examples }
 import ./samples { windows }
 
 with scenarios
@@ -17,25 +18,13 @@ test "only the owner can store a file" {
 test "a machine can't use the owner's routes" {
   with_server(() => {
     laptop = register(windows())
-    for (method, path) in [
-      ("GET", "/files"),
-      ("GET", "/file?path=a"),
-      ("PUT", "/file?path=a"),
-      ("DELETE", "/file?path=a"),
-      ("GET", "/versions?path=a"),
-      ("GET", "/file?path=a&sha256=0"),
-      ("POST", "/restore?path=a&sha256=0"),
-      ("POST", "/move?path=a&to=b"),
-      ("DELETE", "/versions?path=a"),
-      ("DELETE", "/file?path=a&purge=true"),
-      ("GET", "/machines"),
-      ("POST", "/machines"),
-      ("PUT", "/machines/{laptop.id}/folders"),
-      ("POST", "/machines/{laptop.id}/token"),
-      ("DELETE", "/machines/{laptop.id}"),
-    ] {
-      expect laptop.client.call(method, path, "").status() == 403
-      expect anonymous().call(method, path, "").status() == 401
+    for example in examples().filter(it => it.is_owners()) {
+      // Optional names come last in a query, so this tries the route with and without them.
+      for count in 0..=example.query.size {
+        target = Example { ..example, query: example.query[..count] }.target(laptop.id)
+        expect laptop.client.call(example.method, target, "").status() == 403
+        expect anonymous().call(example.method, target, "").status() == 401
+      }
     }
   })
 }

@@ -95,10 +95,8 @@ test "each route takes its own names, and any other changes nothing" (drawn: Wor
     in_use = Set.of(examples().flat_map(it => it.query.map(pair => copy pair.cut('=').0))).keys()
     ending = if value is some(text) { "={text.percent_encode()}" } else { "" }
     for example in examples() {
-      (method, body) = (example.method, example.body)
-      is_machines = example.route is "/manifest" | "/local"
-      client = if is_machines { laptop.client } else { owner() }
-      target = "{example.route.replace(":id", mac.id)}?{example.query.join("&")}"
+      (method, target, body) = (example.method, example.target(mac.id), example.body)
+      client = example.caller(laptop)
       before = stored_rows()
       for name in in_use + ["Path", "path[]", "x{drawn}"] {
         if example.query.any(pair => pair.starts_with("{name}=")) { continue }
