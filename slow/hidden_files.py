@@ -8,14 +8,7 @@ from pathlib import Path
 from urllib.parse import quote
 
 sys.path.insert(0, str(Path(__file__).resolve().parent.parent / "test"))
-from harness import OWNER, call, server
-
-LIMITS = {
-    "ignores_case": True,
-    "ignores_normalization": False,
-    "max_name_length": 255,
-    "max_path_length": 230,
-}
+from harness import OWNER, call, register, server
 
 
 def store_hidden(number, contents):
@@ -26,8 +19,7 @@ def store_hidden(number, contents):
 
 with server(STET_MEMORY="128M"):
     call(OWNER, "PUT", "/file?path=Small/a.txt", b"a")
-    machine = {"label": "Laptop", "limits": LIMITS, "folders": ["Small"]}
-    token = json.loads(call(OWNER, "POST", "/machines", json.dumps(machine)))["token"]
+    token = register(folders=["Small"])["token"]
     first = call(token, "POST", "/manifest")
     assert [file["local"] for file in json.loads(first)["files"]] == ["Small/a.txt"]
     for contents in [b"x", b"y"]:

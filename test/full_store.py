@@ -1,12 +1,11 @@
 #!/usr/bin/env python3
 """Fills the built server's memory, and checks that the owner can make room again."""
 import itertools
-import json
 import time
 from concurrent.futures import ThreadPoolExecutor
 from urllib.parse import quote
 
-from harness import OWNER, call, send, server
+from harness import OWNER, call, register, send, server
 
 LIMITS = {
     "ignores_case": True,
@@ -21,11 +20,6 @@ SHAPES = {
     "deepest": lambda start: start + "/d" * 509,
     "ordinary": lambda start: start + "/Quarterly reports" * 10,
 }
-
-
-def register():
-    machine = {"label": "Laptop", "limits": LIMITS, "folders": ["/"]}
-    return json.loads(call(OWNER, "POST", "/machines", json.dumps(machine)))
 
 
 def fill(machine, paths):
@@ -80,7 +74,7 @@ def main():
         with server(STET_MEMORY=memory, DATA=f"{name}-{make_room.__name__}"):
             starts = (f"{number:06}" for number in itertools.count())
             paths = map(shape, starts)
-            first, second = register(), register()
+            first, second = register(LIMITS), register(LIMITS)
             versioned = f"/file?path={quote(next(paths))}"
             for number in range(21):
                 call(OWNER, "PUT", versioned, str(number))

@@ -1,11 +1,18 @@
 """Runs the built server and calls it, for the scripts beside this file."""
 import http.client
+import json
 import os
 import subprocess
 import time
 from contextlib import closing, contextmanager
 
 OWNER = "the-owner-token-for-this-script"
+DEFAULT_LIMITS = {
+    "ignores_case": True,
+    "ignores_normalization": False,
+    "max_name_length": 255,
+    "max_path_length": 230,
+}
 
 
 @contextmanager
@@ -28,6 +35,12 @@ def call(token, method, target, body=None):
     status, data = send(token, method, target, body)
     assert status < 300, (method, target, status, data)
     return data
+
+
+def register(limits=DEFAULT_LIMITS, folders=("/",)):
+    """Registers a machine, and returns the reply, which has its id and its token."""
+    machine = {"label": "Laptop", "limits": limits, "folders": folders}
+    return json.loads(call(OWNER, "POST", "/machines", json.dumps(machine)))
 
 
 @contextmanager

@@ -11,7 +11,7 @@ import unicodedata
 from concurrent.futures import ThreadPoolExecutor
 from urllib.parse import quote
 
-from harness import OWNER, call, server
+from harness import OWNER, call, register, server
 
 LIMITS = {
     "ignores_case": True,
@@ -39,10 +39,8 @@ def store(paths):
         list(pool.map(lambda path: call(OWNER, "PUT", f"/file?path={quote(path)}", path.encode()), paths))
 
 
-def register(max_path):
-    limits = {**LIMITS, "max_path_length": max_path, "has_short_names": max_path in WITH_SHORT_NAMES}
-    machine = {"label": "Laptop", "limits": limits, "folders": ["/"]}
-    return json.loads(call(OWNER, "POST", "/machines", json.dumps(machine)))["token"]
+def limits_for(max_path):
+    return {**LIMITS, "max_path_length": max_path, "has_short_names": max_path in WITH_SHORT_NAMES}
 
 
 def utf16_length(text):
@@ -96,7 +94,7 @@ def main():
     early, late = paths[: count // 2], paths[count // 2 :]
     with server():
         store(early)
-        tokens = {max_path: register(max_path) for max_path in [24, 230, 259, 32767]}
+        tokens = {max_path: register(limits_for(max_path))["token"] for max_path in [24, 230, 259, 32767]}
         first = {max_path: checked_names(token, max_path, early) for max_path, token in tokens.items()}
 
     with server():

@@ -1,25 +1,13 @@
 #!/usr/bin/env python3
 """Downloads a file from the built server while it's being replaced."""
 import itertools
-import json
 import threading
 import time
 from concurrent.futures import ThreadPoolExecutor
 
-from harness import OWNER, call, exchange, server
+from harness import OWNER, call, exchange, register, server
 
-LIMITS = {
-    "ignores_case": True,
-    "ignores_normalization": False,
-    "max_name_length": 255,
-    "max_path_length": 230,
-}
 VERSIONS = [bytes([letter]) * 100 for letter in b"abc"]  # so few that the same bytes often come back
-
-
-def register():
-    machine = {"label": "Laptop", "limits": LIMITS, "folders": ["/"]}
-    return json.loads(call(OWNER, "POST", "/machines", json.dumps(machine)))["token"]
 
 
 def race(routes):
@@ -62,7 +50,7 @@ def interrupt(token, target, method, query, body):
 def main():
     with server():
         call(OWNER, "PUT", "/file?path=a", VERSIONS[0])
-        laptop = register()
+        laptop = register()["token"]
         call(laptop, "POST", "/manifest")
         routes = [(OWNER, "/file?path=a"), (laptop, "/local?path=a")]
         race(routes)
