@@ -9,7 +9,7 @@ import ./access
 import ./conditions { Condition }
 import ./downloads
 import ./meaning
-import ./names
+import ./names { Destination }
 import ./paths { Local, Original }
 import ./planner { Name }
 import ./reach
@@ -122,7 +122,7 @@ data Receipt is Json { original: Text, size: Int, sha256: Text }
 
 fn upload(caller: SignedIn<Text>, edit out: http.Stream, request: Request, at: AtPath) {
   condition = Condition(request)
-  intended = database.read(request, state => destination(state, caller.id, at.path, condition).0)
+  intended = database.read(request, state => admit(state, caller.id, at.path, condition).original)
   attachments.receive(
     request,
     rules.caller(caller),
@@ -140,44 +140,53 @@ fn upload(caller: SignedIn<Text>, edit out: http.Stream, request: Request, at: A
   )
 }
 
-// Returns the original that an upload may be saved as, and the names that it needs.
-pub fn destination(
-  state: State,
-  machine_id: Str,
-  local: Local,
-  condition: Condition,
-) -> (Original, List<Name>) {
+// Returns where an upload may be saved. It's asked before the body is read, and again by `save`.
+//
+// An upload gets the first of these refusals that applies. `admit` gives:
+// 1. not_a_machine
+// 2. ambiguous_name, name_conflict or original_too_long, if the path leads to no one original
+// 3. out_of_reach
+// 4. illegal_name, for a new name with a short name's shape
+// 5. the condition's refusal, or else not_in_manifest, if a new name leads to a path that's in use
+//
+// `save` goes on with:
+// 6. name_conflict, if the path has come to lead elsewhere while the body was read
+// 7. illegal_name or name_conflict, for each new name from the outermost in
+// 8. the condition's refusal, and then is_a_folder, not_a_folder or over_quota
+pub fn admit(state: State, machine_id: Str, local: Local, condition: Condition) -> Destination {
   // A file's name is never refused while the file is in reach.
   claim every name: Name {
     if is_usable(state, machine_id, name) and name.local == local {
-      succeeds and result.0 == name.entry.path and result.1.is_empty()
+      succeeds and result.original == name.entry.path and result.new_names.is_empty()
     }
   }
 
   claim every name: Name {
     if succeeds and is_spelling_of(state, machine_id, local, name) {
-      name.entry.kind is :file and result.0 == name.entry.path
+      name.entry.kind is :file and result.original == name.entry.path
     }
   }
 
   machine = access.machine(state, machine_id)
-  (original, new_names) = names.trace_back(state, machine_id, machine.dialect.limits, local)
+  destination = names.trace_back(state, machine_id, machine.dialect.limits, local)
+  confirm_in_reach(machine, destination.original)
+  names.confirm_no_short_names(machine.dialect, destination.new_names)
+  confirm_replaces_nothing_unseen(state, destination, condition)
+  destination
+}
+
+fn confirm_in_reach(machine: Machine, original: Str) {
   if not reach.covers(machine.folders, original) {
     fail error.new(403, "That's outside this machine's folders.", code: "out_of_reach")
   }
+}
 
-  // Saving would refuse such a name too, but it has to get 422 even if an original has that path.
-  if new_names.any(name => machine.dialect.may_be_alias(paths.last_name(name.local))) {
-    fail names.illegal_name()
-  }
-
-  // The machine has never been told of that original, so this can't be a new version of it.
-  if not new_names.is_empty() and state.tree.has(original) {
-    condition.confirm(tree.file_at(state, original))  // A false one gets 412 here too.
-    fail error.conflict("That path is in use. Ask for a new manifest.", code: "not_in_manifest")
-  }
-
-  (original, new_names)
+// A machine that has no name for an original has never been told of it, so it can't be sending a
+// new version. If it said that it expected something else there, it gets the 412 that it asked for.
+fn confirm_replaces_nothing_unseen(state: State, destination: Destination, condition: Condition) {
+  if destination.new_names.is_empty() or not state.tree.has(destination.original) { return }
+  condition.confirm(tree.file_at(state, destination.original))
+  fail error.conflict("That path is in use. Ask for a new manifest.", code: "not_in_manifest")
 }
 
 // `intended` is where the local path led when the upload began. If it was a new name then, a
@@ -215,8 +224,8 @@ fn save(
     }
   }
 
-  (original, new_names) = destination(state, machine_id, local, condition)
-  if original != intended { fail names.name_conflict() }
-  names.issue_all(edit state, machine_id, new_names)
-  tree.put(edit state, original, file, condition, stamp)
+  destination = admit(state, machine_id, local, condition)
+  if destination.original != intended { fail names.name_conflict() }
+  names.issue_all(edit state, machine_id, destination.new_names)
+  tree.put(edit state, destination.original, file, condition, stamp)
 }

@@ -5,7 +5,7 @@ import ./clients {
   refusal_of, register, removal, removed_originals, restore, store, store_all, tag, version_line,
   versions_of, with_server,
 }
-import ./samples { linux, mac, windows, windows_with_short_names }
+import ./samples { linux, mac, readme_laptop, windows, windows_with_short_names }
 
 with scenarios
 
@@ -124,6 +124,30 @@ test "an upload that's refused leaves no file and no name behind" {
     expect laptop.download("ΐ".repeat(4096)).status() == 404
     store_all(["NEW"])
     expect lines_of(laptop.manifest()) == ["NEW => NEW", "d/a => d/a"]
+  })
+}
+
+// Each of these has two or more faults. The order is the one that's listed above `admit`.
+test "an upload gets the first refusal that applies" {
+  with_server(() => {
+    store_all(["Acme/d:/a", "Other/straße"])
+    laptop = register(readme_laptop())
+    _ = laptop.manifest()
+    laptop.grant(["Acme"])
+    store_all(["Acme/B~1", "Acme/a?", "Acme/file"])
+    for (local, plain, with_false_condition) in [
+      ("Other/strasse", "ambiguous_name", "ambiguous_name"),
+      ("Other/B~1", "out_of_reach", "out_of_reach"),
+      ("Acme/B~1", "illegal_name", "illegal_name"),
+      ("Acme/a?", "not_in_manifest", "bad_condition"),
+      ("Acme/d:/b", "illegal_name", "illegal_name"),
+      ("Acme/file/a?", "illegal_name", "illegal_name"),
+      ("Acme/file/a", "not_a_folder", "bad_condition"),
+    ] {
+      expect laptop.upload(local).text_at("error") == plain
+      expect laptop.upload(local, "v2", if_match(tag("v1"))).text_at("error")
+        == with_false_condition
+    }
   })
 }
 

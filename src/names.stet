@@ -58,6 +58,12 @@ fn issue(edit state: State, machine_id: Str, dialect: Dialect, name: Name) {
   state.names.insert(key, name)
 }
 
+// `issue` judges every rule of legality. This one is judged ahead of it too, because such a name
+// gets 422 even if an original has that path, where any other illegal name gets 409.
+pub fn confirm_no_short_names(dialect: Dialect, names: [Name]) {
+  if names.any(name => dialect.may_be_alias(paths.last_name(name.local))) { fail illegal_name() }
+}
+
 // Finds the issued name that a local path spells. Fails with 409 if there's one that only some file
 // systems would take it for, since a guess could lead to the wrong original.
 pub fn find(state: State, machine_id: Str, limits: Limits, local: Str) -> Name? {
@@ -69,15 +75,13 @@ pub fn find(state: State, machine_id: Str, limits: Limits, local: Str) -> Name? 
   name
 }
 
-// Returns the original that an upload belongs in, and the names that have to be issued for it, from
-// the outermost in. Whatever the machine has made itself keeps its local name in the original tree.
-pub fn trace_back(
-  state: State,
-  machine_id: Str,
-  limits: Limits,
-  local: Local,
-) -> (Original, List<Name>) {
-  claim if succeeds and result.1.is_empty() {
+// The original that an upload belongs in, and the names that have to be issued for it, from the
+// outermost in.
+pub data Destination { original: Original, new_names: List<Name> }
+
+// Whatever the machine has made itself keeps its local name in the original tree.
+pub fn trace_back(state: State, machine_id: Str, limits: Limits, local: Local) -> Destination {
+  claim if succeeds and result.new_names.is_empty() {
     any key: NameKey {
       key.0 == machine_id
         and key.1 == meaning.seen_as(limits, local)
@@ -87,7 +91,7 @@ pub fn trace_back(
 
   if find(state, machine_id, limits, local) is some(issued) {
     if issued.entry.kind is :folder { fail name_conflict() }
-    return (issued.entry.path, [])
+    return Destination { original: issued.entry.path, new_names: [] }
   }
 
   // The file is new, though some of its folders may have names.
@@ -113,10 +117,10 @@ pub fn trace_back(
     }
   }
 
-  (at.entry.path, new_names)
+  Destination { original: at.entry.path, new_names }
 }
 
-pub fn illegal_name() -> error.Error {
+fn illegal_name() -> error.Error {
   error.new(422, "The path breaks this machine's limits.", code: "illegal_name")
 }
 

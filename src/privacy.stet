@@ -62,9 +62,9 @@ pub fn destination_keeps_secrets(
 ) -> ProofOnly<Bool> fails nothing {
   claim result
 
-  before = outcome(() => locals.destination(state, machine_id, local, condition))
+  before = outcome(() => locals.admit(state, machine_id, local, condition))
   make_if_hidden(edit state, machine_id, change)
-  after = outcome(() => locals.destination(state, machine_id, local, condition))
+  after = outcome(() => locals.admit(state, machine_id, local, condition))
   proof_only(identical(before, after))
 }
 
