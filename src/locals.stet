@@ -132,10 +132,10 @@ fn upload(caller: SignedIn<Text>, edit out: http.Stream, request: Request, at: A
     database,
     (_, tx) => tx.user_id,
     (state, tx, file) => {
-      is_new = not state.tree.has(intended)
+      status = tree.status_for_storing(state, intended)
       save(edit state, tx.user_id, at.path, intended, file, condition, access.stamp(tx))
       receipt = Receipt { original: intended, size: file.blob.size, sha256: file.sha256 }
-      http.json_of(if is_new { 201 } else { 200 }, receipt)
+      http.json_of(status, receipt)
     },
   )
 }

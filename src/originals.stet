@@ -46,9 +46,9 @@ fn upload(owner: Owner, edit out: http.Stream, request: Request, at: AtPath) {
     (_, tx) => tx.user_id,
     (state, tx, file) => {
       access.confirm_owner(tx)
-      is_new = not state.tree.has(at.path)
+      status = tree.status_for_storing(state, at.path)
       tree.put(edit state, at.path, file, condition, access.stamp(tx))
-      http.json_of(if is_new { 201 } else { 200 }, view(at.path, file))
+      http.json_of(status, view(at.path, file))
     },
   )
 }
@@ -59,9 +59,9 @@ fn restore(owner: Owner, request: Request, at: AtVersion) -> http.Response {
   condition = Condition(request)
   database.write(request, owner, (state, tx) => {
     access.confirm_owner(tx)
-    is_new = not state.tree.has(at.path)
+    status = tree.status_for_storing(state, at.path)
     file = tree.restore(edit state, at.path, at.sha256, condition, access.stamp(tx))
-    http.json_of(if is_new { 201 } else { 200 }, view(at.path, file))
+    http.json_of(status, view(at.path, file))
   })
 }
 

@@ -53,6 +53,11 @@ pub fn put(
   }
 }
 
+// The status for a request that's about to store a file at `path`. Ask before the change is made.
+pub fn status_for_storing(state: State, path: Str) -> u16 {
+  if state.tree.has(path) { 200 } else { 201 }
+}
+
 // Makes one of an original's versions current, and returns it.
 pub fn restore(
   edit state: State,
