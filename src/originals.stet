@@ -94,7 +94,7 @@ fn remove(owner: Owner, request: Request, at: Removal) -> http.Response {
   database.write(request, owner, (state, tx) => {
     access.confirm_owner(tx)
     if at.purge {
-      tree.purge(edit state, at.path, condition, access.stamp(tx))
+      tree.purge(edit state, at.path, condition)
     } else {
       tree.remove(edit state, at.path, condition, access.stamp(tx))
     }

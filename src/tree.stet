@@ -141,13 +141,7 @@ pub fn rows_in(state: State, folders: reach.Folders) -> List<(Text, Node)> {
 }
 
 // Removes a file, and the folders that this leaves empty.
-pub fn remove(
-  edit state: State,
-  path: Str,
-  condition: Condition,
-  stamp: Stamp,
-  moved_to: Text? = none,
-) {
+pub fn remove(edit state: State, path: Str, condition: Condition, stamp: Stamp) {
   claim if not condition.holds(file_at(old state, path)) { fails and identical(state, old state) }
   claim succeeds == (file_at(old state, path) is some(file) and condition.holds(file))
   claim if succeeds { file_at(state, path) is none }
@@ -155,7 +149,11 @@ pub fn remove(
 
   condition.confirm(file_at(state, path))
   if file_at(state, path) is none { fail error.not_found() }
-  set_file(edit state, path, none, stamp, moved_to)
+  set_file(edit state, path, none, stamp)
+  remove_empty_folders_above(edit state, path)
+}
+
+fn remove_empty_folders_above(edit state: State, path: Str) {
   for folder in paths.ancestors(path) {
     if not state.is_vacant(folder) { break }
     if file_at(state, folder) is not none { panic("nothing is inside a file") }
@@ -212,7 +210,8 @@ pub fn move(
 
   // Storing comes first, since `to` is judged by the tree as it was before the move.
   put(edit state, to, arriving, unconditional, stamp, quota)
-  remove(edit state, path, unconditional, stamp, moved_to: to)
+  set_file(edit state, path, none, stamp, moved_to: to)
+  remove_empty_folders_above(edit state, path)
   file
 }
 
@@ -226,7 +225,7 @@ pub fn discard_versions(edit state: State, path: Str, condition: Condition) {
 }
 
 // Removes an original and its versions for good, or just the versions if it's already removed.
-pub fn purge(edit state: State, path: Str, condition: Condition, stamp: Stamp) {
+pub fn purge(edit state: State, path: Str, condition: Condition) {
   claim succeeds
     == (condition.holds(file_at(old state, path))
       and (file_at(old state, path) is not none or not versions_at(old state, path).is_empty()))
@@ -236,13 +235,16 @@ pub fn purge(edit state: State, path: Str, condition: Condition, stamp: Stamp) {
 
   claim differs_only_at(old state, state, path)
 
-  if file_at(state, path) is none and state.archive.has(path) {
-    condition.confirm(none)
-  } else {
-    remove(edit state, path, condition, stamp)
-  }
+  file = file_at(state, path)
+  condition.confirm(file)
+  if file is none and not state.archive.has(path) { fail error.not_found() }
+  state.archive.remove(path)
 
-  discard_versions(edit state, path, unconditional)
+  // Without a file there, the path may be a folder's, which has to stay.
+  if file is not none {
+    state.tree.remove(path)
+    remove_empty_folders_above(edit state, path)
+  }
 }
 
 // ## Terms for the claims
