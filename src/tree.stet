@@ -15,14 +15,7 @@ pub const max_file_bytes = 4 << 30
 const max_nodes = 100_000
 
 // Adds or replaces a file, and makes the folders above it.
-pub fn put(
-  edit state: State,
-  path: Original,
-  file: File,
-  condition: Condition,
-  stamp: Stamp,
-  quota: Int = max_nodes,
-) {
+pub fn put(edit state: State, path: Original, file: File, condition: Condition, stamp: Stamp) {
   claim if not condition.holds(file_at(old state, path)) { fails and identical(state, old state) }
   claim differs_only_at(old state, state, path)
   claim if succeeds {
@@ -48,7 +41,7 @@ pub fn put(
   }
 
   set_file(edit state, path, file, stamp)
-  if state.tree.size() + state.archive.count_by(it => it.is_removed, true) > quota {
+  if state.tree.size() + state.archive.count_by(it => it.is_removed, true) > max_nodes {
     fail error.new(403, "The store has too many files and folders.", code: "over_quota")
   }
 }
@@ -168,7 +161,6 @@ pub fn move(
   to: Original,
   condition: Condition,
   stamp: Stamp,
-  quota: Int = max_nodes,
 ) -> File {
   // It never replaces a file.
   claim if file_at(old state, to) is not none { fails and identical(state, old state) }
@@ -209,7 +201,7 @@ pub fn move(
   arriving = find_version(state, to, file.sha256) else file
 
   // Storing comes first, since `to` is judged by the tree as it was before the move.
-  put(edit state, to, arriving, unconditional, stamp, quota)
+  put(edit state, to, arriving, unconditional, stamp)
   set_file(edit state, path, none, stamp, moved_to: to)
   remove_empty_folders_above(edit state, path)
   file

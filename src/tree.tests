@@ -14,23 +14,25 @@ test "a path is a file or a folder, and never both" {
   ) fails error.Error { status: 409, .. }
 }
 
-test "folders count toward the quota, and a full tree still takes a replacement" {
+// A tree that has used all but this many of its 100,000 places.
+fn with_places_left(count: Int) -> State {
   var state = State {}
-  put(edit state, "a/b/c", attachments.fake_file("one"), unconditional, stamp, quota: 3)
-  put(edit state, "a/b/c", attachments.fake_file("two"), unconditional, stamp, quota: 3)
-  expect put(
-    edit state,
-    "d",
-    attachments.fake_file(),
-    unconditional,
-    stamp,
-    quota: 3,
-  ) fails error.Error { status: 403, .. }
+  for n in count..100_000 { state.tree.insert("{n}", :folder) }
+  state
+}
+
+test "folders count toward the quota, and a full tree still takes a replacement" {
+  var state = with_places_left(3)
+  put(edit state, "a/b/c", attachments.fake_file("one"), unconditional, stamp)
+  put(edit state, "a/b/c", attachments.fake_file("two"), unconditional, stamp)
+  expect put(edit state, "d", attachments.fake_file(), unconditional, stamp) fails error.Error {
+    status: 403,
+    ..,
+  }
 }
 
 test "the store holds 100,000 files and folders" {
-  var state = State {}
-  for n in 1..100_000 { state.tree.insert("{n}", :folder) }
+  var state = with_places_left(1)
   expect put(edit state, "last", attachments.fake_file(), unconditional, stamp) succeeds
   expect put(edit state, "extra", attachments.fake_file(), unconditional, stamp) fails error.Error {
     status: 403,
@@ -41,7 +43,7 @@ test "the store holds 100,000 files and folders" {
 // Tries a change on a copy, since it's the store that undoes one that fails.
 fn has_room_for(state: State, path: Original) -> Bool {
   var trial = copy state
-  put(edit trial, path, attachments.fake_file("new"), unconditional, stamp, quota: 3) catch e {
+  put(edit trial, path, attachments.fake_file("new"), unconditional, stamp) catch e {
     expect e.status == 403
     return false
   }
@@ -50,10 +52,10 @@ fn has_room_for(state: State, path: Original) -> Bool {
 }
 
 test "a removed original takes one place for as long as it has versions" {
-  var state = State {}
+  var state = with_places_left(3)
   for path in ["a", "b", "c"] {
     for n in 0..30 {
-      put(edit state, path, attachments.fake_file("{n}"), unconditional, stamp, quota: 3)
+      put(edit state, path, attachments.fake_file("{n}"), unconditional, stamp)
     }
   }
 
@@ -64,7 +66,7 @@ test "a removed original takes one place for as long as it has versions" {
 }
 
 test "a removed original's folders give up their places, and one that takes its path needs its own" {
-  var state = State {}
+  var state = with_places_left(3)
   put(edit state, "a/b", attachments.fake_file(), unconditional, stamp)
   remove(edit state, "a/b", unconditional, stamp)
   expect has_room_for(state, "c/d") and not has_room_for(state, "a/b/c")
@@ -73,21 +75,18 @@ test "a removed original's folders give up their places, and one that takes its 
 }
 
 test "a move needs room for its new path before the old one's folders go" {
-  var state = State {}
+  places = each(3..=5)
+  var state = with_places_left(places)
   for path in ["d/a", "gone"] {
     put(edit state, path, attachments.fake_file(path), unconditional, stamp)
   }
 
   remove(edit state, "gone", unconditional, stamp)
   (to, needed) = each(("gone", 3), ("b", 4), ("d/b", 4), ("e/b", 5))
-  quota = each(3..=5)
-  if quota >= needed {
-    expect move(edit state, "d/a", to, unconditional, stamp, quota) succeeds
+  if places >= needed {
+    expect move(edit state, "d/a", to, unconditional, stamp) succeeds
   } else {
-    expect move(edit state, "d/a", to, unconditional, stamp, quota) fails error.Error {
-      status: 403,
-      ..,
-    }
+    expect move(edit state, "d/a", to, unconditional, stamp) fails error.Error { status: 403, .. }
   }
 }
 
