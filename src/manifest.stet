@@ -9,7 +9,7 @@ import ./limits { Dialect }
 import ./names
 import ./planner { Entry, Kind, Name, Obstacle }
 import ./reach
-import ./state { Machine, Node, State, database }
+import ./state { Machine, State, database }
 import ./tree
 
 // Other writers wait for a change, so a large tree's names are saved in several.
@@ -95,18 +95,18 @@ pub fn draft(state: State, machine_id: Str) -> Draft {
   }
 
   machine = access.machine(state, machine_id)
-  var wanted = files_among(tree.rows_in(state, machine.folders))
-  wanted.append(own_folders(machine))
+  var wanted = file_items(tree.files_in(state, machine.folders))
+  wanted.append(folder_items(machine))
   issued = names.issued_to(state, machine_id)
-  removals = removals_of(state, machine.folders, issued)
-  prove every name in issued { removals.has(removal_of(state, machine.folders, name)) }
+  removals = issued.filter_map(name => removal_of(state, machine.folders, name))
+  prove every name in issued {
+    if removal_of(state, machine.folders, name) is some(removal) { removals.has(removal) }
+  }
+
   compose(machine.dialect, issued, wanted, removals)
 }
 
-pub fn removals_of(state: State, folders: reach.Folders, issued: [Name]) -> List<Removed?> {
-  issued.map(name => removal_of(state, folders, name))
-}
-
+// Returns this name's entry in `removed`, if it has one. It's public for the proof in privacy.stet.
 pub fn removal_of(state: State, folders: reach.Folders, name: Name) -> Removed? {
   original = name.entry.path
   if name.entry.kind is :folder or tree.file_at(state, original) is not none { return none }
@@ -123,14 +123,11 @@ fn visible_move(state: State, folders: reach.Folders, original: Str) -> Text? {
 
 data Wanted { entry: Entry, contents: File? } where (entry.kind is :file) == (contents is not none)
 
-fn files_among(rows: [(Text, Node)]) -> List<Wanted> {
-  rows.filter_map(((path, node)) => {
-    :file(file) = node else return none
-    some(Wanted { entry: Entry { path, kind: :file }, contents: file })
-  })
+fn file_items(files: [(Text, File)]) -> List<Wanted> {
+  files.map(((path, file)) => Wanted { entry: Entry { path, kind: :file }, contents: file })
 }
 
-fn own_folders(machine: Machine) -> List<Wanted> {
+fn folder_items(machine: Machine) -> List<Wanted> {
   Set.of(machine.folders)
     .keys()
     .filter(path => path != reach.whole_tree)
@@ -138,10 +135,15 @@ fn own_folders(machine: Machine) -> List<Wanted> {
 }
 
 // This isn't given the State, so that files out of reach can't affect a manifest.
-fn compose(dialect: Dialect, issued: [Name], wanted: [Wanted], removals: [Removed?]) -> Draft {
+fn compose(
+  dialect: Dialect,
+  issued: [Name],
+  wanted: [Wanted],
+  take removals: List<Removed>,
+) -> Draft {
   claim result.manifest.answers(wanted, issued, result.new_names)
   claim every item: Removed {
-    result.manifest.removed.has(item) == removals.has(some(item))
+    result.manifest.removed.has(item) == (old removals).has(item)
   }
 
   plan = planner.plan(dialect, issued, wanted.map(item => copy item.entry))
@@ -153,7 +155,7 @@ fn compose(dialect: Dialect, issued: [Name], wanted: [Wanted], removals: [Remove
     manifest.add(item.entry, item.contents, plan.outcomes[index])
   }
 
-  manifest.removed = removals.filter_map(removal => copy removal)
+  manifest.removed = removals
   manifest.removed.sort_by(item => item.original[..])
   Draft { manifest, new_names: plan.new_names }
 }

@@ -102,27 +102,29 @@ pub fn manifest_keeps_secrets(edit state: State, machine_id: Str, change: Change
   before = outcome(() => manifest.draft(state, machine_id))
   make_if_hidden(edit state, machine_id, change)
   after = outcome(() => manifest.draft(state, machine_id))
-  prove if state.machines.row(machine_id) is some(machine) {
-    identical(tree.rows_in(old state, machine.folders), tree.rows_in(state, machine.folders))
-  }
+  spec folders = state.machines.row(machine_id)?.folders else []
+  spec files_before = tree.files_in(old state, folders)
+  spec files_after = tree.files_in(state, folders)
+  proof same_members_sorted(files_before, files_after, (a, b) => a.0 < b.0)
 
-  prove identical(names.issued_to(old state, machine_id), names.issued_to(state, machine_id))
-  prove if state.machines.row(machine_id) is some(machine) {
-    every name: Name {
-      identical(
-        manifest.removal_of(old state, machine.folders, name),
-        manifest.removal_of(state, machine.folders, name),
-      )
-    }
-  }
-
-  prove if state.machines.row(machine_id) is some(machine) {
-    issued = names.issued_to(state, machine_id)
-    identical(
-      manifest.removals_of(old state, machine.folders, issued),
-      manifest.removals_of(state, machine.folders, issued),
-    )
-  }
-
+  spec issued = names.issued_to(state, machine_id)
+  prove identical(names.issued_to(old state, machine_id), issued)
+  proof removals_agree(old state, state, folders, issued)
   proof_only(identical(before, after))
+}
+
+// Two lists of removals agree if they do for each name.
+proof fn removals_agree(one: State, other: State, folders: reach.Folders, issued: [Name]) {
+  require every name: Name {
+    identical(manifest.removal_of(one, folders, name), manifest.removal_of(other, folders, name))
+  }
+
+  claim identical(
+    issued.filter_map(name => manifest.removal_of(one, folders, name)),
+    issued.filter_map(name => manifest.removal_of(other, folders, name)),
+  )
+
+  if issued.size > 0 {
+    removals_agree(one, other, folders, issued[..issued.size - 1])
+  }
 }

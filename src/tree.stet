@@ -5,7 +5,7 @@ import server/attachments { File }
 import ./conditions { Condition, unconditional }
 import ./paths { Original }
 import ./reach
-import ./state { Archived, Node, State }
+import ./state { Archived, State }
 import ./versions { Stamp, Version }
 
 pub const max_file_bytes = 4 << 30
@@ -104,33 +104,40 @@ pub fn file_at(state: State, path: Str) -> File? {
   if state.tree.get(path) is some(:file(file)) { file } else { none }
 }
 
-// Returns the files and folders that are inside these folders, in the order of their paths.
-pub fn rows_in(state: State, folders: reach.Folders) -> List<(Text, Node)> {
-  claim identical(result, state.tree.entries().filter(row => reach.is_covered(folders, row.0)))
+// Returns the files that are inside these folders, in the order of their paths.
+pub fn files_in(state: State, folders: reach.Folders) -> List<(Text, File)> {
+  claim result.strictly_sorted((a, b) => a.0 < b.0)
+  claim every (path, file) in result {
+    reach.is_covered(folders, path) and identical(state.tree.row(path), some(:file(file)))
+  }
+
+  claim every path: Text {
+    if reach.is_covered(folders, path) and state.tree.row(path) is some(:file(file)) {
+      result.has((path, file))
+    }
+  }
 
   // Each row is tested as it's read, so that those out of reach take no memory.
-  var rows = List<(Text, Node)>()
+  var files = List<(Text, File)>()
   for row in state.tree.all() {
-    invariant rows.strictly_sorted((a, b) => a.0 < b.0)
-    invariant every (key, node) in rows {
+    invariant files.strictly_sorted((a, b) => a.0 < b.0)
+    invariant every (key, file) in files {
       reach.is_covered(folders, key)
-        and identical(state.tree.row(key), some(node))
+        and identical(state.tree.row(key), some(:file(file)))
         and every later: Text { _rest.rows_left().get(later) is none or key < later }
     }
 
-    invariant every (key, node) in state.tree.entries() {
-      not reach.is_covered(folders, key)
-        or _rest.rows_left().get(key) is not none
-        or rows.has((key, node))
+    invariant every key: Text {
+      if reach.is_covered(folders, key) and state.tree.row(key) is some(:file(file)) {
+        _rest.rows_left().get(key) is not none or files.has((key, file))
+      }
     }
 
     path = row.key()
-    if reach.covers(folders, path) { rows.push((path, row.value())) }
+    if reach.covers(folders, path) and row.value() is :file(file) { files.push((path, file)) }
   }
 
-  spec covered = state.tree.entries().filter(row => reach.is_covered(folders, row.0))
-  proof same_members_sorted(rows, covered, (a, b) => a.0 < b.0)
-  rows
+  files
 }
 
 // Removes a file, and the folders that this leaves empty.
@@ -147,6 +154,8 @@ pub fn remove(edit state: State, path: Str, condition: Condition, stamp: Stamp) 
 }
 
 fn remove_empty_folders_above(edit state: State, path: Str) {
+  claim every original: Text { is_unchanged_at(old state, state, original) }
+
   for folder in paths.ancestors(path) {
     if not state.is_vacant(folder) { break }
     if file_at(state, folder) is not none { panic("nothing is inside a file") }
@@ -202,8 +211,24 @@ pub fn move(
 
   // Storing comes first, since `to` is judged by the tree as it was before the move.
   put(edit state, to, arriving, unconditional, stamp)
+  prove every sha256: Text {
+    if find_version(old state, to, sha256) is some(stored) { is_version(state, to, stored) }
+  }
+
+  spec at_both_paths = state
   set_file(edit state, path, none, stamp, moved_to: to)
   remove_empty_folders_above(edit state, path)
+  prove is_unchanged_at(at_both_paths, state, to)
+  prove every stored: File {
+    if is_version(at_both_paths, to, stored) { is_version(state, to, stored) }
+  }
+
+  prove every stored: File {
+    if is_version(old state, path, stored) {
+      is_version(state, path, stored) or versions_at(old state, path).get(19)?.file == stored
+    }
+  }
+
   file
 }
 
