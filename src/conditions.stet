@@ -3,22 +3,23 @@ import error
 import server/attachments { File }
 import server/http { Request }
 
-// A malformed header is kept until the condition is checked, so that 403 can come first.
-type Versions = any_version | listed(List<Text>) | malformed
+// The hashes that one header names. A malformed header is kept until the condition is checked, so
+// that 403 can come first.
+type Hashes = any_hash | listed(List<Text>) | malformed
 
-pub type Condition { one_of: Versions?, none_of: Versions? }
+pub type Condition { one_of: Hashes?, none_of: Hashes? }
 
 pub const unconditional: Condition = Condition { one_of: none, none_of: none }
 
 pub fn Condition.new(request: Request) -> Condition {
   Condition {
-    one_of: request.header_bytes("if-match").map(value => parse_versions(value)),
-    none_of: request.header_bytes("if-none-match").map(value => parse_versions(value)),
+    one_of: request.header_bytes("if-match").map(value => parse_hashes(value)),
+    none_of: request.header_bytes("if-none-match").map(value => parse_hashes(value)),
   }
 }
 
-fn parse_versions(value: [u8]) -> Versions {
-  if value == "*" { return :any_version }
+fn parse_hashes(value: [u8]) -> Hashes {
+  if value == "*" { return :any_hash }
   var hashes = List<Text>()
   for tag in value.split(',') { hashes.push(unquoted(tag.trim()) else return :malformed) }
   :listed(hashes)
@@ -29,9 +30,9 @@ fn unquoted(tag: [u8]) -> Str? {
   if inside.has('"') or inside.has(' ') { none } else { inside.utf8() }
 }
 
-fn Versions.has(self, current: File?) -> Bool {
+fn Hashes.has(self, current: File?) -> Bool {
   file = current else return false
-  self is :any_version or (self is :listed(hashes) and hashes.has(file.sha256))
+  self is :any_hash or (self is :listed(hashes) and hashes.has(file.sha256))
 }
 
 fn Condition.is_malformed(self) -> Bool {
@@ -44,8 +45,7 @@ pub fn Condition.holds(self, current: File?) -> Bool {
 
   // Nobody loses a version to a request that expected another, or expected no file at all.
   claim if result and current is some(file) {
-    @none_of is not some(:any_version)
-      and if @one_of is some(:listed(seen)) { seen.has(file.sha256) }
+    @none_of is not some(:any_hash) and if @one_of is some(:listed(seen)) { seen.has(file.sha256) }
   }
 
   if @is_malformed() { return false }

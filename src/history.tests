@@ -72,7 +72,7 @@ type World {
   files: Map<Text, Text> = Map(),
   earlier: Map<Text, List<Earlier>> = Map(),  // the most recently displaced first
   moves: Map<Text, Text> = Map(),             // where each file went, if a move was its last change
-  versions: Int = 0,
+  upload_count: Int = 0,
   endings: Set<Text> = Set(),  // how changes ended, and why files were impossible
 }
 
@@ -86,8 +86,8 @@ fn World.is_below_file(self, path: Str) -> Bool {
 
 // Every third upload has the same bytes, so that contents come back, and originals share them.
 fn World.new_contents(edit self) -> Text {
-  @versions += 1
-  if @versions % 3 == 0 { "version 0" } else { "version {@versions}" }
+  @upload_count += 1
+  if @upload_count % 3 == 0 { "version 0" } else { "version {@upload_count}" }
 }
 
 fn World.earlier_of(self, path: Str) -> List<Earlier> { @earlier.get(path) else [] }
@@ -390,11 +390,13 @@ fn path_near(edit rng: random.Rng, used: [Text]) -> Text {
 }
 
 // Returns a header's value, and whether it names what the file holds now.
-fn World.draw_versions(self, edit rng: random.Rng, original: Str) -> (Text, Bool) {
+fn World.draw_hashes(self, edit rng: random.Rng, original: Str) -> (Text, Bool) {
   if rng.below(3) == 0 { return ("*", @files.has(original)) }
   listed = List.filled_by(1 + rng.below(3), _ => {
     if rng.below(3) == 0 and @files.get(original) is some(current) { return copy current }
-    "version {rng.below(@versions + 2)}"  // any that has been sent, or the one that's about to be
+
+    // any that has been sent, or the one that's about to be
+    "version {rng.below(@upload_count + 2)}"
   })
 
   (listed.map(contents => tag(contents)).join(", "), listed.any(it => @files.get(original) == it))
@@ -404,7 +406,7 @@ fn World.draw_condition(self, edit rng: random.Rng, original: Str) -> Condition 
   var condition = Condition {}
   for (header, has_to_match) in [("if-match", true), ("if-none-match", false)] {
     if rng.below(3) == 0 { continue }
-    (value, matches) = @draw_versions(edit rng, original)
+    (value, matches) = @draw_hashes(edit rng, original)
     if rng.below(10) == 0 {
       condition.headers.push((header, " {value[1..]}"))  // The client would omit an empty one.
       return Condition { ..condition, refusal: 400 }

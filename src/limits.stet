@@ -128,8 +128,8 @@ pub fn Dialect.reserves(self, name: Str) -> Bool {
 }
 
 // Whether the machine might take this for another file's 8.3 short name.
-pub fn Dialect.may_be_alias(self, name: Str) -> Bool {
-  claim result == (@limits.has_short_names and meaning.has_short_shape(name))
+pub fn Dialect.may_be_short_name(self, name: Str) -> Bool {
+  claim result == (@limits.has_short_names and meaning.has_short_name_shape(name))
 
   if not @limits.has_short_names { return false }
   (stem, after_dot) = name.cut('.')
@@ -157,7 +157,7 @@ pub fn Dialect.allows(self, name: Str) -> Bool {
     and not characters.any(character => @forbids(character))
     and not (characters.last() is some(last) and @forbids_last(last))
     and not @reserves(name)
-    and not @may_be_alias(name)
+    and not @may_be_short_name(name)
 }
 
 // The same, where a path has only this much room left for it.

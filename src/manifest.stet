@@ -95,15 +95,15 @@ pub fn draft(state: State, machine_id: Str) -> Draft {
   }
 
   machine = access.machine(state, machine_id)
-  var wanted = file_items(tree.files_in(state, machine.folders))
-  wanted.append(folder_items(machine))
+  var items = file_items(tree.files_in(state, machine.folders))
+  items.append(folder_items(machine))
   issued = names.issued_to(state, machine_id)
   removals = issued.filter_map(name => removal_of(state, machine.folders, name))
   prove every name in issued {
     if removal_of(state, machine.folders, name) is some(removal) { removals.has(removal) }
   }
 
-  compose(machine.dialect, issued, wanted, removals)
+  compose(machine.dialect, issued, items, removals)
 }
 
 // Returns this name's entry in `removed`, if it has one. It's public for the proof in privacy.stet.
@@ -121,36 +121,32 @@ fn visible_move(state: State, folders: reach.Folders, original: Str) -> Text? {
   if reach.covers(folders, to) { to } else { none }
 }
 
-data Wanted { entry: Entry, contents: File? } where (entry.kind is :file) == (contents is not none)
+// What a manifest has to account for: a file in reach, or one of the machine's own folders.
+data Item { entry: Entry, contents: File? } where (entry.kind is :file) == (contents is not none)
 
-fn file_items(files: [(Text, File)]) -> List<Wanted> {
-  files.map(((path, file)) => Wanted { entry: Entry { path, kind: :file }, contents: file })
+fn file_items(files: [(Text, File)]) -> List<Item> {
+  files.map(((path, file)) => Item { entry: Entry { path, kind: :file }, contents: file })
 }
 
-fn folder_items(machine: Machine) -> List<Wanted> {
+fn folder_items(machine: Machine) -> List<Item> {
   Set.of(machine.folders)
     .keys()
     .filter(path => path != reach.whole_tree)
-    .map(path => Wanted { entry: Entry { path, kind: :folder }, contents: none })
+    .map(path => Item { entry: Entry { path, kind: :folder }, contents: none })
 }
 
 // This isn't given the State, so that files out of reach can't affect a manifest.
-fn compose(
-  dialect: Dialect,
-  issued: [Name],
-  wanted: [Wanted],
-  take removals: List<Removed>,
-) -> Draft {
-  claim result.manifest.answers(wanted, issued, result.new_names)
+fn compose(dialect: Dialect, issued: [Name], items: [Item], take removals: List<Removed>) -> Draft {
+  claim result.manifest.answers(items, issued, result.new_names)
   claim every item: Removed {
     result.manifest.removed.has(item) == (old removals).has(item)
   }
 
-  plan = planner.plan(dialect, issued, wanted.map(item => copy item.entry))
+  plan = planner.plan(dialect, issued, items.map(item => copy item.entry))
   var manifest = Manifest { files: [], folders: [], impossible: [], removed: [] }
-  for index, item in wanted {
+  for index, item in items {
     // Each outcome goes in one of the three lists, so no file is dropped.
-    invariant manifest.answers(wanted[..index], issued, plan.new_names)
+    invariant manifest.answers(items[..index], issued, plan.new_names)
 
     manifest.add(item.entry, item.contents, plan.outcomes[index])
   }
@@ -216,19 +212,19 @@ spec fn Manifest.accounts_for(self, path: Str) -> Bool {
     or @impossible.any(item => item.original == path and item.kind is :file)
 }
 
-spec fn Manifest.answers(self, wanted: [Wanted], issued: [Name], new_names: [Name]) -> Bool {
-  every each in wanted {
+spec fn Manifest.answers(self, items: [Item], issued: [Name], new_names: [Name]) -> Bool {
+  every each in items {
     if each.entry.kind is :file { @accounts_for(each.entry.path) }
   }
     and every listed in @files {
-      (issued.has(listed.name()) or new_names.has(listed.name())) and any each in wanted {
+      (issued.has(listed.name()) or new_names.has(listed.name())) and any each in items {
         each.entry.path == listed.original
           and each.contents is some(file)
           and listed.describes(file)
       }
     }
     and every item in @impossible {
-      wanted.any(each => each.entry == item.entry())
+      items.any(each => each.entry == item.entry())
         and not issued.any(name => name.entry == item.entry())
     }
 }

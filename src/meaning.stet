@@ -40,7 +40,7 @@ pub spec fn is_reserved(limits: Limits, name: [u8]) -> Bool {
 }
 
 // Whether it could be the 8.3 name that Windows makes up for some other file.
-pub spec fn has_short_shape(name: [u8]) -> Bool {
+pub spec fn has_short_name_shape(name: [u8]) -> Bool {
   (stem, after_dot) = name.cut('.')
   extension = after_dot else ""
   not extension.has('.')
@@ -60,7 +60,7 @@ pub spec fn is_legal_name(limits: Limits, name: [u8]) -> Bool {
     and not name.has(0)
     and length(limits, name) <= limits.max_name_length
     and not is_reserved(limits, name)
-    and not (limits.has_short_names and has_short_shape(name))
+    and not (limits.has_short_names and has_short_name_shape(name))
     and every code in codes {
       code >= 32 and code != 127 and not is_among(code, limits.forbidden_characters)
     }

@@ -53,7 +53,7 @@ fn Model.measures(self, text: Str) -> Int {
   }
 }
 
-fn could_be_alias(name: Str) -> Bool {
+fn has_short_name_shape(name: Str) -> Bool {
   parts = name.split('.').map(part => part.char_list())
   if parts.size > 2 or parts[0].size > 8 or (parts.size == 2 and parts[1].size > 3) { return false }
   last_other = parts[0].find_last_where(character => character is not '0'..='9') else return false
@@ -66,7 +66,7 @@ pub fn Model.accepts(self, path: Str) -> Bool {
     if name.bytes.any(byte => byte is ':' | '?' | 0x1f | 0x7f) { return false }
     if name.ends_with(".") or name.ends_with(" ") { return false }
     if @sees(name.cut('.').0.trim_end()) == @sees("CON") { return false }
-    if @has_short_names and could_be_alias(name) { return false }
+    if @has_short_names and has_short_name_shape(name) { return false }
   }
 
   @measures(path) <= @max_path

@@ -61,7 +61,9 @@ fn issue(edit state: State, machine_id: Str, dialect: Dialect, name: Name) {
 // `issue` judges every rule of legality. This one is judged ahead of it too, because such a name
 // gets 422 even if an original has that path, where any other illegal name gets 409.
 pub fn confirm_no_short_names(dialect: Dialect, names: [Name]) {
-  if names.any(name => dialect.may_be_alias(paths.last_name(name.local))) { fail illegal_name() }
+  if names.any(name => dialect.may_be_short_name(paths.last_name(name.local))) {
+    fail illegal_name()
+  }
 }
 
 // Finds the issued name that a local path spells. Fails with 409 if there's one that only some file

@@ -104,20 +104,20 @@ fn remove(owner: Owner, request: Request, at: Removal) -> http.Response {
 }
 
 type PageSize = Int where 1 <= it <= 1000
-data Wanted is http.Query { from: Text = "", limit: PageSize = 1000, removed: Bool = false }
+data PageQuery is http.Query { from: Text = "", limit: PageSize = 1000, removed: Bool = false }
 
 data Listing { files: List<FileView>, next: Text? }
 Listing is Json { writes_null = true }
 
-fn list(_: Owner, request: Request, wanted: Wanted) -> Listing {
+fn list(_: Owner, request: Request, query: PageQuery) -> Listing {
   database.read(request, state => {
-    page = if wanted.removed {
+    page = if query.removed {
       removed = state.archive.all_with_key(it => it.is_removed, true)
-      removed.page(wanted.from, wanted.limit, (path, archived) => {
+      removed.page(query.from, query.limit, (path, archived) => {
         some(view(path, archived.versions[0].file))
       })
     } else {
-      state.tree.all().page(wanted.from, wanted.limit, (path, node) => {
+      state.tree.all().page(query.from, query.limit, (path, node) => {
         if node is :file(file) { some(view(path, file)) } else { none }
       })
     }

@@ -105,7 +105,7 @@ fn filler_for(dialect: Dialect) -> Char {
 }
 
 fn mend_short_name_shape(dialect: Dialect, edit name: Text) {
-  if dialect.may_be_alias(name) { name = name.replace("~", "{filler_for(dialect)}") }
+  if dialect.may_be_short_name(name) { name = name.replace("~", "{filler_for(dialect)}") }
 }
 
 fn mend_forbidden_characters(dialect: Dialect, edit name: Text) {
