@@ -190,7 +190,7 @@ pub fn move(
       every sha256: Text {
         if find_version(old state, original, sha256) is some(stored) {
           is_version(state, original, stored)
-            or (original == path and versions_at(old state, path).get(19)?.file == stored)
+            or (original == path and is_next_to_go(old state, path, stored))
         }
       }
     }
@@ -225,7 +225,7 @@ pub fn move(
 
   prove every stored: File {
     if is_version(old state, path, stored) {
-      is_version(state, path, stored) or versions_at(old state, path).get(19)?.file == stored
+      is_version(state, path, stored) or is_next_to_go(old state, path, stored)
     }
   }
 
@@ -269,6 +269,11 @@ pub fn purge(edit state: State, path: Str, condition: Condition) {
 spec fn is_version(state: State, path: Str, file: File) -> Bool {
   state.tree.row(path) == some(:file(file))
     or (state.archive.row(path) is some(archived) and archived.versions.any(it => it.file == file))
+}
+
+// Whether this is the oldest version of an original that has as many as it can keep.
+spec fn is_next_to_go(state: State, path: Str, file: File) -> Bool {
+  versions_at(state, path).get(versions.promised_versions - 1)?.file == file
 }
 
 // Whether every other original has the same contents and versions. Folders may come and go.

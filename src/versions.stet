@@ -3,6 +3,11 @@ import server/attachments { File }
 
 pub const max_versions = 20
 
+// What README.md promises, for the claims and the store's rule. They judge the code, so they
+// mustn't take their number from it: if `max_versions` were lowered by mistake, they would still
+// hold.
+pub const promised_versions = 20
+
 // When a change was made, and by whom: "owner", or a machine's id.
 pub data Stamp { at: Moment, by: Text }
 
@@ -11,8 +16,8 @@ pub data Version { file: File, displaced: Stamp }
 // Returns an original's earlier versions once its contents have gone from `was` to `now`, where
 // none means no file. The most recently displaced comes first.
 pub fn after_change(earlier: [Version], was: File?, now: File?, stamp: Stamp) -> List<Version> {
-  claim result.size <= 20
-  claim if earlier.size <= 20 { are_all_kept(earlier, was, result, now) }
+  claim result.size <= promised_versions
+  claim if earlier.size <= promised_versions { are_all_kept(earlier, was, result, now) }
 
   // What's displaced comes first, and nothing else is added.
   claim if was is some(file) and file.sha256 != now?.sha256 {
@@ -38,7 +43,8 @@ pub fn after_change(earlier: [Version], was: File?, now: File?, stamp: Stamp) ->
 pub fn are_all_kept(earlier: [Version], was: File?, kept: [Version], now: File?) -> Bool {
   (if was is some(file) { is_among(file, kept, now) } else { true })
     and every age in 0..earlier.size {
-      is_among(earlier[age].file, kept, now) or (age == 19 and kept.size == 20)
+      is_among(earlier[age].file, kept, now)
+        or (age == promised_versions - 1 and kept.size == promised_versions)
     }
 }
 
