@@ -1,69 +1,137 @@
 # Filenames That Travel
 
-An HTTP file store that gives each of a consultant's machines a legal, stable set of local names, and maps uploads back to the right originals.
+This is an HTTP file store for someone who carries one working folder between machines that disagree about file names. A Linux machine can hold both `Plan.txt` and `plan.txt` in a folder called `Q1: review`, while Windows allows neither the colon nor the pair.
 
-## Running it
-    stet build
-    export OWNER_TOKEN=$(head -c 24 /dev/urandom | base64)
-    tmp/main &
+You store your files under their real names, and describe each machine's limits. The store then gives each machine names that are legal there and that never change. When a machine sends a file back under one of those names, the store puts it in its proper place.
 
-It listens on `HOST` and `PORT` (127.0.0.1:8080), and keeps its data in the folder `DATA` (./data). `OWNER_TOKEN` needs at least 16 bytes.
+These words are used throughout.
+- The **owner** is whoever runs the store. The owner manages all of its files and machines.
+- An **original** is a file as the store keeps it, under its real path, such as `Acme/Q1: review/plan.txt`.
+- A **machine** is a computer that the owner has registered, with its limits on names and the folders that it may use. It signs in with a token of its own. A file in those folders is **in reach**.
+- A **local name** is the path that one machine uses for an original, such as `Acme/Q1_ review/plan_2.txt`. It's **issued** when the store saves it for that machine, and from then on it means that original and no other.
+- A **manifest** is the list that a machine asks for. It pairs each original in reach with its local name, and says which files can't be named there and which have been removed.
 
-As the owner, store two files that Windows couldn't hold, and register a Windows machine:
+## Carrying a file to a machine and back
+You need Stet, and curl 7.87 or later. Run these commands in one shell, from the top of a new checkout.
 
-    url=http://127.0.0.1:8080
-    owner() { curl -s -H "authorization: Bearer $OWNER_TOKEN" "$@"; }
-    echo one | owner -T - $url/file --url-query 'path=Acme/Q1: review/Plan.txt'
-    echo two | owner -T - $url/file --url-query 'path=Acme/Q1: review/plan.txt'
-    token=$(owner $url/machines --json '{
-      "label": "Acme laptop",
-      "folders": ["Acme"],
-      "limits": {
-        "ignores_case": true,
-        "ignores_normalization": false,
-        "max_name_length": 255,
-        "max_path_length": 230,
-        "length_unit": "utf16",
-        "forbidden_characters": "<>:\"\\|?*",
-        "forbidden_last_characters": ". ",
-        "has_short_names": true,
-        "reserved_names": ["CON", "PRN", "AUX", "NUL", "CONIN$", "CONOUT$",
-          "COM1", "COM2", "COM3", "COM4", "COM5", "COM6", "COM7", "COM8", "COM9", "COM¹", "COM²", "COM³",
-          "LPT1", "LPT2", "LPT3", "LPT4", "LPT5", "LPT6", "LPT7", "LPT8", "LPT9", "LPT¹", "LPT²", "LPT³"]
-      }
-    }' | sed 's/.*"token":"\([^"]*\)".*/\1/')
+**1. Build the server and start it.**
 
-On that machine, get the manifest, and use its local names to download a file and send it back:
+```sh
+stet build
+export OWNER_TOKEN=$(head -c 24 /dev/urandom | base64)
+tmp/main &
+url=http://127.0.0.1:8080
+curl -s -o /dev/null --retry 5 --retry-connrefused $url/healthz
+```
 
-    laptop() { curl -s -H "authorization: Bearer $token" "$@"; }
-    laptop -X POST $url/manifest
-    path='path=Acme/Q1_ review/plan_2.txt'
-    laptop $url/local --url-query "$path" -o plan.txt
-    seen=$(sha256sum plan.txt | cut -c 1-64)
-    echo edited >> plan.txt
-    laptop -T plan.txt $url/local --url-query "$path" -H "if-match: \"$seen\""
+The last line waits until it's ready. The server listens on `HOST` and `PORT` (127.0.0.1:8080), and keeps its data in the folder `DATA` (./data). `OWNER_TOKEN` is the owner's secret, and needs at least 16 bytes.
 
-The last reply shows that the upload went to `Acme/Q1: review/plan.txt`. Had anyone changed that file since the download, it would have got 412.
+**2. As the owner, store two originals that Windows couldn't hold.**
 
-Now remove that file on the machine, and undo the removal as the owner:
+```sh
+owner() { curl -s -H "authorization: Bearer $OWNER_TOKEN" "$@"; }
+echo one | owner -T - $url/file --url-query 'path=Acme/Q1: review/Plan.txt'
+echo two | owner -T - $url/file --url-query 'path=Acme/Q1: review/plan.txt'
+```
 
-    laptop -X DELETE $url/local --url-query "$path"
-    laptop -X POST $url/manifest
-    owner "$url/files?removed=true"
-    original='path=Acme/Q1: review/plan.txt'
-    last=$(owner $url/versions --url-query "$original" | grep -Eo '[0-9a-f]{64}' | head -n 1)
-    owner -X POST $url/restore --url-query "$original" --url-query "sha256=$last"
-    laptop $url/local --url-query "$path"
+Each reply describes the stored file. The replies on this page have their hashes cut short, and line breaks added.
 
-The manifest has the file in `removed`. After the restore it's back under its old name, with the edit.
+```json
+{"path":"Acme/Q1: review/Plan.txt","size":4,"sha256":"2c8b08da…"}
+{"path":"Acme/Q1: review/plan.txt","size":4,"sha256":"27dd8ed4…"}
+```
 
-Refile it as the owner, and see where it went:
+**3. Register a Windows laptop that reaches the folder `Acme`.** The reply shows the laptop's token just once, so this keeps it.
 
-    owner -X POST $url/move --url-query "$original" --url-query 'to=Acme/Final/Plan?.txt'
-    laptop -X POST $url/manifest
-    laptop $url/local --url-query 'path=Acme/Final/Plan_.txt'
+```sh
+token=$(owner $url/machines --json '{
+  "label": "Acme laptop",
+  "folders": ["Acme"],
+  "limits": {
+    "ignores_case": true,
+    "ignores_normalization": false,
+    "max_name_length": 255,
+    "max_path_length": 230,
+    "length_unit": "utf16",
+    "forbidden_characters": "<>:\"\\|?*",
+    "forbidden_last_characters": ". ",
+    "has_short_names": true,
+    "reserved_names": ["CON", "PRN", "AUX", "NUL", "CONIN$", "CONOUT$",
+      "COM1", "COM2", "COM3", "COM4", "COM5", "COM6", "COM7", "COM8", "COM9", "COM¹", "COM²", "COM³",
+      "LPT1", "LPT2", "LPT3", "LPT4", "LPT5", "LPT6", "LPT7", "LPT8", "LPT9", "LPT¹", "LPT²", "LPT³"]
+  }
+}' | sed 's/.*"token":"\([^"]*\)".*/\1/')
+```
 
-The old name is in `removed`, with a `moved_to` of `Acme/Final/Plan?.txt`. In `files`, that original has the local name `Acme/Final/Plan_.txt`, so the machine can rename its copy and keep any unsent edits.
+**4. As the laptop, ask for a manifest.**
+
+```sh
+laptop() { curl -s -H "authorization: Bearer $token" "$@"; }
+laptop -X POST $url/manifest
+```
+
+In the local names, the colon has become `_`, and the second file has a number to keep it apart from the first.
+
+```json
+{"files":[
+  {"original":"Acme/Q1: review/Plan.txt","local":"Acme/Q1_ review/Plan.txt","size":4,"sha256":"2c8b08da…"},
+  {"original":"Acme/Q1: review/plan.txt","local":"Acme/Q1_ review/plan_2.txt","size":4,"sha256":"27dd8ed4…"}],
+ "folders":[{"original":"Acme","local":"Acme"}],"impossible":[],"removed":[]}
+```
+
+**5. Download a file by its local name, edit it, and send it back.**
+
+```sh
+name='path=Acme/Q1_ review/plan_2.txt'
+laptop $url/local --url-query "$name" -o tmp/plan_2.txt
+seen=$(sha256sum tmp/plan_2.txt | cut -c 1-64)
+echo edited >> tmp/plan_2.txt
+laptop -T tmp/plan_2.txt $url/local --url-query "$name" -H "if-match: \"$seen\""
+```
+
+The reply shows that the upload went to the right original. Had anyone changed that file since the download, the `if-match` header would have got it refused with 412.
+
+```json
+{"original":"Acme/Q1: review/plan.txt","size":11,"sha256":"b664bf5b…"}
+```
+
+### Undoing a removal
+Remove that file as the laptop. The store keeps what it held, so the owner can look up its last version and restore it.
+
+```sh
+laptop -X DELETE $url/local --url-query "$name"
+original='path=Acme/Q1: review/plan.txt'
+last=$(owner $url/versions --url-query "$original" | grep -Eo '[0-9a-f]{64}' | head -n 1)
+owner -X POST $url/restore --url-query "$original" --url-query "sha256=$last"
+```
+
+The file is back with its edit, and the laptop has the same name for it as before.
+
+```json
+{"path":"Acme/Q1: review/plan.txt","size":11,"sha256":"b664bf5b…"}
+```
+
+### Moving a file
+Give the file another path as the owner, and ask for the laptop's next manifest.
+
+```sh
+owner -X POST $url/move --url-query "$original" --url-query 'to=Acme/Final/Plan?.txt'
+laptop -X POST $url/manifest
+```
+
+The old name is in `removed`, where `moved_to` gives the new original. That has the same hash in `files`, so the laptop can rename its copy and keep any unsent edits.
+
+```json
+{"path":"Acme/Final/Plan?.txt","size":11,"sha256":"b664bf5b…"}
+{"files":[
+  {"original":"Acme/Final/Plan?.txt","local":"Acme/Final/Plan_.txt","size":11,"sha256":"b664bf5b…"},
+  {"original":"Acme/Q1: review/Plan.txt","local":"Acme/Q1_ review/Plan.txt","size":4,"sha256":"2c8b08da…"}],
+ "folders":[{"original":"Acme","local":"Acme"}],"impossible":[],
+ "removed":[{"original":"Acme/Q1: review/plan.txt","local":"Acme/Q1_ review/plan_2.txt",
+  "sha256":"b664bf5b…","moved_to":"Acme/Final/Plan?.txt"}]}
+```
+
+When you've finished, `kill $!` stops the server.
 
 ## What can cost you a file
 - **Compare hashes before you follow `moved_to`.** It doesn't follow later changes, so it may name a path that's gone or that holds another file. A machine should rename its copy only if the `sha256` in `removed` is the one that `files` gives for that path.
@@ -73,7 +141,7 @@ The old name is in `removed`, with a `moved_to` of `Acme/Final/Plan?.txt`. In `f
 ## Routes
 A path is relative, has `/` between its names, and is encoded as any query value is, so a `+` is `%2B` and an `&` is `%26`. An error is `{"error": code, "message": …}`. A query name that a route doesn't take gets `bad_request` (400), with that name in the message, and changes nothing. `GET /healthz` needs no token, and ignores its query.
 
-| The owner's | |
+| The owner's route | What it does |
 |-|-|
 | `PUT`, `GET`, `DELETE /file?path=` | Stores, downloads or removes an original |
 | `GET /files?from=&limit=` | Lists originals. Pass a page's `next` as `from` |
@@ -90,7 +158,7 @@ A path is relative, has `/` between its names, and is encoded as any query value
 | `POST /machines/:id/token` | Replaces the token. The names stay |
 | `DELETE /machines/:id` | Retires a machine. The files that it uploaded stay |
 
-| A machine's | |
+| A machine's route | What it does |
 |-|-|
 | `POST /manifest` | Issues any names that are missing. Returns `files` (`original`, `local`, `size`, `sha256`), the token's `folders` (`original`, `local`), what's `impossible` (`original`, `kind`, `reason`), and what's been `removed` (`original`, `local`, `sha256`, `moved_to`) |
 | `GET /local?path=` | Downloads a file |
@@ -128,20 +196,20 @@ Send an edit with `If-Match`, and a new file with `If-None-Match: *`. If a condi
 **A download's `ETag` doesn't serve as H.** Use the manifest's `sha256` or an upload's, or hash the downloaded bytes. The reverse holds too: a download's own `If-Match` takes an `ETag`, and gets 412 for a `sha256`.
 
 ## Limits and names
-The first four limits in the example are required.
+A machine's limits are given when it's registered, as in the example. The first four are required.
 
-| Limit | |
+| Limit | What it says |
 |-|-|
 | `ignores_case` | Whether `A` and `a` are one name |
 | `ignores_normalization` | Whether `é` and `e` with a combining accent are one name, as on a Mac |
-| `max_name_length` | For each file's or folder's own name |
-| `max_path_length` | For the path inside the working folder, so subtract that folder's own path |
-| `length_unit` | `bytes` of UTF-8 (the default), `utf16` or `characters` |
-| `forbidden_characters`, `forbidden_last_characters` | Anywhere in a name, and at its end. These become `_` |
-| `reserved_names` | With or without an extension. These get as many `_` in front as it takes |
+| `max_name_length` | The greatest length of a file's or a folder's own name |
+| `max_path_length` | The greatest length of a path inside the working folder, so subtract that folder's own path |
+| `length_unit` | Lengths are counted in `bytes` of UTF-8 (the default), `utf16` or `characters` |
+| `forbidden_characters`, `forbidden_last_characters` | The characters that can't be anywhere in a name, and those that can't end one. These become `_` |
+| `reserved_names` | The names that can't be used, with or without an extension. These get as many `_` in front as it takes |
 | `has_short_names` | Whether a file may also answer to an 8.3 name such as `REPORT~2.TXT`, as on Windows. False by default |
 
-With `has_short_names`, a name is illegal if it has at most one dot, up to three characters after it, and up to eight before it (or in all) that end in `~` and digits. Each `~` in such a name becomes `_`, so `BUDGET~1.XLS` is `BUDGET_1.XLS`, while `~$Plan.docx` stays as it is.
+With `has_short_names`, a name is illegal if it has a short name's shape: at most one dot, up to three characters after it, and up to eight before it (or in all) that end in `~` and digits. Each `~` in such a name becomes `_`, so `BUDGET~1.XLS` is `BUDGET_1.XLS`, while `~$Plan.docx` stays as it is.
 
 Lengths are measured on names as they're issued. A disk that stores names decomposed, as HFS+ does, counts `é` as two characters and `한` as three, so give it lower limits than its own. A machine's limits can't be changed once it's registered, since issued names could become illegal. For other limits, register it again, and it gets a new token and new names.
 
