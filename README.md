@@ -215,43 +215,108 @@ Lengths are measured on names as they're issued. A disk that stores names decomp
 
 Colliding names get `~2`, `~3` and so on, or `_2` and `_3` with `has_short_names`. If a path is too long, its longest names are cut first, apart from those already issued. Dots and spaces at a cut are dropped, and a name that's then reserved, or has a forbidden last character, is altered as above. A file is impossible if it's `too_deep` even for one-letter names, if issued folder names leave `no_room` for it, or if its folder has `no_free_name` that's short enough.
 
-## What's proved, and what's tested
-The proofs assume that the store works as documented, and cover calls that don't panic or run out of memory or time. They're about the store's records, and not the bytes on disk. What makes a path legal, and two names equal, is defined in src/meaning.stet, separately from the code that it judges. A file is *in reach* if it's in a machine's folders.
+## What's proved, and what's only tested
+`stet prove --thorough` checks the proofs, which cover every input. `stet test --thorough --scripts` runs the tests, which cover the cases that they try. Neither runs the two scripts in slow/.
 
-These are proved for every route. Most hold because the code checks each name or file as it's written, and refuses otherwise.
+The proofs have three limits.
+- They assume that Stet's store works as documented, and cover only calls that don't panic or run out of memory or time.
+- They're about the store's records, and not the bytes on disk.
+- Only those marked *for every route* cover whole requests, and most of them hold because the code checks each name or file as it's written, and refuses otherwise. The rest are about the functions behind the routes. It's only tested that a route passes those the real caller, path and condition, and sends what they return.
+
+### Names
+What makes a path legal, and two names equal, is defined in src/meaning.stet, separately from the code that it judges.
+
+Proved for every route:
 - An issued name is never changed or removed while its machine is registered, and a machine's limits never change.
 - Every saved local path meets its machine's limits, including `has_short_names`, and no two are equal to that machine. Names that are read from disk at startup aren't checked again.
 - A new name sits in the local folder that was issued for its original's folder.
-- A machine adds, replaces or removes files, and changes their versions, only in its folders. That only the owner can set those folders is only tested.
-- An original's contents and earlier versions can be lost in just two ways. The last of its 20 versions may give way to another, or the owner may discard them all, with or without the file. Here, a stored file with the same hash counts as the same contents. That the last is the oldest, and that only a purge or `DELETE /versions` discards, are only tested.
 
-These are proved of the functions behind the routes. That a route passes them the real caller, path and condition, and sends what they return, is only tested.
-- **Legal names.** The test of legality accepts exactly the names that the limits allow.
-- **Shortening.** For one path, the lengths allowed to its folders leave room for a file, and cut nothing if the path fits. There are such lengths whenever one-letter names would fit. Measuring the names and cutting them are only tested, and a path that fits may still have a folder cut for a longer path's sake.
-- **Manifests.** A manifest lists every file in reach or reports it as impossible, and has no other file. A listed file has its own size and hash, and a name that was issued for it or is about to be saved. A file that has a name is never reported as impossible.
-- **A manifest's `removed`** has just the file names issued to that machine whose originals are in reach and are no longer files. Each shows its saved `moved_to` if that's in reach, and otherwise null. Their hashes and their order, and that a later change at the old path clears `moved_to`, are only tested.
-- **Downloads.** A machine gets the file that the name was issued for, and only if it's in reach. The exact name always finds a file that exists and is in reach.
-- **Uploads.** An upload under an issued name, in any spelling that's accepted, is saved to that name's original, and one under a new name replaces no file. Neither adds, changes or removes any other file. The exact name always leads to its original while that's in reach, though saving can still be refused.
-- **Restores and removals.** A version is found by its hash whenever that original has it, and a restore that succeeds makes it current. A machine removes the same original that it would download. A purge succeeds just when its condition holds and the original has contents or versions, and leaves it neither. Discarding versions succeeds just when its condition holds, and leaves the file and no versions. None of these changes another original's contents or versions.
-- **Moves.** A move never replaces a file, and changes the contents and versions of no original but its two. If it succeeds, `to` has its own earlier copy of those contents, or else the same stored file, and `path` is removed, with its file as its latest version and `to` saved as its `moved_to`. Each stored file that a hash led to at any path is still there, except the 20th version of `path`. That a valid move succeeds, and which refusal any other gets, are only tested.
-- **Conditions.** Storing, uploading, restoring, moving or removing a file, or discarding its versions, fails if the condition is false as the change is made. For a file that exists, `If-None-Match: *` is false, and so is an `If-Match` list without its hash. The rest of what conditions mean is only tested, including that `If-Match` is false once a file has been removed or moved.
-- **Privacy.** Files and versions outside a machine's folders don't affect what its manifest says, the replies to its downloads and removals, or which original its upload is meant for. Saving an upload isn't covered, and there `not_a_folder` and `over_quota` do give a little away (see NOTES.md). Nor are time and memory, and a large store does slow any machine's manifest a little.
+Proved:
+- The test of legality accepts exactly the names that the limits allow.
+- For one path, the lengths allowed to its folders leave room for a file, and cut nothing if the path fits. There are such lengths whenever one-letter names would fit. A path that fits may still have a folder cut for a longer path's sake.
 
-These are only tested.
-- That the definitions of legal and equal suit real machines. The code is compared with a model and with Python's Unicode tables, and not with a real Windows or Mac.
-- The choice of names: that the store accepts them, that the longest names are cut first, that a name isn't replaced by a number while there's room, that a file gets one unless the room or the numbers have run out, and the reason given if it doesn't.
-- That a manifest has each file just once, lists the token's folders, and is sent only after all of its names are saved.
-- That each route refuses every query name but its own, and then changes nothing.
-- Reading a condition from its headers, the status of each refusal, and that a refused upload issues no name.
-- That a download gives one whole version while its file is replaced or removed, and that a stored file that's cut short or lost gets 503. Damage in the middle of a large file may break off its download instead.
-- That versions are distinct and in order, their `until` and `by`, the list of removed originals, and that a version's bytes stay on disk until it goes, and are then freed.
-- That a move is saved whole or not at all in a race or a crash, that its bytes are on disk once, for as long as either path has them, and that a good copy still downloads when the other is damaged.
-- Where a machine's new file goes, and that a valid upload is saved.
-- That a manifest's memory doesn't grow with files, versions or names that aren't the machine's own. slow/hidden_files.py, which the gate doesn't run, tries 94,000 files in 128 MB.
-- That whole replies, through every route, are the same with and without files out of reach.
-- Generated histories of manifests, uploads, removals, restores, moves and purges with and without conditions, discards, changes of folders and tokens, and power losses, on three machines, against a model.
-- Sign-in, that a machine can't use the owner's routes, revoked tokens, races, and recovery from crashes and disk faults.
-- That the owner can make room when the server's memory is full. slow/room.py, which the gate doesn't run, also fills it with versions, and fills the store with 100,000 files.
-- The limits on sizes and counts in NOTES.md, except that no test fills the quota of 256 GiB or sends a whole 4 GiB.
+Checked on every write, by a unique index:
+- An original has just one local name on each machine.
 
-That an original has just one local name on each machine is checked at run time, by a unique index. That a folder goes only once it's empty is checked at every change.
+Only tested:
+- The definitions of legal and equal suit real machines. The code is compared with a model and with Python's Unicode tables, and not with a real Windows or Mac.
+- Names are measured and cut correctly, the longest first, and the store accepts the names that are chosen.
+- A name isn't replaced by a number while some of it fits. A file gets a name unless the room or the numbers have run out, and then it's given the reason.
+
+### Manifests
+Proved:
+- A manifest lists every file in reach or reports it as impossible, and has no other file. A file that has a name is never reported as impossible.
+- A listed file has its own size and hash, and a name that was issued for it or is about to be saved.
+- `removed` has just the file names issued to that machine whose originals are in reach and are no longer files. Each shows its saved `moved_to` if that's in reach, and otherwise null.
+
+Only tested:
+- A manifest has each file just once, lists the machine's folders, and is sent only after all of its names are saved.
+- `removed` has the right hashes and order, and a later change at the old path clears `moved_to`.
+- A manifest's memory doesn't grow with files, versions or names that aren't the machine's own. slow/hidden_files.py tries 94,000 such files in 128 MB.
+
+### Downloads and uploads
+Proved:
+- A machine downloads the file that the name was issued for, and only if it's in reach. The exact name always finds a file that exists and is in reach.
+- An upload under an issued name, in any spelling that's accepted, is saved to that name's original, and one under a new name replaces no file. Neither adds, changes or removes any other file.
+- An upload under the exact name always leads to its original while that's in reach, though saving it can still be refused.
+
+Only tested:
+- A valid upload is saved, a machine's new file goes in the right folder, and a refused upload issues no name.
+- A download gives one whole version while its file is replaced or removed. A stored file that's cut short or lost gets 503.
+
+### Versions, restores and removals
+Proved for every route:
+- An original's contents and earlier versions can be lost in just two ways. The last of its 20 versions may give way to another, or the owner may discard them all, with or without the file. Here, a stored file with the same hash counts as the same contents.
+
+Proved:
+- A version is found by its hash whenever that original has it, and a restore that succeeds makes it current.
+- A machine removes the same original that it would download.
+- A purge succeeds just when its condition holds and the original has contents or versions, and leaves it neither.
+- Discarding versions succeeds just when its condition holds, and leaves the file and no versions.
+- None of these changes another original's contents or versions.
+
+Only tested:
+- Versions are distinct and in order, so the last is the oldest. Their `until` and `by` are right, and so is the list of removed originals.
+- Only a purge or `DELETE /versions` discards versions.
+- A version's bytes stay on disk until it goes, and are then freed.
+
+### Moves
+Proved:
+- A move never replaces a file, and changes the contents and versions of no original but its two.
+- After a move, `to` has its own earlier copy of those contents, or else the same stored file. `path` is removed, with its file as its latest version and `to` saved as its `moved_to`.
+- After a move, each stored file that a hash led to at any path is still there, except the 20th version of `path`.
+
+Only tested:
+- A valid move succeeds, and any other gets the right refusal.
+- A move is saved whole or not at all in a race or a crash.
+- A moved file's bytes are on disk once, for as long as either path has them. If there are two copies and one is damaged, the good one still downloads.
+
+### Conditions
+Proved:
+- Storing, uploading, restoring, moving or removing a file, or discarding its versions, fails if the condition is false as the change is made.
+- For a file that exists, `If-None-Match: *` is false, and so is an `If-Match` list without its hash.
+
+Only tested:
+- A condition is read correctly from its headers, and in all other cases means what this page says. That includes `If-Match` being false once a file has been removed or moved.
+
+### Access and privacy
+Proved for every route:
+- A machine adds, replaces or removes files, and changes their versions, only in its folders.
+
+Proved:
+- Files and versions outside a machine's folders don't affect what its manifest says, the replies to its downloads and removals, or which original its upload is meant for. This doesn't cover saving an upload, where `not_a_folder` and `over_quota` do give a little away (see NOTES.md). Nor does it cover time and memory, and a large store does slow any machine's manifest a little.
+
+Only tested:
+- Sign-in works, and a revoked token is refused. A machine can't use the owner's routes, so only the owner can set its folders.
+- Whole replies, through every route, are the same with and without files out of reach.
+
+### The server as a whole
+Checked at every change:
+- A folder goes only once it's empty.
+
+Only tested:
+- Each refusal has the right status. Each route refuses every query name but its own, and then changes nothing.
+- The server agrees with a model through generated histories on three machines. They have manifests, uploads, removals, restores, moves, purges and discards, with and without conditions, as well as changes of folders and tokens, and power losses.
+- The rules hold when requests race, and the server recovers from crashes and disk faults.
+- The owner can make room when the server's memory is full. slow/room.py also fills it with versions, and fills the store with 100,000 files.
+- The limits on sizes and counts in NOTES.md are kept, except that no test fills the quota of 256 GiB or sends a whole 4 GiB.
