@@ -102,6 +102,8 @@ pub fn manifest_keeps_secrets(edit state: State, machine_id: Str, change: Change
   before = outcome(() => manifest.draft(state, machine_id))
   make_if_hidden(edit state, machine_id, change)
   after = outcome(() => manifest.draft(state, machine_id))
+
+  // A draft reads the files in reach, the issued names and their removals. None of them changes.
   spec folders = state.machines.row(machine_id)?.folders else []
   spec files_before = tree.files_in(old state, folders)
   spec files_after = tree.files_in(state, folders)

@@ -218,6 +218,8 @@ pub fn move(
   spec at_both_paths = state
   set_file(edit state, path, none, stamp, moved_to: to)
   remove_empty_folders_above(edit state, path)
+
+  // The prover needs each end shown by itself to have kept its stored files.
   prove is_unchanged_at(at_both_paths, state, to)
   prove every stored: File {
     if is_version(at_both_paths, to, stored) { is_version(state, to, stored) }

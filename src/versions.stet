@@ -3,9 +3,8 @@ import server/attachments { File }
 
 pub const max_versions = 20
 
-// What README.md promises, for the claims and the store's rule. They judge the code, so they
-// mustn't take their number from it: if `max_versions` were lowered by mistake, they would still
-// hold.
+// What README.md promises, for the claims and the store's rule. If those used `max_versions`, they
+// wouldn't notice when it was lowered by mistake.
 pub const promised_versions = 20
 
 // When a change was made, and by whom: "owner", or a machine's id.
